@@ -1,0 +1,36 @@
+// The channel table, which the network lead supplies. The service knows no channels of its own.
+import json { Json }
+
+pub type Band = ghz_2_4 | ghz_5 | ghz_6
+
+pub Band is Json {
+  ghz_2_4 as "2.4"
+  ghz_5 as "5"
+  ghz_6 as "6"
+}
+
+pub type ChannelNumber = Int where 1 <= it <= 255
+pub type Width = Int where 1 <= it <= 320            // in MHz
+pub type Frequency = Int where 2_400 <= it <= 7_125  // in MHz
+pub type Power = Int where -10 <= it <= 40           // in dBm
+
+// One channel at one width. It occupies `width` MHz, from `low_mhz` up.
+pub data Channel {
+  band: Band,
+  number: ChannelNumber,
+  width: Width,
+  low_mhz: Frequency,
+  max_power: Power,
+}
+
+pub Channel is Json { number as "channel" }
+
+pub type Channels = List<Channel> where it.size <= 500
+
+pub fn find(channels: [Channel], band: Band, number: Int, width: Int) -> Channel? {
+  channels.first_where(row => row.band == band and row.number == number and row.width == width)
+}
+
+pub fn has_duplicates(channels: [Channel]) -> Bool {
+  Set.of(channels.map(row => (row.band, row.number, row.width))).size != channels.size
+}
