@@ -21,3 +21,8 @@ pub fn put_channels(client: TestClient, channels: List<Channel>) -> Reply {
 }
 
 pub fn refusal(reply: Reply) -> (Int, Text) { (reply.status(), reply.text_at("error")) }
+
+pub fn hire(lead: TestClient, name: Str) -> TestClient {
+  expect lead.post("/technicians", credentials(name)).status() == 201
+  log_in(name)
+}

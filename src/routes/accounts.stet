@@ -1,6 +1,8 @@
-// Logging in and out.
-import server/http { Anyone, NoLimit, Request, Response, SignedIn }
-import server/members
+// Accounts. Nobody joins by themselves: the network lead adds each technician.
+import json { Json }
+import server/account
+import server/http { Anyone, NoLimit, Request, Response, SignedIn, Staff }
+import server/members { Member }
 import server/verbs { Verbs }
 import ../state { database }
 
@@ -8,9 +10,15 @@ pub const lead_role = 1
 
 pub fn add_routes(edit router: http.Router<Text>) {
   router.write("POST /logout", log_out)
+  router.read("GET /technicians", list_technicians)
+  router.write("DELETE /technicians/:id", remove_technician)
 
   // These hash a password, so they get a longer time limit.
-  router.with(members.slow, group => { group.write("POST /login", log_in) })
+  router.with(members.slow, group => {
+    group.write("POST /login", log_in)
+    group.write("POST /password", change_password)
+    group.write("POST /technicians", add_technician)
+  })
 }
 
 // server/members limits guessing itself.
@@ -20,4 +28,36 @@ fn log_in(_: Anyone<NoLimit>, request: Request) -> Response {
 
 fn log_out(caller: SignedIn<Text>, request: Request) -> Response {
   members.log_out(request, caller, database)
+}
+
+data PasswordChange is Json { password: account.Password, new_password: account.Password }
+
+fn change_password(caller: SignedIn<Text>, request: Request, sent: PasswordChange) -> Response {
+  members.new_password(request, caller, sent.password, sent.new_password, database, (_, member) => {
+    http.json_of(200, member)
+  })
+}
+
+data NewTechnician is Json { name: Text, password: Text }
+
+fn add_technician(lead: Staff<Text>, request: Request, sent: NewTechnician) -> Response {
+  hash = members.hash_password(sent.password, database)
+  database.write(request, lead, (_, tx) => {
+    http.json_of(201, members.add_account(edit tx, sent.name, hash, database).to_member())
+  })
+}
+
+data Technicians is Json { technicians: List<Member> }
+
+fn list_technicians(_: Staff<Text>) -> Technicians {
+  everyone = database.members().list().items
+  Technicians { technicians: everyone.filter(member => member.role < lead_role) }
+}
+
+// Their edits and measurements stay in the plan.
+fn remove_technician(lead: Staff<Text>, request: Request, id: Str) -> Response {
+  database.write(request, lead, (_, tx) => {
+    members.remove_account(edit tx, id, members.as_staff(lead), database)
+    http.empty(204)
+  })
 }
