@@ -11,11 +11,13 @@ import server/members
 import server/saved_state
 import ./routes/accounts
 import ./routes/setup
+import ./routes/sync
 import ./state { database }
 
 fn add_routes(edit router: http.Router<Text>) {
   accounts.add_routes(edit router)
   setup.add_routes(edit router)
+  sync.add_routes(edit router)
   router.health("/healthz", () => true)
 }
 

@@ -1,7 +1,10 @@
 // The district's one channel plan. Only this module changes it.
 import error
 import server/store
+import ./access_point { AccessPoint, Location, Radio, Stamp }
 import ./channels { Channels }
+
+const max_points = 10_000
 
 // `revision` goes up with every change to the plan. Each part of the plan records the revision in
 // which it last changed, which shows whether an offline edit or a repair knew of that change.
@@ -9,6 +12,7 @@ pub type Plan {
   pub readonly revision: Int = 0,
   pub readonly channels: Channels = [],
   pub readonly channels_revision: Int = 0,
+  pub readonly points: store.Table<Text, AccessPoint> = store.Table(),
 }
 
 pub Plan is store.Tables
@@ -20,12 +24,71 @@ fn Plan.next_revision(edit self) -> Int {
   @revision
 }
 
+// Begins a revision for someone who can see the plan as it is now.
+fn Plan.next_stamp(edit self, author: Str) -> Stamp {
+  base_revision = @revision
+  Stamp { revision: @next_revision(), base_revision, author }
+}
+
 pub fn Plan.set_channels(edit self, take new_channels: Channels) {
   if channels.has_duplicates(new_channels) {
     fail error.bad_request("a channel is listed twice at one width", code: "duplicate_channel")
   }
 
+  if not @points.all().values().all(point => point.radio.is_allowed_by(new_channels)) {
+    fail error.conflict(
+      "an access point has settings that this table forbids",
+      code: "channel_in_use",
+    )
+  }
+
   if new_channels == @channels { return }
   @channels = new_channels
   @channels_revision = @next_revision()
+}
+
+pub fn Plan.add_point(
+  edit self,
+  id: Str,
+  location: Location,
+  radio: Radio,
+  author: Str,
+) -> AccessPoint {
+  if @points.has(id) {
+    fail error.conflict("another access point has that id", code: "taken")
+  }
+
+  if @points.size() >= max_points {
+    fail error.conflict("a plan has at most {max_points} access points", code: "plan_full")
+  }
+
+  if not radio.is_allowed_by(@channels) {
+    fail error.bad_request("the channel table doesn't allow those settings", code: "not_in_table")
+  }
+
+  stamp = @next_stamp(author)
+  point = AccessPoint {
+    location,
+    radio,
+    is_pinned: false,
+    tuning_stamp: stamp,
+    power_stamp: stamp,
+    revision: stamp.revision,
+  }
+
+  @points.insert(id, point)
+  point
+}
+
+pub fn Plan.set_pinned(edit self, id: Str, is_pinned: Bool) {
+  point = error.found(@points.get(id))
+  if point.is_pinned == is_pinned { return }
+  revision = @next_revision()
+  @points.put(id, AccessPoint { ..point, is_pinned, revision })
+}
+
+pub fn Plan.remove_point(edit self, id: Str) {
+  if not @points.has(id) { fail error.not_found() }
+  @points.remove(id)
+  _ = @next_revision()
 }

@@ -1,5 +1,7 @@
 // Sample data that the tests share.
-import ./channels { Channel, Channels }
+import ./access_point { Location, Radio }
+import ./channels { Channel, ChannelNumber, Channels }
+import ./plan { Plan }
 
 // At 2.4 GHz, 1, 6 and 11 are apart, and 3 overlaps 1 and 6. At 5 GHz, 38 covers 36 and 40.
 pub const sample_channels: Channels = [
@@ -12,3 +14,17 @@ pub const sample_channels: Channels = [
   Channel { band: :ghz_5, number: 40, width: 20, low_mhz: 5190, max_power: 23 },
   Channel { band: :ghz_5, number: 38, width: 40, low_mhz: 5170, max_power: 23 },
 ]
+
+pub fn room(name: Str) -> Location { Location { building: "Lincoln", floor: 1, room: name } }
+
+pub fn radio_on(channel: ChannelNumber) -> Radio {
+  Radio { band: :ghz_2_4, channel, width: 20, power: 15 }
+}
+
+// Returns a plan that has an access point for each id and channel.
+pub fn plan_with(points: [(Str, ChannelNumber)]) -> Plan {
+  var made = Plan()
+  made.set_channels(sample_channels)
+  for (id, channel) in points { _ = made.add_point(id, room(id), radio_on(channel), "lead") }
+  made
+}

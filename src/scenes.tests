@@ -3,6 +3,7 @@ import json
 import server/scenarios { Reply, TestClient, anonymous, as_user }
 import ./channels { Channel }
 import ./main
+import ./samples { room, sample_channels }
 
 pub fn with_server(scene: fn()) {
   scenarios.run(main.main, settings: ["LEAD_NAME=lead", "LEAD_PASSWORD=lead password"], scene)
@@ -25,4 +26,24 @@ pub fn refusal(reply: Reply) -> (Int, Text) { (reply.status(), reply.text_at("er
 pub fn hire(lead: TestClient, name: Str) -> TestClient {
   expect lead.post("/technicians", credentials(name)).status() == 201
   log_in(name)
+}
+
+pub fn post_point(client: TestClient, id: Str, channel: Int, power: Int = 15) -> Reply {
+  body = json.object()
+    .put("id", id)
+    .put("location", room(id))
+    .put("band", "2.4")
+    .put("channel", channel)
+    .put("width", 20)
+    .put("power", power)
+
+  client.post("/access-points", body.finish())
+}
+
+// Sets up a plan that has an access point for each id and channel, and returns its lead.
+pub fn set_up(points: [(Str, Int)]) -> TestClient {
+  lead = log_in("lead")
+  expect put_channels(lead, sample_channels).status() == 204
+  for (id, channel) in points { expect post_point(lead, id, channel).status() == 201 }
+  lead
 }

@@ -11,5 +11,23 @@ pub const database = saved_state.Database<State>.new()
 pub State is saved_state.Stored {
   keeps_members = true
 
-  fn rules(_before: State, _after: State, edit _tx: Tx) {}
+  // A change that breaks one of these isn't saved, whichever route or task made it.
+  fn rules(before: State, after: State, edit tx: Tx) {
+    tx.guard_rule(
+      "the channel table allows every setting",
+      settings_are_allowed(before.plan, after.plan),
+    )
+  }
+}
+
+fn settings_are_allowed(before: Plan, after: Plan) -> Bool {
+  if after.channels != before.channels {
+    return after.points.all().values().all(point => point.radio.is_allowed_by(after.channels))
+  }
+
+  after.points.all_new_values(
+    before.points,
+    point => point.radio,
+    radio => radio.is_allowed_by(after.channels),
+  )
 }

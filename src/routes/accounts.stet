@@ -3,10 +3,17 @@ import json { Json }
 import server/account
 import server/http { Anyone, NoLimit, Request, Response, SignedIn, Staff }
 import server/members { Member }
+import server/saved_state { Tx }
 import server/verbs { Verbs }
 import ../state { database }
 
 pub const lead_role = 1
+
+// The name of whoever is making this change.
+pub fn author(tx: Tx) -> Text {
+  member = tx.members.get(tx.user_id) else panic("a change checks that its caller is a member")
+  member.name
+}
 
 pub fn add_routes(edit router: http.Router<Text>) {
   router.write("POST /logout", log_out)

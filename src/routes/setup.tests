@@ -1,6 +1,6 @@
 import server/scenarios { anonymous }
 import ../samples { sample_channels }
-import ../scenes { log_in, put_channels, refusal, with_server }
+import ../scenes { log_in, post_point, put_channels, refusal, set_up, with_server }
 
 with scenarios
 
@@ -11,5 +11,39 @@ test "the lead supplies a channel table, which has no channel twice" {
     expect put_channels(lead, sample_channels).status() == 204
     twice = sample_channels + [sample_channels[0]]
     expect refusal(put_channels(lead, twice)) == (400, "duplicate_channel")
+  })
+}
+
+test "a new access point needs an id of its own, and settings that the table allows" {
+  with_server(() => {
+    lead = set_up([("a", 1)])
+    expect refusal(post_point(lead, "a", 6)) == (409, "taken")
+    expect post_point(lead, "a/b", 6).status() == 400
+    expect refusal(post_point(lead, "b", 36)) == (400, "not_in_table")
+    expect refusal(post_point(lead, "b", 11, power: 18)) == (400, "not_in_table")
+    expect post_point(lead, "b", 11, power: 17).status() == 201
+    expect lead.get("/plan").int_at("access_points.1.channel") == 11
+  })
+}
+
+test "a channel can't leave the table until its access points have" {
+  with_server(() => {
+    lead = set_up([("a", 1)])
+    others = sample_channels.filter(row => row.number != 1)
+    expect refusal(put_channels(lead, others)) == (409, "channel_in_use")
+    expect lead.delete("/access-points/a").status() == 204
+    expect lead.delete("/access-points/a").status() == 404
+    expect put_channels(lead, others).status() == 204
+    expect lead.get("/plan").int_at("channels.size") == others.size
+  })
+}
+
+test "the lead pins and unpins an access point" {
+  with_server(() => {
+    lead = set_up([("a", 1)])
+    for pinned in ["true", "false"] {
+      expect lead.put("/access-points/a/pin", "\{\"pinned\":{pinned}}").status() == 204
+      expect lead.get("/plan").json_at("access_points.0.pinned") == pinned
+    }
   })
 }

@@ -1,0 +1,37 @@
+// One access point. It has one radio, so a unit with several is entered once for each.
+import json { Json }
+import ./channels { Band, Channel, ChannelNumber, Power, Width }
+
+// An id has to be usable as it is in a URL's path.
+pub type PointId = Text where 1 <= it.size <= 64, it.bytes.all(is_id_byte)
+
+fn is_id_byte(byte: u8) -> Bool {
+  byte.is_letter() or byte.is_digit() or byte is '-' | '_' | ':'
+}
+
+pub type Label = Text where 1 <= it.size <= 100
+pub type Floor = Int where -20 <= it <= 200
+pub data Location { building: Label, floor: Floor, room: Label }
+pub Location is Json
+
+pub data Radio { band: Band, channel: ChannelNumber, width: Width, power: Power }
+
+pub fn Radio.is_allowed_by(self, rows: [Channel]) -> Bool {
+  channels.find(rows, @band, @channel, @width) is some(row) and @power <= row.max_power
+}
+
+// Where a setting came from. It was saved in the plan's `revision`, by someone who had seen the
+// plan as of `base_revision`.
+pub data Stamp { revision: Int, base_revision: Int, author: Text }
+pub Stamp is Json
+
+// A channel only means something at a width, so those two are one setting, called the tuning.
+// `revision` is the last one in which anything here changed, including the pin.
+pub data AccessPoint {
+  location: Location,
+  radio: Radio,
+  is_pinned: Bool,
+  tuning_stamp: Stamp,
+  power_stamp: Stamp,
+  revision: Int,
+}
