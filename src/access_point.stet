@@ -25,6 +25,11 @@ pub fn Radio.is_allowed_by(self, rows: [Channel]) -> Bool {
 pub data Stamp { revision: Int, base_revision: Int, author: Text }
 pub Stamp is Json
 
+// An editor knows of what they had downloaded, and of the rest of their own upload.
+pub fn Stamp.knew_of(self, other: Stamp) -> Bool {
+  other.revision <= @base_revision or other.revision == @revision
+}
+
 // A channel only means something at a width, so those two are one setting, called the tuning.
 // `revision` is the last one in which anything here changed, including the pin.
 pub data AccessPoint {

@@ -3,6 +3,7 @@ import error
 import server/store
 import ./access_point { AccessPoint, Location, Radio, Stamp }
 import ./channels { Channels }
+import ./edits { Edit, EditOutcome }
 
 const max_points = 10_000
 
@@ -91,4 +92,28 @@ pub fn Plan.remove_point(edit self, id: Str) {
   if not @points.has(id) { fail error.not_found() }
   @points.remove(id)
   _ = @next_revision()
+}
+
+// Merges, in order, the edits that `author` made to their copy of the plan at `base_revision`.
+pub fn Plan.merge_edits(
+  edit self,
+  changes: [Edit],
+  base_revision: Int,
+  author: Str,
+) -> List<EditOutcome> {
+  if not 0 <= base_revision <= @revision {
+    fail error.bad_request("the plan has had no such revision", code: "unknown_revision")
+  }
+
+  upload = Stamp { revision: @revision + 1, base_revision, author }
+  outcomes = changes.map(change => @merge_edit(change, upload))
+  if outcomes.has(:applied) { @revision = upload.revision }
+  outcomes
+}
+
+fn Plan.merge_edit(edit self, change: Edit, upload: Stamp) -> EditOutcome {
+  var point = @points.get(change.access_point) else return :unknown_access_point
+  outcome = edits.merge(edit point, change, upload, @channels)
+  if outcome is :applied { @points.put(change.access_point, point) }
+  outcome
 }

@@ -2,6 +2,7 @@
 import json
 import server/scenarios { Reply, TestClient, anonymous, as_user }
 import ./channels { Channel }
+import ./edits { Edit }
 import ./main
 import ./samples { room, sample_channels }
 
@@ -46,4 +47,14 @@ pub fn set_up(points: [(Str, Int)]) -> TestClient {
   expect put_channels(lead, sample_channels).status() == 204
   for (id, channel) in points { expect post_point(lead, id, channel).status() == 201 }
   lead
+}
+
+pub fn revision_seen(client: TestClient) -> Int { client.get("/plan").int_at("revision") }
+
+pub fn retune(client: TestClient, base_revision: Int, id: Str, channel: Int) -> Reply {
+  changes: List<Edit> = [Edit { access_point: id, channel }]
+  client.post(
+    "/edits",
+    json.object().put("base_revision", base_revision).put("edits", changes).finish(),
+  )
 }

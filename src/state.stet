@@ -17,6 +17,8 @@ pub State is saved_state.Stored {
       "the channel table allows every setting",
       settings_are_allowed(before.plan, after.plan),
     )
+
+    tx.guard_rule("no unseen edit is overwritten", keeps_unseen_edits(before.plan, after.plan))
   }
 }
 
@@ -30,4 +32,14 @@ fn settings_are_allowed(before: Plan, after: Plan) -> Bool {
     point => point.radio,
     radio => radio.is_allowed_by(after.channels),
   )
+}
+
+fn keeps_unseen_edits(before: Plan, after: Plan) -> Bool {
+  after.points.all_changes(before.points, (_, old_row, new_row) => {
+    (some(was), some(now)) = (old_row, new_row) else return true
+    same_tuning = now.radio.channel == was.radio.channel and now.radio.width == was.radio.width
+    same_power = now.radio.power == was.radio.power
+    (same_tuning or now.tuning_stamp.base_revision >= was.tuning_stamp.revision)
+      and (same_power or now.power_stamp.base_revision >= was.power_stamp.revision)
+  })
 }

@@ -1,12 +1,17 @@
 // The routes by which a technician's device gets the plan before a walk, and uploads after it.
 import json { Json }
-import server/http { Request, SignedIn }
+import server/http { Request, Response, SignedIn }
 import server/verbs { Verbs }
 import ../channels { Channel }
+import ../edits { Edit, EditOutcome }
 import ../state { database }
+import ./accounts
 import ./views { PointView }
 
-pub fn add_routes(edit router: http.Router<Text>) { router.read("GET /plan", download) }
+pub fn add_routes(edit router: http.Router<Text>) {
+  router.read("GET /plan", download)
+  router.write("POST /edits", upload_edits)
+}
 
 data PlanView is Json { revision: Int, channels: List<Channel>, access_points: List<PointView> }
 
@@ -16,5 +21,26 @@ fn download(_: SignedIn<Text>, request: Request) -> PlanView {
     revision: state.plan.revision,
     channels: state.plan.channels,
     access_points: state.plan.points.all().to_list().map(((id, point)) => PointView(id, point)),
+  })
+}
+
+type EditBatch = List<Edit> where it.size <= 500
+data EditUpload is Json { base_revision: Int, edits: EditBatch }
+
+// `current` is the access point as it is after the whole upload.
+data EditResult is Json { outcome: EditOutcome, current: PointView? }
+data EditResults is Json { results: List<EditResult> }
+
+fn upload_edits(caller: SignedIn<Text>, request: Request, sent: EditUpload) -> Response {
+  database.write(request, caller, (state, tx) => {
+    outcomes = state.plan.merge_edits(sent.edits, sent.base_revision, accounts.author(tx))
+    var results = List<EditResult>()
+    for at, outcome in outcomes {
+      id = sent.edits[at].access_point
+      current = state.plan.points.get(id).map(point => PointView(id, point))
+      results.push(EditResult { outcome, current })
+    }
+
+    http.json_of(200, EditResults { results })
   })
 }

@@ -1,0 +1,61 @@
+// Merging an edit that was made offline into an access point that may have changed since.
+import json { Json }
+import ./access_point { AccessPoint, PointId, Radio, Stamp }
+import ./channels { Channel, ChannelNumber, Power, Width }
+
+// It has only the settings that the technician changed.
+pub data Edit {
+  access_point: PointId,
+  channel: ChannelNumber? = none,
+  width: Width? = none,
+  power: Power? = none,
+}
+
+pub Edit is Json
+
+pub type EditOutcome = applied | unchanged | conflict | not_in_table | unknown_access_point
+pub EditOutcome is Json
+
+// Applies all of the edit or none of it. `upload` is the stamp of the upload that it came in.
+pub fn merge(edit point: AccessPoint, change: Edit, upload: Stamp, rows: [Channel]) -> EditOutcome {
+  claim if result is not :applied { point == old point }
+  claim if result is :applied { point.radio.is_allowed_by(rows) }
+
+  // An edit that's reported as done has the settings that it named, and leaves the others alone.
+  claim if result is :applied | :unchanged {
+    point.radio.channel == (change.channel else (old point).radio.channel)
+      and point.radio.width == (change.width else (old point).radio.width)
+      and point.radio.power == (change.power else (old point).radio.power)
+  }
+
+  // A setting that was saved after the download, and before this upload, is never overwritten.
+  claim if upload.base_revision < (old point).tuning_stamp.revision < upload.revision {
+    point.radio.channel == (old point).radio.channel
+      and point.radio.width == (old point).radio.width
+  }
+
+  claim if upload.base_revision < (old point).power_stamp.revision < upload.revision {
+    point.radio.power == (old point).radio.power
+  }
+
+  wanted = Radio {
+    band: point.radio.band,
+    channel: change.channel else point.radio.channel,
+    width: change.width else point.radio.width,
+    power: change.power else point.radio.power,
+  }
+
+  if wanted == point.radio { return :unchanged }
+
+  changes_tuning = wanted.channel != point.radio.channel or wanted.width != point.radio.width
+  changes_power = wanted.power != point.radio.power
+  if changes_tuning and not upload.knew_of(point.tuning_stamp) { return :conflict }
+  if changes_power and not upload.knew_of(point.power_stamp) { return :conflict }
+  if not wanted.is_allowed_by(rows) { return :not_in_table }
+
+  point.radio = wanted
+  point.revision = upload.revision
+  if changes_tuning { point.tuning_stamp = upload }
+  if changes_power { point.power_stamp = upload }
+  :applied
+}
