@@ -4,8 +4,26 @@ import server/store
 import ./access_point { AccessPoint, Location, Radio, Stamp }
 import ./channels { Channels }
 import ./edits { Edit, EditOutcome }
+import ./measurements { Measurement, MeasurementOutcome }
 
 const max_points = 10_000
+const max_readings = 300_000
+const max_readings_per_point = 200
+
+// The ids of a listener and a source.
+pub type Pair = (Text, Text)
+
+// The newest measurement of a pair, and the revision that recorded it.
+pub data Reading { measurement: Measurement, revision: Int }
+
+pub data ReadingIndexes { point: store.Index<Text> }
+
+pub ReadingIndexes is store.Indexes<Pair, Reading> {
+  fn add_keys(edit self, pair: Pair, _reading: Reading) {
+    @point.add(pair.0)
+    @point.add(pair.1)
+  }
+}
 
 // `revision` goes up with every change to the plan. Each part of the plan records the revision in
 // which it last changed, which shows whether an offline edit or a repair knew of that change.
@@ -14,6 +32,7 @@ pub type Plan {
   pub readonly channels: Channels = [],
   pub readonly channels_revision: Int = 0,
   pub readonly points: store.Table<Text, AccessPoint> = store.Table(),
+  pub readonly readings: store.Table<Pair, Reading, store.InMemory, ReadingIndexes> = store.Table(),
 }
 
 pub Plan is store.Tables
@@ -90,6 +109,7 @@ pub fn Plan.set_pinned(edit self, id: Str, is_pinned: Bool) {
 
 pub fn Plan.remove_point(edit self, id: Str) {
   if not @points.has(id) { fail error.not_found() }
+  for pair in @pairs_with(id) { @readings.remove(pair) }
   @points.remove(id)
   _ = @next_revision()
 }
@@ -116,4 +136,47 @@ fn Plan.merge_edit(edit self, change: Edit, upload: Stamp) -> EditOutcome {
   outcome = edits.merge(edit point, change, upload, @channels)
   if outcome is :applied { @points.put(change.access_point, point) }
   outcome
+}
+
+// Returns the measured pairs in which `id` is the listener or the source.
+pub fn Plan.pairs_with(self, id: Str) -> List<Pair> {
+  @readings.all_with_key(it => it.point, id).keys()
+}
+
+pub fn Plan.record(
+  edit self,
+  listener: Str,
+  source: Str,
+  measurement: Measurement,
+  now: Moment,
+) -> MeasurementOutcome {
+  claim if result is :recorded {
+    @readings.row((listener, source))?.measurement == measurement
+  }
+
+  // No pair's measurement is lost, or replaced by an older one.
+  claim every pair: Pair {
+    if (old @readings).row(pair) is some(earlier) {
+      @readings.row(pair) is some(kept)
+        and kept.measurement.measured_at >= earlier.measurement.measured_at
+    }
+  }
+
+  if not @points.has(listener) or not @points.has(source) { return :unknown_access_point }
+  if listener == source { return :same_access_point }
+  if measurement.is_in_future(now) { return :in_future }
+
+  match @readings.get((listener, source)) {
+    some(kept) => if not measurement.replaces(kept.measurement) { return :superseded }
+    none => if not @has_room_at(listener) or not @has_room_at(source) { return :too_many }
+  }
+
+  revision = @next_revision()
+  @readings.put((listener, source), Reading { measurement, revision })
+  :recorded
+}
+
+fn Plan.has_room_at(self, id: Str) -> Bool {
+  @readings.size() < max_readings
+    and @readings.count_by(it => it.point, id) < max_readings_per_point
 }

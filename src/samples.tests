@@ -1,6 +1,7 @@
 // Sample data that the tests share.
 import ./access_point { Location, Radio }
 import ./channels { Channel, ChannelNumber, Channels }
+import ./measurements { Measurement, Signal }
 import ./plan { Plan }
 
 // At 2.4 GHz, 1, 6 and 11 are apart, and 3 overlaps 1 and 6. At 5 GHz, 38 covers 36 and 40.
@@ -27,4 +28,10 @@ pub fn plan_with(points: [(Str, ChannelNumber)]) -> Plan {
   made.set_channels(sample_channels)
   for (id, channel) in points { _ = made.add_point(id, room(id), radio_on(channel), "lead") }
   made
+}
+
+pub const noon = Moment.from_seconds(1_798_804_800)  // on 2027-01-01
+
+pub fn heard(signal: Signal) -> Measurement {
+  Measurement { signal, source_power: 15, measured_at: noon }
 }

@@ -4,7 +4,7 @@ import server/scenarios { Reply, TestClient, anonymous, as_user }
 import ./channels { Channel }
 import ./edits { Edit }
 import ./main
-import ./samples { room, sample_channels }
+import ./samples { noon, room, sample_channels }
 
 pub fn with_server(scene: fn()) {
   scenarios.run(main.main, settings: ["LEAD_NAME=lead", "LEAD_PASSWORD=lead password"], scene)
@@ -57,4 +57,21 @@ pub fn retune(client: TestClient, base_revision: Int, id: Str, channel: Int) -> 
     "/edits",
     json.object().put("base_revision", base_revision).put("edits", changes).finish(),
   )
+}
+
+pub fn measure(
+  client: TestClient,
+  listener: Str,
+  source: Str,
+  signal: Int,
+  at: Moment = noon,
+) -> Reply {
+  one = json.object()
+    .put("listener", listener)
+    .put("source", source)
+    .put("signal", signal)
+    .put("source_power", 15)
+    .put("measured_at", at)
+
+  client.post("/measurements", `{"measurements":[` + one.finish() + "]}")
 }

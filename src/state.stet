@@ -19,6 +19,7 @@ pub State is saved_state.Stored {
     )
 
     tx.guard_rule("no unseen edit is overwritten", keeps_unseen_edits(before.plan, after.plan))
+    tx.guard_rule("measurements never get older", keeps_newest(before.plan, after.plan))
   }
 }
 
@@ -41,5 +42,12 @@ fn keeps_unseen_edits(before: Plan, after: Plan) -> Bool {
     same_power = now.radio.power == was.radio.power
     (same_tuning or now.tuning_stamp.base_revision >= was.tuning_stamp.revision)
       and (same_power or now.power_stamp.base_revision >= was.power_stamp.revision)
+  })
+}
+
+fn keeps_newest(before: Plan, after: Plan) -> Bool {
+  after.readings.all_changes(before.readings, (_, old_row, new_row) => {
+    (some(was), some(now)) = (old_row, new_row) else return true
+    now.measurement.measured_at >= was.measurement.measured_at
   })
 }

@@ -2,8 +2,10 @@
 import json { Json }
 import server/http { Request, Response, SignedIn }
 import server/verbs { Verbs }
-import ../channels { Channel }
+import ../access_point { PointId }
+import ../channels { Channel, Power }
 import ../edits { Edit, EditOutcome }
+import ../measurements { Measurement, MeasurementOutcome, Signal }
 import ../state { database }
 import ./accounts
 import ./views { PointView }
@@ -11,6 +13,7 @@ import ./views { PointView }
 pub fn add_routes(edit router: http.Router<Text>) {
   router.read("GET /plan", download)
   router.write("POST /edits", upload_edits)
+  router.write("POST /measurements", upload_measurements)
 }
 
 data PlanView is Json { revision: Int, channels: List<Channel>, access_points: List<PointView> }
@@ -42,5 +45,32 @@ fn upload_edits(caller: SignedIn<Text>, request: Request, sent: EditUpload) -> R
     }
 
     http.json_of(200, EditResults { results })
+  })
+}
+
+data SentMeasurement is Json {
+  listener: PointId,
+  source: PointId,
+  signal: Signal,
+  source_power: Power,
+  measured_at: Moment,
+}
+
+type MeasurementBatch = List<SentMeasurement> where it.size <= 5_000
+data MeasurementUpload is Json { measurements: MeasurementBatch }
+data MeasurementResults is Json { outcomes: List<MeasurementOutcome> }
+
+fn upload_measurements(
+  caller: SignedIn<Text>,
+  request: Request,
+  sent: MeasurementUpload,
+) -> Response {
+  database.write(request, caller, (state, tx) => {
+    outcomes = sent.measurements.map(one => {
+      SentMeasurement { listener, source, signal, source_power, measured_at } = one
+      state.plan.record(listener, source, Measurement { signal, source_power, measured_at }, tx.now)
+    })
+
+    http.json_of(200, MeasurementResults { outcomes })
   })
 }

@@ -1,6 +1,7 @@
 import tasks
 import server/scenarios
-import ../scenes { hire, refusal, retune, revision_seen, set_up, with_server }
+import ../samples { noon }
+import ../scenes { hire, measure, refusal, retune, revision_seen, set_up, with_server }
 
 with scenarios
 
@@ -38,5 +39,19 @@ test "of several edits to one channel at the same time, exactly one is applied" 
     for i, outcome in outcomes {
       expect outcome == if wanted[i] == saved { "applied" } else { "conflict" }
     }
+  })
+}
+
+test "an upload says what became of each measurement" {
+  with_server(() => {
+    ann = hire(set_up([("a", 1), ("b", 1)]), "ann")
+    expect measure(ann, "a", "b", -60).text_at("outcomes.0") == "recorded"
+    expect measure(ann, "a", "b", -50, noon - 1ms).text_at("outcomes.0") == "superseded"
+    expect measure(ann, "a", "b", -70, noon + 1ms).text_at("outcomes.0") == "recorded"
+    expect measure(ann, "a", "b", -60, noon + 9_000h).text_at("outcomes.0") == "in_future"
+    expect measure(ann, "a", "a", -60).text_at("outcomes.0") == "same_access_point"
+    expect measure(ann, "a", "z", -60).text_at("outcomes.0") == "unknown_access_point"
+    expect measure(ann, "z", "a", -60).text_at("outcomes.0") == "unknown_access_point"
+    expect measure(ann, "a", "b", 60).status() == 400
   })
 }
