@@ -34,3 +34,8 @@ pub fn find(channels: [Channel], band: Band, number: Int, width: Int) -> Channel
 pub fn has_duplicates(channels: [Channel]) -> Bool {
   Set.of(channels.map(row => (row.band, row.number, row.width))).size != channels.size
 }
+
+// Returns how many MHz the two channels share.
+pub fn overlap(a: Channel, b: Channel) -> Int {
+  max(min(a.low_mhz + a.width, b.low_mhz + b.width) - max(a.low_mhz, b.low_mhz), 0)
+}

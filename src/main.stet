@@ -10,6 +10,7 @@ import server/http
 import server/members
 import server/saved_state
 import ./routes/accounts
+import ./routes/interference
 import ./routes/setup
 import ./routes/sync
 import ./state { database }
@@ -18,6 +19,7 @@ fn add_routes(edit router: http.Router<Text>) {
   accounts.add_routes(edit router)
   setup.add_routes(edit router)
   sync.add_routes(edit router)
+  interference.add_routes(edit router)
   router.health("/healthz", () => true)
 }
 
