@@ -30,6 +30,10 @@ pub fn Stamp.knew_of(self, other: Stamp) -> Bool {
   other.revision <= @base_revision or other.revision == @revision
 }
 
+pub fn Stamp.is_apart_from(self, other: Stamp) -> Bool {
+  not @knew_of(other) and not other.knew_of(self)
+}
+
 // A channel only means something at a width, so those two are one setting, called the tuning.
 // `revision` is the last one in which anything here changed, including the pin.
 pub data AccessPoint {

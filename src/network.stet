@@ -27,6 +27,17 @@ pub fn Network.of(district: Plan) -> Network {
   network
 }
 
+// Returns just the links of the given access points.
+pub fn Network.around(district: Plan, ids: [Text]) -> Network {
+  var network = Network {}
+  pairs = Set.of(ids.flat_map(id => district.pairs_with(id))).keys()
+  for (pair, reading) in district.readings.get_all(pairs) {
+    network.add(district, pair, reading.measurement)
+  }
+
+  network
+}
+
 fn Network.add(edit self, district: Plan, pair: Pair, measurement: Measurement) {
   listener = @find(pair.0) else @add_node(district, pair.0)
   source = @find(pair.1) else @add_node(district, pair.1)

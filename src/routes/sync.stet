@@ -4,8 +4,10 @@ import server/http { Request, Response, SignedIn }
 import server/verbs { Verbs }
 import ../access_point { PointId }
 import ../channels { Channel, Power }
+import ../clashes
 import ../edits { Edit, EditOutcome }
 import ../measurements { Measurement, MeasurementOutcome, Signal }
+import ../network { Network }
 import ../state { database }
 import ./accounts
 import ./views { PointView }
@@ -30,18 +32,22 @@ fn download(_: SignedIn<Text>, request: Request) -> PlanView {
 type EditBatch = List<Edit> where it.size <= 500
 data EditUpload is Json { base_revision: Int, edits: EditBatch }
 
-// `current` is the access point as it is after the whole upload.
-data EditResult is Json { outcome: EditOutcome, current: PointView? }
+// `current` is the access point as it is after the whole upload, and `clashes_with` has the ids of
+// those that it then clashes with.
+data EditResult is Json { outcome: EditOutcome, current: PointView?, clashes_with: List<Text> }
 data EditResults is Json { results: List<EditResult> }
 
 fn upload_edits(caller: SignedIn<Text>, request: Request, sent: EditUpload) -> Response {
   database.write(request, caller, (state, tx) => {
     outcomes = state.plan.merge_edits(sent.edits, sent.base_revision, accounts.author(tx))
+    graph = Network.around(state.plan, sent.edits.map(change => change.access_point))
+    clashing = clashes.by_access_point(graph)
+
     var results = List<EditResult>()
     for at, outcome in outcomes {
       id = sent.edits[at].access_point
       current = state.plan.points.get(id).map(point => PointView(id, point))
-      results.push(EditResult { outcome, current })
+      results.push(EditResult { outcome, current, clashes_with: clashing.get(id) else [] })
     }
 
     http.json_of(200, EditResults { results })

@@ -55,3 +55,13 @@ test "an upload says what became of each measurement" {
     expect measure(ann, "a", "b", 60).status() == 400
   })
 }
+
+test "an upload names the access points that its edits clash with" {
+  with_server(() => {
+    lead = set_up([("a", 1), ("b", 11)])
+    _ = measure(lead, "a", "b", -60)
+    base = revision_seen(lead)
+    expect retune(hire(lead, "ann"), base, "a", 6).json_at("results.0.clashes_with") == "[]"
+    expect retune(hire(lead, "bo"), base, "b", 6).json_at("results.0.clashes_with") == `["a"]`
+  })
+}

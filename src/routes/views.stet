@@ -3,6 +3,8 @@ import json { Json }
 import ../access_point { AccessPoint, Location, Stamp }
 import ../channels { Band }
 
+pub type PageSize = Int where 1 <= it <= 200
+
 pub data PointView {
   id: Text,
   location: Location,
