@@ -13,23 +13,39 @@ pub data Node { id: Text, point: AccessPoint, channel: Channel }
 type Strength = Int where 0 <= it <= 145
 
 // A link of no strength is kept, because a change of its source's power would matter.
-pub data Link { listener: Size, source: Size, strength: Strength }
+pub data Link { listener: Size, source: Size, strength: Strength } where listener != source
 
-pub type Network {
-  pub readonly nodes: List<Node> = [],
-  pub readonly links: List<Link> = [],
-  positions: Map<Text, Size> = Map(),
+pub fn Link.other_end(self, node: Size) -> Size {
+  if @listener == node { @source } else { @listener }
 }
 
+spec fn Link.touches(self, node: Int) -> Bool { @listener == node or @source == node }
+
+// A change of channel that's being considered.
+pub data Move { node: Size, to: Channel }
+
+pub type Network {
+  pub readonly channels: List<Channel>,
+  pub readonly nodes: List<Node> = [],
+  pub readonly links: List<Link> = [],
+  pub readonly links_at: List<List<Link>> = [],  // for each node
+  positions: Map<Text, Size> = Map(),
+}
+  claim @links_at.size == @nodes.size
+  claim every link in @links {
+    link.listener < @links_at.size and link.source < @links_at.size
+  }
+  claim every node, found in @links_at { found == @links.filter(link => link.touches(node)) }
+
 pub fn Network.of(district: Plan) -> Network {
-  var network = Network {}
+  var network = Network { channels: district.channels }
   for row in district.readings.all() { network.add(district, row.key(), row.value().measurement) }
   network
 }
 
 // Returns just the links of the given access points.
 pub fn Network.around(district: Plan, ids: [Text]) -> Network {
-  var network = Network {}
+  var network = Network { channels: district.channels }
   pairs = Set.of(ids.flat_map(id => district.pairs_with(id))).keys()
   for (pair, reading) in district.readings.get_all(pairs) {
     network.add(district, pair, reading.measurement)
@@ -42,7 +58,10 @@ fn Network.add(edit self, district: Plan, pair: Pair, measurement: Measurement) 
   listener = @find(pair.0) else @add_node(district, pair.0)
   source = @find(pair.1) else @add_node(district, pair.1)
   strength = strength_at(@nodes[source].point.radio.power, measurement)
-  @links.push(Link { listener, source, strength })
+  link = Link { listener, source, strength }
+  @links.push(link)
+  @links_at[listener].push(link)
+  @links_at[source].push(link)
 }
 
 fn Network.add_node(edit self, district: Plan, id: Str) -> Size {
@@ -53,6 +72,7 @@ fn Network.add_node(edit self, district: Plan, id: Str) -> Size {
 
   position = @nodes.size
   @nodes.push(Node { id, point, channel })
+  @links_at.push([])
   @positions[id] = position
   position
 }
@@ -65,8 +85,71 @@ fn strength_at(power: Power, measurement: Measurement) -> Strength {
   max(measurement.signal + power - measurement.source_power - noise_floor, 0)
 }
 
-pub fn Network.cost(self, link: Link) -> Int {
-  link.strength * channels.overlap(@nodes[link.listener].channel, @nodes[link.source].channel)
+fn Network.channel_after(self, node: Size, moves: [Move]) -> Channel {
+  moves.first_where(move => move.node == node)?.to else @nodes[node].channel
 }
 
-pub fn Network.score(self) -> Int { @links.sum(link => @cost(link)) }
+// What the link would add to the score after `moves`.
+pub fn Network.cost(self, link: Link, moves: [Move] = []) -> Int {
+  claim result == @exact_cost(link, moves)
+
+  link.strength
+    * channels.overlap(@channel_after(link.listener, moves), @channel_after(link.source, moves))
+}
+
+spec fn Network.channel_of(self, node: Int, moves: [Move]) -> Channel? {
+  moves.first_where(move => move.node == node)?.to else @nodes.get(node)?.channel
+}
+
+spec fn Network.exact_cost(self, link: Link, moves: [Move]) -> Int {
+  a = @channel_of(link.listener, moves) else return 0
+  b = @channel_of(link.source, moves) else return 0
+  link.strength * channels.overlap(a, b)
+}
+
+pub spec fn Network.total(self, links: [Link], moves: [Move]) -> Int {
+  links.sum(link => @exact_cost(link, moves))
+}
+
+pub spec fn Network.score_after(self, moves: [Move]) -> Int { @total(@links, moves) }
+
+pub fn Network.score(self) -> Int {
+  claim result == @score_after([])
+
+  @links.sum(link => @cost(link))
+}
+
+// The part of the score after `moves` that depends on this node's channel.
+pub fn Network.cost_at(self, node: Size, moves: [Move]) -> Int {
+  claim result == @total(@links_at[node], moves)
+
+  @links_at[node].sum(link => @cost(link, moves))
+}
+
+// A move changes the whole score by just as much as it changes the cost at its own node.
+pub proof fn a_move_is_local(graph: Network, moves: [Move], move: Move) {
+  require move.node < graph.nodes.size
+
+  spec longer = moves + [move]
+  claim graph.score_after(longer) - graph.score_after(moves)
+    == graph.total(graph.links_at[move.node], longer)
+      - graph.total(graph.links_at[move.node], moves)
+
+  only_touching_links_change(graph, graph.links, moves, move)
+}
+
+proof fn only_touching_links_change(graph: Network, links: [Link], moves: [Move], move: Move) {
+  require every link in links {
+    link.listener < graph.nodes.size and link.source < graph.nodes.size
+  }
+
+  spec longer = moves + [move]
+  spec touching = links.filter(link => link.touches(move.node))
+  claim graph.total(links, longer) - graph.total(links, moves)
+    == graph.total(touching, longer) - graph.total(touching, moves)
+
+  if links.last() is some(last) {
+    only_touching_links_change(graph, links[..links.size - 1], moves, move)
+    prove last.touches(move.node) or graph.exact_cost(last, longer) == graph.exact_cost(last, moves)
+  }
+}

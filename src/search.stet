@@ -1,0 +1,107 @@
+// The bounded search for a chain of channel changes that lowers the score.
+//
+// A chain moves one access point to another channel, then a neighbor that it now interferes with,
+// and so on. A step may make things worse, as long as the whole chain makes them better.
+import ./channels { Channel }
+import ./network { Move, Network, Node }
+
+const max_moves = 3
+const chains_extended = 16  // of each length
+const neighbors_tried = 4   // at the end of each chain
+
+// `gain` is how much the moves lower the score.
+pub data Chain { moves: List<Move> = [], gain: Int = 0 }
+
+spec fn Chain.is_sound(self, graph: Network) -> Bool {
+  graph.score_after(@moves) == graph.score_after([]) - @gain and every move in @moves {
+    move.node < graph.nodes.size and not graph.nodes[move.node].point.is_pinned
+  }
+}
+
+// Returns the best chain found that begins at `start`, and of equals the shortest.
+pub fn best_chain(graph: Network, start: Size) -> Chain? {
+  claim if result is some(chain) {
+    every move in chain.moves { not graph.nodes[move.node].point.is_pinned }
+  }
+
+  claim if result is some(chain) { graph.score_after(chain.moves) < graph.score_after([]) }
+  claim if result is some(chain) {
+    graph.score_after(chain.moves) == graph.score_after([]) - chain.gain
+  }
+
+  claim if result is some(chain) { 1 <= chain.moves.size <= 3 }
+
+  var best = Chain {}, chains = extensions(graph, Chain {}, start)
+  for length in 1..=max_moves {
+    invariant best.is_sound(graph) and best.moves.size <= max_moves
+    invariant every chain in chains { chain.is_sound(graph) and chain.moves.size <= length }
+
+    chains.sort_by(chain => -chain.gain)
+    chains.truncate(chains_extended)
+    if chains.first() is some(top) and top.gain > best.gain { best = top }
+    if length < max_moves { chains = longer_chains(graph, chains) }
+  }
+
+  if best.gain > 0 { best } else { none }
+}
+
+fn longer_chains(graph: Network, chains: [Chain]) -> List<Chain> {
+  proved require every chain in chains { chain.is_sound(graph) }
+  claim every found in result {
+    found.is_sound(graph) and any chain in chains { found.moves.size == chain.moves.size + 1 }
+  }
+
+  var longer = List<Chain>()
+  for chain in chains {
+    for node in disturbed_neighbors(graph, chain) { longer.append(extensions(graph, chain, node)) }
+  }
+
+  longer
+}
+
+// Returns `chain` with one more move, for each channel that `node` can take.
+fn extensions(graph: Network, chain: Chain, node: Size) -> List<Chain> {
+  proved require chain.is_sound(graph)
+  claim every found in result {
+    found.is_sound(graph) and found.moves.size == chain.moves.size + 1
+  }
+
+  if not chain.may_move(graph, node) { return [] }
+
+  var longer = List<Chain>()
+  cost_before = graph.cost_at(node, chain.moves)
+  for to in graph.channels {
+    if not can_take(graph.nodes[node], to) { continue }
+    moves = chain.moves + [Move { node, to }]
+    proof network.a_move_is_local(graph, chain.moves, Move { node, to })
+    longer.push(Chain { moves, gain: chain.gain + cost_before - graph.cost_at(node, moves) })
+  }
+
+  longer
+}
+
+fn Chain.may_move(self, graph: Network, node: Size) -> Bool {
+  not graph.nodes[node].point.is_pinned and @moves.all(move => move.node != node)
+}
+
+// A repair changes only the channel, since a narrower or quieter radio would serve its room worse.
+fn can_take(node: Node, to: Channel) -> Bool {
+  radio = node.point.radio
+  to.band == radio.band
+    and to.width == radio.width
+    and to.number != radio.channel
+    and radio.power <= to.max_power
+}
+
+// Returns the movable neighbors that interfere most with the last access point moved.
+fn disturbed_neighbors(graph: Network, chain: Chain) -> List<Size> {
+  last = chain.moves.last() else return []
+  var costs = Map<Size, Int>()
+  for link in graph.links_at[last.node] {
+    (neighbor, cost) = (link.other_end(last.node), graph.cost(link, chain.moves))
+    if cost > 0 and chain.may_move(graph, neighbor) { costs.get_or_insert(neighbor, 0) += cost }
+  }
+
+  worst = costs.entry_list().sorted_by(entry => -entry.value)
+  worst.first_items(neighbors_tried).map(entry => entry.key)
+}
