@@ -25,6 +25,7 @@ spec fn Link.touches(self, node: Int) -> Bool { @listener == node or @source == 
 pub data Move { node: Size, to: Channel }
 
 pub type Network {
+  pub readonly revision: Int,
   pub readonly channels: List<Channel>,
   pub readonly nodes: List<Node> = [],
   pub readonly links: List<Link> = [],
@@ -38,14 +39,14 @@ pub type Network {
   claim every node, found in @links_at { found == @links.filter(link => link.touches(node)) }
 
 pub fn Network.of(district: Plan) -> Network {
-  var network = Network { channels: district.channels }
+  var network = Network { revision: district.revision, channels: district.channels }
   for row in district.readings.all() { network.add(district, row.key(), row.value().measurement) }
   network
 }
 
 // Returns just the links of the given access points.
 pub fn Network.around(district: Plan, ids: [Text]) -> Network {
-  var network = Network { channels: district.channels }
+  var network = Network { revision: district.revision, channels: district.channels }
   pairs = Set.of(ids.flat_map(id => district.pairs_with(id))).keys()
   for (pair, reading) in district.readings.get_all(pairs) {
     network.add(district, pair, reading.measurement)

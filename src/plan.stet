@@ -143,6 +143,10 @@ pub fn Plan.pairs_with(self, id: Str) -> List<Pair> {
   @readings.all_with_key(it => it.point, id).keys()
 }
 
+pub fn Plan.was_measured_after(self, id: Str, revision: Int) -> Bool {
+  @readings.all_with_key(it => it.point, id).values().any(reading => reading.revision > revision)
+}
+
 pub fn Plan.record(
   edit self,
   listener: Str,

@@ -1,0 +1,81 @@
+// A repair, which may only be applied while everything that it was calculated from is unchanged.
+import error
+import json { Json }
+import ./access_point { PointId }
+import ./channels { ChannelNumber }
+import ./edits { Edit }
+import ./network { Network }
+import ./plan { Pair, Plan }
+import ./search { Chain }
+
+pub data Step { access_point: PointId, from_channel: ChannelNumber, to_channel: ChannelNumber }
+pub Step is Json
+
+// It was calculated from the plan at `revision`, and lowers the score by `gain`. `relied_on` has
+// the access points that it moves, and all that hear one of those or are heard by one.
+pub data Repair { steps: List<Step>, gain: Int, revision: Int, relied_on: List<Text> }
+  where gain > 0
+
+pub fn Repair.of(graph: Network, chain: Chain) -> Repair {
+  var steps = List<Step>(), relied_on = Set<Text>()
+  for move in chain.moves {
+    node = graph.nodes[move.node]
+    steps.push(Step {
+      access_point: node.id,
+      from_channel: node.channel.number,
+      to_channel: move.to.number,
+    })
+
+    relied_on.add(node.id)
+    for link in graph.links_at[move.node] {
+      relied_on.add(graph.nodes[link.other_end(move.node)].id)
+    }
+  }
+
+  Repair { steps, gain: chain.gain, revision: graph.revision, relied_on: relied_on.keys().sorted() }
+}
+
+// Looks for a repair that begins by moving `id`.
+pub fn find(district: Plan, id: Str) -> Repair? {
+  graph = Network.of(district)
+  Repair.of(graph, try search.best_chain(graph, try graph.find(id)))
+}
+
+pub fn Repair.moved(self) -> List<Text> { @steps.map(step => step.access_point) }
+
+// A new measurement counts as a change, since it can bring in a neighbor that nobody knew of.
+pub fn Repair.is_current(self, district: Plan) -> Bool {
+  district.channels_revision <= @revision
+    and @relied_on.all(id => district.points.get(id) is some(point) and point.revision <= @revision)
+    and not @steps.any(step => district.was_measured_after(step.access_point, @revision))
+}
+
+spec fn Repair.nothing_changed_in(self, district: Plan) -> Bool {
+  district.channels_revision <= @revision
+    and every id in @relied_on {
+      district.points.row(id) is some(point) and point.revision <= @revision
+    }
+    and every step in @steps {
+      every pair: Pair {
+        if district.readings.row(pair) is some(reading) and reading.revision > @revision {
+          pair.0 != step.access_point and pair.1 != step.access_point
+        }
+      }
+    }
+}
+
+pub fn stale_error() -> error.Error {
+  error.conflict("something that this repair relied on has changed", code: "stale_repair")
+}
+
+pub fn Repair.apply(self, edit district: Plan, author: Str) {
+  claim if not @nothing_changed_in(old district) { fails and identical(district, old district) }
+
+  if not @is_current(district) { fail stale_error() }
+
+  changes = @steps.map(step => Edit { access_point: step.access_point, channel: step.to_channel })
+  outcomes = district.merge_edits(changes, @revision, author)
+  if outcomes.any(outcome => outcome is not :applied) {
+    panic("a current repair's steps all apply")
+  }
+}
