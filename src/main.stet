@@ -11,15 +11,17 @@ import server/members
 import server/saved_state
 import ./routes/accounts
 import ./routes/interference
+import ./routes/repairs
 import ./routes/setup
 import ./routes/sync
-import ./state { database }
+import ./state { database, lead_role }
 
 fn add_routes(edit router: http.Router<Text>) {
   accounts.add_routes(edit router)
   setup.add_routes(edit router)
   sync.add_routes(edit router)
   interference.add_routes(edit router)
+  repairs.add_routes(edit router)
   router.health("/healthz", () => true)
 }
 
@@ -32,12 +34,12 @@ fn main() {
   system.private_file_modes()  // so that this machine's other users can't read what it saves
   host = settings.host("HOST") else "127.0.0.1"
   port = settings.port("PORT") else 8080
-  http_config = http.Config { staff_role: accounts.lead_role, logged_params: ["id"] }
+  http_config = http.Config { staff_role: lead_role, logged_params: ["id"] }
 
   // Check the settings first, since opening the data may upgrade it, and that can't be undone.
   http_config.validate(host)
   with saved_state.Store = database.open() {
-    members.add_admin_from_env("LEAD_NAME", "LEAD_PASSWORD", database, accounts.lead_role)
+    members.add_admin_from_env("LEAD_NAME", "LEAD_PASSWORD", database, lead_role)
     cores.each(config.core_count(port), _ => {
       http.serve(
         host,

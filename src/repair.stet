@@ -14,7 +14,7 @@ pub Step is Json
 // It was calculated from the plan at `revision`, and lowers the score by `gain`. `relied_on` has
 // the access points that it moves, and all that hear one of those or are heard by one.
 pub data Repair { steps: List<Step>, gain: Int, revision: Int, relied_on: List<Text> }
-  where gain > 0
+  where gain > 0, steps.size > 0
 
 pub fn Repair.of(graph: Network, chain: Chain) -> Repair {
   var steps = List<Step>(), relied_on = Set<Text>()
@@ -40,6 +40,8 @@ pub fn find(district: Plan, id: Str) -> Repair? {
   graph = Network.of(district)
   Repair.of(graph, try search.best_chain(graph, try graph.find(id)))
 }
+
+pub fn Repair.start(self) -> Str { @steps[0].access_point }
 
 pub fn Repair.moved(self) -> List<Text> { @steps.map(step => step.access_point) }
 

@@ -75,3 +75,9 @@ pub fn measure(
 
   client.post("/measurements", `{"measurements":[` + one.finish() + "]}")
 }
+
+pub fn score(client: TestClient) -> Int { client.get("/interference").int_at("score") }
+
+pub fn seek_repair(client: TestClient, id: Str) -> Reply {
+  client.post("/repairs", json.object().put("access_point", id).finish())
+}

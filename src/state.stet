@@ -1,9 +1,19 @@
 // The stored data, and the rules that every change to it has to pass.
 import server/saved_state { Tx }
 import server/store
+import ./network { Network }
+import ./offers { Offer, OfferIndexes }
 import ./plan { Plan }
+import ./repair { Repair }
 
-pub type State { pub plan: Plan = Plan() }
+// Technicians have role 0.
+pub const lead_role = 1
+
+pub type State {
+  pub plan: Plan = Plan(),
+  pub offers: store.Table<Text, Offer, store.InMemory, OfferIndexes> = store.Table(),
+}
+
 pub State is store.Tables
 
 pub const database = saved_state.Database<State>.new()
@@ -20,6 +30,21 @@ pub State is saved_state.Stored {
 
     tx.guard_rule("no unseen edit is overwritten", keeps_unseen_edits(before.plan, after.plan))
     tx.guard_rule("measurements never get older", keeps_newest(before.plan, after.plan))
+
+    by_lead = all_accepted(before, after, _ => tx.role >= lead_role)
+    tx.guard_rule("only the lead accepts a repair", by_lead)
+
+    current = all_accepted(before, after, accepted => accepted.is_current(before.plan))
+    tx.guard_rule("a stale repair is refused", current)
+
+    unpinned = all_accepted(before, after, _ => {
+      after.plan.points.all_old_rows(before.plan.points, point => not point.is_pinned)
+    })
+
+    tx.guard_rule("a repair changes nothing that's pinned", unpinned)
+
+    gains = all_accepted(before, after, accepted => has_its_gain(accepted, before.plan, after.plan))
+    tx.guard_rule("a repair lowers the score by its gain", gains)
   }
 }
 
@@ -50,4 +75,17 @@ fn keeps_newest(before: Plan, after: Plan) -> Bool {
     (some(was), some(now)) = (old_row, new_row) else return true
     now.measurement.measured_at >= was.measurement.measured_at
   })
+}
+
+// Whether `rule` holds for each repair that the change accepts.
+fn all_accepted(before: State, after: State, rule: fn(Repair) -> Bool) -> Bool {
+  after.offers.all_changes(before.offers, (_, _, new_row) => {
+    offer = new_row else return true
+    offer.status is not :accepted or rule(offer.repair)
+  })
+}
+
+fn has_its_gain(accepted: Repair, before: Plan, after: Plan) -> Bool {
+  moved = accepted.moved()
+  Network.around(before, moved).score() - Network.around(after, moved).score() == accepted.gain
 }

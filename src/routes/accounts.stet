@@ -5,9 +5,7 @@ import server/http { Anyone, NoLimit, Request, Response, SignedIn, Staff }
 import server/members { Member }
 import server/saved_state { Tx }
 import server/verbs { Verbs }
-import ../state { database }
-
-pub const lead_role = 1
+import ../state { database, lead_role }
 
 // The name of whoever is making this change.
 pub fn author(tx: Tx) -> Text {

@@ -1,0 +1,61 @@
+// The repairs that have been offered to the network lead, and what became of each.
+import error
+import json { Json }
+import server/saved_state { Tx }
+import server/store
+import ./plan { Plan }
+import ./repair { Repair }
+import ./state { State }
+
+pub type Status = open | accepted | dismissed | stale
+pub Status is Json
+
+pub data Offer { repair: Repair, status: Status, updated_at: Moment }
+
+pub data OfferIndexes { status: store.Index<Text>, open_from: store.Index<Text> }
+
+pub OfferIndexes is store.Indexes<Text, Offer> {
+  fn add_keys(edit self, _id: Text, offer: Offer) {
+    @status.add(offer.status.name)
+    if offer.status is :open { @open_from.add(offer.repair.start()) }
+  }
+}
+
+// An offer is stale from the moment that the plan changes under it, whatever its row says.
+pub fn Offer.status_in(self, district: Plan) -> Status {
+  if @status is :open and not @repair.is_current(district) { :stale } else { @status }
+}
+
+// Returns the offer's id, which is an earlier one's if that's open and has the same steps. Returns
+// none if the repair has gone stale since the search began.
+pub fn make(edit state: State, edit tx: Tx, found: Repair) -> Text? {
+  if not found.is_current(state.plan) { return none }
+  for row in state.offers.all_with_key(it => it.open_from, found.start()) {
+    earlier = row.value().repair
+    if earlier.steps == found.steps and earlier.is_current(state.plan) { return row.key() }
+  }
+
+  id = tx.new_id()
+  state.offers.insert(id, Offer { repair: found, status: :open, updated_at: tx.now })
+  id
+}
+
+fn undecided(state: State, id: Str) -> Offer {
+  offer = error.found(state.offers.get(id))
+  if offer.status is :accepted | :dismissed {
+    fail error.conflict("this repair has already been {offer.status}", code: "already_decided")
+  }
+
+  offer
+}
+
+pub fn accept(edit state: State, id: Str, author: Str, now: Moment) {
+  offer = undecided(state, id)
+  offer.repair.apply(edit state.plan, author)
+  state.offers.put(id, Offer { ..offer, status: :accepted, updated_at: now })
+}
+
+pub fn dismiss(edit state: State, id: Str, now: Moment) {
+  offer = undecided(state, id)
+  state.offers.put(id, Offer { ..offer, status: :dismissed, updated_at: now })
+}

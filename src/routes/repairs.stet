@@ -1,0 +1,93 @@
+// The routes by which the network lead asks for repairs, and decides on them.
+import error
+import json { Json }
+import server/http { Request, Response, Staff }
+import server/verbs { Verbs }
+import ../access_point { PointId }
+import ../offers { Offer, Status }
+import ../plan { Plan }
+import ../repair { Step }
+import ../state { State, database }
+import ./accounts
+import ./views { PageSize }
+
+pub fn add_routes(edit router: http.Router<Text>) {
+  router.read("GET /repairs", list)
+  router.read("GET /repairs/:id", show)
+  router.write("POST /repairs", seek)
+  router.write("POST /repairs/:id/accept", accept)
+  router.write("POST /repairs/:id/dismiss", dismiss)
+}
+
+data OfferView is Json {
+  id: Text,
+  status: Status,
+  changes: List<Step>,
+  lowers_score_by: Int,
+  calculated_at_revision: Int,
+  relied_on: List<Text>,
+  updated_at: Moment,
+}
+
+fn OfferView.new(id: Str, offer: Offer, district: Plan) -> OfferView {
+  OfferView {
+    id,
+    status: offer.status_in(district),
+    changes: offer.repair.steps,
+    lowers_score_by: offer.repair.gain,
+    calculated_at_revision: offer.repair.revision,
+    relied_on: offer.repair.relied_on,
+    updated_at: offer.updated_at,
+  }
+}
+
+fn view(state: State, id: Str) -> OfferView {
+  OfferView(id, error.found(state.offers.get(id)), state.plan)
+}
+
+fn show(_: Staff<Text>, request: Request, id: Str) -> OfferView {
+  database.read(request, state => view(state, id))
+}
+
+data Wanted is http.Query { status: Status = :open, from: Text = "", limit: PageSize = 50 }
+data OfferPage is Json { repairs: List<OfferView>, next: Text? }
+
+fn list(_: Staff<Text>, request: Request, wanted: Wanted) -> OfferPage {
+  database.read(request, state => {
+    rows = state.offers.all_with_key(it => it.status, wanted.status.name)
+    page = rows.page(wanted.from, wanted.limit, (id, offer) => {
+      shown = OfferView(id, offer, state.plan)
+      if shown.status == wanted.status { some(shown) } else { none }
+    })
+
+    OfferPage { repairs: page.items, next: page.next }
+  })
+}
+
+data Start is Json { access_point: PointId }
+
+// The search comes before the change, so that it doesn't hold up other writers. Its refusals come
+// inside, so that a repeat of an idempotency key gets its first response.
+fn seek(lead: Staff<Text>, request: Request, sent: Start) -> Response {
+  best = database.read(request, state => repair.find(state.plan, sent.access_point))
+  database.write(request, lead, (state, tx) => {
+    if not state.plan.points.has(sent.access_point) { fail error.not_found() }
+    found = best else fail error.conflict("no repair was found from there", code: "no_repair")
+    id = offers.make(edit state, edit tx, found) else fail repair.stale_error()
+    http.json_of(200, view(state, id))
+  })
+}
+
+fn accept(lead: Staff<Text>, request: Request, id: Str) -> Response {
+  database.write(request, lead, (state, tx) => {
+    offers.accept(edit state, id, accounts.author(tx), tx.now)
+    http.json_of(200, view(state, id))
+  })
+}
+
+fn dismiss(lead: Staff<Text>, request: Request, id: Str) -> Response {
+  database.write(request, lead, (state, tx) => {
+    offers.dismiss(edit state, id, tx.now)
+    http.json_of(200, view(state, id))
+  })
+}
