@@ -12,18 +12,29 @@ pub Status is Json
 
 pub data Offer { repair: Repair, status: Status, updated_at: Moment }
 
-pub data OfferIndexes { status: store.Index<Text>, open_from: store.Index<Text> }
+const stale_offer_lifetime = 24h * 7
+
+pub data OfferIndexes {
+  status: store.Index<Text>,
+  open_from: store.Index<Text>,
+  forgotten: store.Due,
+}
 
 pub OfferIndexes is store.Indexes<Text, Offer> {
   fn add_keys(edit self, _id: Text, offer: Offer) {
     @status.add(offer.status.name)
     if offer.status is :open { @open_from.add(offer.repair.start()) }
+    if offer.status is :stale { @forgotten.add(offer.updated_at + stale_offer_lifetime) }
   }
 }
 
 // An offer is stale from the moment that the plan changes under it, whatever its row says.
 pub fn Offer.status_in(self, district: Plan) -> Status {
   if @status is :open and not @repair.is_current(district) { :stale } else { @status }
+}
+
+pub fn saved_as(state: State, status: Status) -> List<(Text, Offer)> {
+  state.offers.all_with_key(it => it.status, status.name).to_list()
 }
 
 // Returns the offer's id, which is an earlier one's if that's open and has the same steps. Returns
@@ -59,3 +70,14 @@ pub fn dismiss(edit state: State, id: Str, now: Moment) {
   offer = undecided(state, id)
   state.offers.put(id, Offer { ..offer, status: :dismissed, updated_at: now })
 }
+
+// A stale repair never becomes current again, so `ids` may come from an earlier snapshot.
+pub fn mark_stale(edit state: State, ids: [Text], now: Moment) {
+  for id in ids {
+    if state.offers.get(id) is some(offer) and offer.status is :open {
+      state.offers.put(id, Offer { ..offer, status: :stale, updated_at: now })
+    }
+  }
+}
+
+pub fn forget(edit state: State, edit _tx: Tx, id: Str) { state.offers.remove(id) }

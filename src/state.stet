@@ -12,9 +12,12 @@ pub const lead_role = 1
 pub type State {
   pub plan: Plan = Plan(),
   pub offers: store.Table<Text, Offer, store.InMemory, OfferIndexes> = store.Table(),
+  pub searched_revision: Int = 0,  // the last one whose clashes have all been searched for repairs
 }
 
 pub State is store.Tables
+
+pub fn State.is_search_due(self) -> Bool { @searched_revision < @plan.revision }
 
 pub const database = saved_state.Database<State>.new()
 

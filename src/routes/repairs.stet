@@ -2,11 +2,13 @@
 import error
 import json { Json }
 import server/http { Request, Response, Staff }
+import server/jobs
 import server/verbs { Verbs }
 import ../access_point { PointId }
 import ../offers { Offer, Status }
 import ../plan { Plan }
 import ../repair { Step }
+import ../scout
 import ../state { State, database }
 import ./accounts
 import ./views { PageSize }
@@ -17,6 +19,10 @@ pub fn add_routes(edit router: http.Router<Text>) {
   router.write("POST /repairs", seek)
   router.write("POST /repairs/:id/accept", accept)
   router.write("POST /repairs/:id/dismiss", dismiss)
+  router.background(() => scout.run())
+  router.background(() => {
+    jobs.when_due(database, state => state.offers.times(it => it.forgotten), offers.forget)
+  })
 }
 
 data OfferView is Json {
@@ -50,7 +56,7 @@ fn show(_: Staff<Text>, request: Request, id: Str) -> OfferView {
 }
 
 data Wanted is http.Query { status: Status = :open, from: Text = "", limit: PageSize = 50 }
-data OfferPage is Json { repairs: List<OfferView>, next: Text? }
+data OfferPage is Json { repairs: List<OfferView>, next: Text?, searching: Bool }
 
 fn list(_: Staff<Text>, request: Request, wanted: Wanted) -> OfferPage {
   database.read(request, state => {
@@ -60,7 +66,7 @@ fn list(_: Staff<Text>, request: Request, wanted: Wanted) -> OfferPage {
       if shown.status == wanted.status { some(shown) } else { none }
     })
 
-    OfferPage { repairs: page.items, next: page.next }
+    OfferPage { repairs: page.items, next: page.next, searching: state.is_search_due() }
   })
 }
 

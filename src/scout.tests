@@ -1,0 +1,100 @@
+import server/scenarios { TestClient, becomes_true, day, move_clock, wait }
+import ./scenes { measure, refusal, retune, revision_seen, score, set_up, with_server }
+
+with scenarios
+
+// Two separate edits have put a and b on channel 6.
+fn set_up_clash() -> TestClient {
+  lead = set_up([("a", 1), ("b", 11), ("far", 1)])
+  _ = measure(lead, "a", "b", -60)
+  base = revision_seen(lead)
+  for id in ["a", "b"] { _ = retune(lead, base, id, 6) }
+  lead
+}
+
+// Waits for the search to end, and returns the ids of the open offers.
+fn offered(lead: TestClient) -> List<Text> {
+  expect becomes_true(2m, () => lead.get("/repairs").json_at("searching") == "false")
+  listed = lead.get("/repairs")
+  List.filled_by(listed.int_at("repairs.size"), i => listed.text_at("repairs.{i}.id"))
+}
+
+fn only_offer(lead: TestClient) -> Text {
+  ids = offered(lead)
+  expect ids.size == 1
+  ids[0]
+}
+
+test "a clash gets one offer, which changes nothing until it's accepted" {
+  with_server(() => {
+    lead = set_up_clash()
+    id = only_offer(lead)
+    expect score(lead) == 700
+    expect lead.post("/repairs/{id}/accept", "").status() == 200
+    expect score(lead) == 0 and offered(lead).is_empty()
+  })
+}
+
+test "a clash of two pinned access points gets an offer once either is unpinned" {
+  with_server(() => {
+    lead = set_up_clash()
+    for id in ["a", "b"] { _ = lead.put("/access-points/{id}/pin", `{"pinned":true}`) }
+    expect offered(lead).is_empty()
+
+    freed = each("a", "b")
+    _ = lead.put("/access-points/{freed}/pin", `{"pinned":false}`)
+    expect lead.get("/repairs/{only_offer(lead)}").text_at("changes.0.access_point") == freed
+  })
+}
+
+test "an offer outlasts a distant edit, but a stale one is replaced, and forgotten after a week" {
+  with_server(() => {
+    lead = set_up_clash()
+    first = only_offer(lead)
+    _ = retune(lead, revision_seen(lead), "far", 11)
+    expect only_offer(lead) == first
+
+    _ = measure(lead, "b", "a", -70)
+    second = only_offer(lead)
+    expect lead.get("/repairs/{second}").int_at("lowers_score_by") == 1_200
+    expect lead.get("/repairs?status=stale").text_at("repairs.0.id") == first
+    expect refusal(lead.post("/repairs/{first}/accept", "")) == (409, "stale_repair")
+
+    move_clock(day * 7)
+    wait(5s)
+    expect lead.get("/repairs/{first}").status() == 404 and only_offer(lead) == second
+  })
+}
+
+test "a dismissed repair isn't offered again until a neighbor changes" {
+  with_server(() => {
+    lead = set_up_clash()
+    _ = lead.post("/repairs/{only_offer(lead)}/dismiss", "")
+    _ = retune(lead, revision_seen(lead), "far", 11)
+    expect offered(lead).is_empty()
+    _ = measure(lead, "b", "a", -70)
+    expect offered(lead).size == 1
+  })
+}
+
+test "whatever fails, an acknowledged edit is kept and its clash gets one offer" {
+  set_time_limit(5m)
+  with_server(() => {
+    lead = set_up([("a", 1), ("b", 11)])
+    _ = measure(lead, "a", "b", -60)
+    base = revision_seen(lead)
+    _ = retune(lead, base, "a", 6)
+    reply = simulate(() => {
+      sent = retune(lead, base, "b", 6)
+      wait(2s)
+      sent
+    })
+
+    if reply.end is :status(200) { expect score(lead) == 700 }
+
+    // A device that got no reply sends its upload again.
+    expect retune(lead, base, "b", 6).json_at("results.0.clashes_with") == `["a"]`
+    expect lead.post("/repairs/{only_offer(lead)}/accept", "").status() == 200
+    expect score(lead) == 0
+  })
+}
