@@ -5,6 +5,7 @@ import ./measurements { Measurement, Signal }
 import ./plan { Plan }
 
 // At 2.4 GHz, 1, 6 and 11 are apart, and 3 overlaps 1 and 6. At 5 GHz, 38 covers 36 and 40.
+// 6 GHz has a channel 1 of its own.
 pub const sample_channels: Channels = [
   Channel { band: :ghz_2_4, number: 1, width: 20, low_mhz: 2402, max_power: 20 },
   Channel { band: :ghz_2_4, number: 3, width: 20, low_mhz: 2412, max_power: 20 },
@@ -14,6 +15,7 @@ pub const sample_channels: Channels = [
   Channel { band: :ghz_5, number: 36, width: 20, low_mhz: 5170, max_power: 23 },
   Channel { band: :ghz_5, number: 40, width: 20, low_mhz: 5190, max_power: 23 },
   Channel { band: :ghz_5, number: 38, width: 40, low_mhz: 5170, max_power: 23 },
+  Channel { band: :ghz_6, number: 1, width: 20, low_mhz: 5945, max_power: 18 },
 ]
 
 pub fn room(name: Str) -> Location { Location { building: "Lincoln", floor: 1, room: name } }

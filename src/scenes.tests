@@ -29,11 +29,17 @@ pub fn hire(lead: TestClient, name: Str) -> TestClient {
   log_in(name)
 }
 
-pub fn post_point(client: TestClient, id: Str, channel: Int, power: Int = 15) -> Reply {
+pub fn post_point(
+  client: TestClient,
+  id: Str,
+  channel: Int,
+  power: Int = 15,
+  band: Str = "2.4",
+) -> Reply {
   body = json.object()
     .put("id", id)
     .put("location", room(id))
-    .put("band", "2.4")
+    .put("band", band)
     .put("channel", channel)
     .put("width", 20)
     .put("power", power)

@@ -33,6 +33,7 @@ pub State is saved_state.Stored {
 
     tx.guard_rule("no unseen edit is overwritten", keeps_unseen_edits(before.plan, after.plan))
     tx.guard_rule("measurements never get older", keeps_newest(before.plan, after.plan))
+    tx.guard_rule("whatever changes gets a new revision", marks_changes(before.plan, after.plan))
 
     by_lead = all_accepted(before, after, _ => tx.role >= lead_role)
     tx.guard_rule("only the lead accepts a repair", by_lead)
@@ -78,6 +79,21 @@ fn keeps_newest(before: Plan, after: Plan) -> Bool {
     (some(was), some(now)) = (old_row, new_row) else return true
     now.measurement.measured_at >= was.measurement.measured_at
   })
+}
+
+// This is how a repair tells that it's stale.
+fn marks_changes(before: Plan, after: Plan) -> Bool {
+  (after.channels == before.channels or after.channels_revision > before.revision)
+    and after.points.all_new_values(
+      before.points,
+      point => point,
+      point => point.revision > before.revision,
+    )
+    and after.readings.all_new_values(
+      before.readings,
+      reading => reading,
+      reading => reading.revision > before.revision,
+    )
 }
 
 // Whether `rule` holds for each repair that the change accepts.

@@ -1,0 +1,48 @@
+// These find each route by themselves, including any that's added later.
+import server/access_test { Customer }
+import server/request_search
+import server/scenarios
+import ./samples { sample_channels }
+import ./scenes {
+  hire, log_in, measure, post_point, put_channels, retune, revision_seen, seek_repair, with_server,
+}
+
+with scenarios
+
+// Sends each route a request that works. Everyone shares the one plan.
+fn set_up_team(name: Str) -> Customer {
+  lead = log_in("lead")
+  (technician, spare) = (hire(lead, name), hire(lead, "{name}-spare"))
+  change = "\{\"password\":\"{name}-spare password\",\"new_password\":\"another password\"}"
+  changed = spare.post("/password", change)
+  removed = spare.with_login(changed)
+  _ = lead.delete("/technicians/{changed.text_at("id")}")
+
+  _ = put_channels(lead, sample_channels)
+  (a, b) = ("{name}-a", "{name}-b")
+  for id in [a, b] { _ = post_point(lead, id, 1) }
+  _ = post_point(lead, "{name}-5", 36, band: "5")
+  _ = post_point(lead, "{name}-6", 1, band: "6")
+  _ = measure(technician, a, b, -60)
+  _ = lead.post("/repairs/{seek_repair(lead, a).text_at("id")}/dismiss", "")
+  _ = lead.post("/repairs/{seek_repair(lead, a).text_at("id")}/accept", "")
+  _ = retune(technician, revision_seen(technician), b, 6)
+  _ = lead.put("/access-points/{a}/pin", `{"pinned":true}`)
+  _ = seek_repair(lead, b)
+
+  lead_only = "/* except /plan /edits /measurements /interference /login /logout /password /healthz"
+  Customer {
+    people: [lead, technician],
+    refused: [(technician, lead_only), (removed, "/* except /login /healthz")],
+  }
+}
+
+test "strangers and removed technicians are kept out, and technicians from the lead's routes" {
+  set_time_limit(5m)
+  access_test.run(with_server, set_up_team, [:shared("/*")])
+}
+
+test "no sequence of requests breaks a rule" (seed: request_search.Seed) {
+  set_time_limit(5m)
+  request_search.run(with_server, seed, set_up_team)
+}

@@ -1,0 +1,91 @@
+// These break each rule in `State.rules` on purpose. The routes never do, so nothing else would
+// notice if one were weakened. They're here since only this module's tests can damage a Plan.
+import server/saved_state
+import ./offers { Offer }
+import ./repair
+import ./samples { heard, noon, plan_with }
+import ./state { State }
+
+// Returns the rule that `damage` breaks. It starts with a and b on one channel, and an offer to
+// move a to channel 6. `prepare` runs before the change.
+fn broken_rule(
+  prepare: fn(edit State) fails error.Error,
+  damage: fn(edit State) fails error.Error,
+  role: Int = 1,
+) -> Text? {
+  var before = State { plan: plan_with([("a", 1), ("b", 1), ("pinned", 1)]) }
+  before.plan.set_pinned("pinned", true)
+  _ = before.plan.record("a", "b", heard(-60), noon)
+  found = repair.find(before.plan, "a") else panic("a can move to channel 6")
+  before.offers.insert("offer", Offer { repair: found, status: :open, updated_at: noon })
+  prepare(edit before)
+
+  var after = copy before, tx = saved_state.fake_tx("someone", noon, role: role)
+  damage(edit after)
+  saved_state.run_rules(before, after, edit tx)
+  tx.broken_rule.map(rule => "{rule}")
+}
+
+fn rule_against(damage: fn(edit State) fails error.Error) -> Text? {
+  broken_rule(_ => {}, damage)
+}
+
+fn retune(edit saved: State, id: Str, channel: Int) {
+  _ = saved.plan.merge_edits([Edit { access_point: id, channel }], saved.plan.revision, "ann")
+}
+
+fn accept_as(edit saved: State, channel: Int) {
+  retune(edit saved, "a", channel)
+  _ = saved.offers.update("offer", offer => offer.status = :accepted)
+}
+
+test "settings stay within the channel table" {
+  rule = "the channel table allows every setting"
+  expect rule_against(it => it.plan.channels = []) == rule
+  expect rule_against(it => {
+    _ = it.plan.points.update("a", point => point.radio.power = 21)
+  }) == rule
+}
+
+test "an edit has to have seen what it replaces" {
+  rule = "no unseen edit is overwritten"
+  expect rule_against(it => retune(edit it, "a", 6)) is none
+  expect rule_against(it => {
+    _ = it.plan.points.update("a", point => point.radio.channel = 6)
+  }) == rule
+
+  expect rule_against(it => {
+    _ = it.plan.points.update("a", point => point.radio.power = 6)
+  }) == rule
+}
+
+test "a measurement can't go back in time" {
+  expect rule_against(it => {
+    _ = it.plan.readings.update(("a", "b"), reading => reading.measurement.measured_at -= 1ms)
+  }) == "measurements never get older"
+}
+
+test "a change can't be hidden from a repair" {
+  rule = "whatever changes gets a new revision"
+  expect rule_against(it => it.plan.channels = it.plan.channels.reversed()) == rule
+  expect rule_against(it => {
+    _ = it.plan.points.update("a", point => point.is_pinned = true)
+  }) == rule
+
+  expect rule_against(it => {
+    _ = it.plan.readings.update(("a", "b"), reading => reading.measurement.signal = -50)
+  }) == rule
+}
+
+test "an accepted repair has to be the lead's, current, clear of pins and as good as it said" {
+  expect rule_against(it => accept_as(edit it, 6)) is none
+  expect broken_rule(_ => {}, it => accept_as(edit it, 6), role: 0)
+    == "only the lead accepts a repair"
+  expect broken_rule(it => it.plan.set_pinned("b", true), it => accept_as(edit it, 6))
+    == "a stale repair is refused"
+  expect rule_against(it => accept_as(edit it, 3)) == "a repair lowers the score by its gain"
+  expect rule_against(it => {
+    accept_as(edit it, 6)
+    retune(edit it, "pinned", 6)
+  }) == "a repair changes nothing that's pinned"
+}
