@@ -1,7 +1,95 @@
 #!/usr/bin/env python3
-"""Runs the built server on real sockets and files."""
+"""Takes the built server through the largest plan and uploads that it allows, and a kill."""
+import random
+import time
+
 from support.server import Server
 
+POINTS, MEASUREMENTS, HUBS = 10_000, 300_000, 500
+rng = random.Random(1)
+
+
+def name(i):
+    return f"{i:064}"
+
+
+def timed(label, work):
+    started = time.monotonic()
+    result = work()
+    print(f"{label}: {time.monotonic() - started:.2f} s", flush=True)
+    return result
+
+
+def set_up(server):
+    rows = [
+        {"band": "6", "channel": n, "width": width, "low_mhz": 5925 + 4 * n, "max_power": 30}
+        for width in (20, 40)
+        for n in range(1, 251)
+    ]
+    server.call("PUT", "/channels", {"channels": rows}, 204)
+    for i in range(POINTS):
+        location = {"building": f"{i // 100:0100}", "floor": i % 3, "room": f"{i:0100}"}
+        radio = {"band": "6", "channel": rng.randint(2, 250), "width": 20, "power": 15}
+        server.call("POST", "/access-points", {"id": name(i), "location": location, **radio}, 201)
+
+    server.call("PUT", "/channels", {"channels": rows[::-1]}, 204)
+
+
+def upload_measurements(server, pairs):
+    taken = {"source_power": 15, "measured_at": "2020-01-01T00:00:00Z"}
+    batch = [
+        {"listener": name(a), "source": name(b), "signal": rng.randint(-90, -40), **taken}
+        for a, b in pairs
+    ]
+    return set(server.call("POST", "/measurements", {"measurements": batch})["outcomes"])
+
+
+def survey(server):
+    """Each hub is in 200 measurements, and the other access points share the rest."""
+    pairs = [(i, (i + step) % HUBS) for i in range(HUBS) for step in range(1, 101)]
+    pairs += [(i, i + step) for step in range(1, 28) for i in range(HUBS, POINTS - step)]
+    for at in range(0, MEASUREMENTS, 5_000):
+        assert upload_measurements(server, pairs[at : at + 5_000]) == {"recorded"}
+
+    assert upload_measurements(server, [pairs[MEASUREMENTS]]) == {"too_many"}
+
+
+def retune(server, base_revision, points):
+    edits = [{"access_point": name(i), "channel": 1} for i in points]
+    return server.call("POST", "/edits", {"base_revision": base_revision, "edits": edits})["results"]
+
+
+def await_offers(server):
+    deadline = time.monotonic() + 300
+    while server.call("GET", "/repairs?limit=1")["searching"]:
+        assert time.monotonic() < deadline, "the search didn't end"
+        time.sleep(0.2)
+
+    return server.call("GET", "/repairs?limit=200")["repairs"]
+
+
+def score(server):
+    return server.call("GET", "/interference?limit=200")["score"]
+
+
 with Server() as server:
-    row = {"band": "2.4", "channel": 1, "width": 20, "low_mhz": 2402, "max_power": 20}
-    server.call("PUT", "/channels", {"channels": [row]}, 204)
+    timed("set up", lambda: set_up(server))
+    timed("survey", lambda: survey(server))
+    plan = timed("download", lambda: server.call("GET", "/plan"))
+    extra = {key: plan["access_points"][0][key] for key in ("location", "band", "channel", "width", "power")}
+    assert server.call("POST", "/access-points", {"id": "extra", **extra}, 409)["error"] == "plan_full"
+
+    # Two separate uploads put every hub on one channel.
+    retune(server, plan["revision"], range(0, HUBS, 2))
+    results = timed("edits", lambda: retune(server, plan["revision"], range(HUBS)))
+    assert all(len(result["clashes_with"]) == 100 for result in results)
+
+    before = timed("report", lambda: score(server))
+    timed("restart", server.kill_and_restart)
+    assert score(server) == before
+
+    offer = timed("search", lambda: await_offers(server))[0]
+    timed("ask", lambda: server.call("POST", "/repairs", {"access_point": name(1)}))
+    timed("accept", lambda: server.call("POST", f"/repairs/{offer['id']}/accept"))
+    assert score(server) == before - offer["lowers_score_by"] < before
+    timed("remove", lambda: server.call("DELETE", f"/access-points/{name(0)}", status=204))

@@ -25,6 +25,12 @@ class Server:
         assert self.process.stdout.readline(), "the server didn't start"
         self.connection = http.client.HTTPConnection("127.0.0.1", int(os.environ["PORT"]), timeout=60)
 
+    def kill_and_restart(self):
+        self.connection.close()
+        self.process.kill()
+        self.process.wait()
+        self.start()
+
     def call(self, method, path, body=None, status=200):
         self.connection.request(method, path, body and json.dumps(body), self.headers)
         response = self.connection.getresponse()
