@@ -30,7 +30,8 @@ fn set_up_team(name: Str) -> Customer {
   _ = lead.put("/access-points/{a}/pin", `{"pinned":true}`)
   _ = seek_repair(lead, b)
 
-  lead_only = "/* except /plan /edits /measurements /interference /login /logout /password /healthz"
+  field_work = "/plan /edits /measurements /access-points/:id/measurements /interference"
+  lead_only = "/* except {field_work} /login /logout /password /healthz"
   Customer {
     people: [lead, technician],
     refused: [(technician, lead_only), (removed, "/* except /login /healthz")],

@@ -1,4 +1,5 @@
 // The routes by which a technician's device gets the plan before a walk, and uploads after it.
+import error
 import json { Json }
 import server/http { Request, Response, SignedIn }
 import server/verbs { Verbs }
@@ -16,6 +17,7 @@ pub fn add_routes(edit router: http.Router<Text>) {
   router.read("GET /plan", download)
   router.write("POST /edits", upload_edits)
   router.write("POST /measurements", upload_measurements)
+  router.read("GET /access-points/:id/measurements", list_measurements)
 }
 
 data PlanView is Json { revision: Int, channels: List<Channel>, access_points: List<PointView> }
@@ -78,5 +80,20 @@ fn upload_measurements(
     })
 
     http.json_of(200, MeasurementResults { outcomes })
+  })
+}
+
+data MeasurementList is Json { measurements: List<SentMeasurement> }
+
+fn list_measurements(_: SignedIn<Text>, request: Request, id: Str) -> MeasurementList {
+  database.read(request, state => {
+    if not state.plan.points.has(id) { fail error.not_found() }
+    rows = state.plan.readings.get_all(state.plan.pairs_with(id))
+    kept = rows.map((((listener, source), reading)) => {
+      Measurement { signal, source_power, measured_at } = reading.measurement
+      SentMeasurement { listener, source, signal, source_power, measured_at }
+    })
+
+    MeasurementList { measurements: kept }
   })
 }

@@ -65,3 +65,20 @@ test "an upload names the access points that its edits clash with" {
     expect retune(hire(lead, "bo"), base, "b", 6).json_at("results.0.clashes_with") == `["a"]`
   })
 }
+
+test "of several measurements that are uploaded at the same time, the newest is kept" {
+  with_server(() => {
+    lead = set_up([("a", 1), ("b", 1)])
+    _ = simulate(
+      only: [],
+      () => tasks.map_index(3, i => measure(lead, "a", "b", -60 - i, noon + 1s * i)),
+    )
+    for id in ["a", "b"] {
+      kept = lead.get("/access-points/{id}/measurements")
+      expect kept.int_at("measurements.size") == 1 and kept.int_at("measurements.0.signal") == -62
+      expect kept.text_at("measurements.0.listener") == "a"
+    }
+
+    expect lead.get("/access-points/z/measurements").status() == 404
+  })
+}
