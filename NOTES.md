@@ -18,3 +18,31 @@
 5. Nobody's edit is overwritten by someone who hadn't seen it.
 6. Every access point is on a channel, a width and a power that the channel table allows.
 7. Only the network lead accepts a repair.
+
+## Other rules
+- Of two measurements taken in the same microsecond, the one with more interference is kept.
+- A measurement dated over five minutes ahead of the server's clock is refused.
+- Measurements don't expire. To retire one, upload a newer one with a signal of -120.
+- Two uploads from the same download count as separate, even from one person, so they can conflict
+  or clash.
+- Adding an access point counts as an edit of it, so an offline edit of a neighbor can clash with it.
+- An upload with a malformed or out-of-range field, or a `base_revision` that the plan never had,
+  gets 400 and saves nothing.
+- Removing an access point removes its measurements. To change its band or location, remove it and
+  add it again.
+- A channel table is refused if it lists a band, channel and width twice, or forbids settings in use.
+- A pin, an edit that's later undone, or a newer measurement with the same signal also makes a repair
+  stale.
+- A clash gets no new offer while an open or dismissed one, with nothing changed under it, would move
+  either end. The lead can still ask for one.
+- A stale offer is deleted after a week. Accepted and dismissed ones are kept, and can't be decided
+  again.
+- A removed technician's edits and measurements stay.
+- The lead chooses a technician's first password, so can sign in as them until they change it.
+- An id has 1 to 64 ASCII letters, digits, `-`, `_` or `:`, and its case matters. A building or a room
+  has 1 to 100 bytes, and a floor is -20 to 200.
+- A band is "2.4", "5" or "6". A channel is 1 to 255, a width 1 to 320, `low_mhz` 2,400 to 7,125, a
+  power -10 to 40, and a signal -120 to 0.
+- A plan holds 500 table rows, 10,000 access points and 300,000 measurements, and one access point is
+  in at most 200 of those. An upload holds 500 edits or 5,000 measurements, in 2 MB. A page has 50
+  items, or up to 200 by `limit`.

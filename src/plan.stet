@@ -147,6 +147,16 @@ pub fn Plan.was_measured_after(self, id: Str, revision: Int) -> Bool {
   @readings.all_with_key(it => it.point, id).values().any(reading => reading.revision > revision)
 }
 
+// No measurement that `earlier` had is lost, or replaced by an older one.
+pub spec fn Plan.is_measured_as_lately_as(self, earlier: Plan) -> Bool {
+  every pair: Pair {
+    if earlier.readings.row(pair) is some(was) {
+      @readings.row(pair) is some(kept)
+        and kept.measurement.measured_at >= was.measurement.measured_at
+    }
+  }
+}
+
 pub fn Plan.record(
   edit self,
   listener: Str,
@@ -158,13 +168,7 @@ pub fn Plan.record(
     @readings.row((listener, source))?.measurement == measurement
   }
 
-  // No pair's measurement is lost, or replaced by an older one.
-  claim every pair: Pair {
-    if (old @readings).row(pair) is some(earlier) {
-      @readings.row(pair) is some(kept)
-        and kept.measurement.measured_at >= earlier.measurement.measured_at
-    }
-  }
+  claim @is_measured_as_lately_as(old self)
 
   if not @points.has(listener) or not @points.has(source) { return :unknown_access_point }
   if listener == source { return :same_access_point }

@@ -61,7 +61,10 @@ test "an edit has to have seen what it replaces" {
 
 test "a measurement can't go back in time" {
   expect rule_against(it => {
-    _ = it.plan.readings.update(("a", "b"), reading => reading.measurement.measured_at -= 1ms)
+    _ = it.plan.readings.update(("a", "b"), reading => {
+      reading.measurement.measured_at -= 1ms
+      reading.revision += 1
+    })
   }) == "measurements never get older"
 }
 

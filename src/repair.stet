@@ -17,22 +17,44 @@ pub data Repair { steps: List<Step>, gain: Int, revision: Int, relied_on: List<T
   where gain > 0, steps.size > 0
 
 pub fn Repair.of(graph: Network, chain: Chain) -> Repair {
-  var steps = List<Step>(), relied_on = Set<Text>()
-  for move in chain.moves {
-    node = graph.nodes[move.node]
-    steps.push(Step {
-      access_point: node.id,
-      from_channel: node.channel.number,
-      to_channel: move.to.number,
-    })
+  claim every move in chain.moves { has_neighborhood(result.relied_on, graph, move.node) }
 
-    relied_on.add(node.id)
-    for link in graph.links_at[move.node] {
-      relied_on.add(graph.nodes[link.other_end(move.node)].id)
+  steps = chain.moves.map(move => {
+    node = graph.nodes[move.node]
+    Step { access_point: node.id, from_channel: node.channel.number, to_channel: move.to.number }
+  })
+
+  var relied_on = List<Text>()
+  for done, move in chain.moves {
+    invariant every earlier in chain.moves[..done] {
+      has_neighborhood(relied_on, graph, earlier.node)
     }
+
+    add_neighborhood(edit relied_on, graph, move.node)
   }
 
-  Repair { steps, gain: chain.gain, revision: graph.revision, relied_on: relied_on.keys().sorted() }
+  Repair { steps, gain: chain.gain, revision: graph.revision, relied_on: relied_on.sorted() }
+}
+
+// Whether `ids` has both ends of each of the node's links.
+spec fn has_neighborhood(ids: [Text], graph: Network, node: Size) -> Bool {
+  links = graph.links_at.get(node) else return false
+  every link in links {
+    graph.nodes.get(link.listener) is some(listener)
+      and ids.has(listener.id)
+      and graph.nodes.get(link.source) is some(source)
+      and ids.has(source.id)
+  }
+}
+
+fn add_neighborhood(edit ids: List<Text>, graph: Network, node: Size) {
+  claim has_neighborhood(ids, graph, node)
+  claim every id in old ids { ids.has(id) }
+
+  for link in graph.links_at[node] {
+    ids.push_unique(graph.nodes[link.listener].id)
+    ids.push_unique(graph.nodes[link.source].id)
+  }
 }
 
 // Looks for a repair that begins by moving `id`.
@@ -47,6 +69,8 @@ pub fn Repair.moved(self) -> List<Text> { @steps.map(step => step.access_point) 
 
 // A new measurement counts as a change, since it can bring in a neighbor that nobody knew of.
 pub fn Repair.is_current(self, district: Plan) -> Bool {
+  claim result == @nothing_changed_in(district)
+
   district.channels_revision <= @revision
     and @relied_on.all(id => district.points.get(id) is some(point) and point.revision <= @revision)
     and not @steps.any(step => district.was_measured_after(step.access_point, @revision))

@@ -95,7 +95,7 @@ fn can_take(node: Node, to: Channel) -> Bool {
 
 // Returns the movable neighbors that interfere most with the last access point moved.
 fn disturbed_neighbors(graph: Network, chain: Chain) -> List<Size> {
-  last = chain.moves.last() else return []
+  last = chain.moves.last() else panic("only a chain that has begun is extended")
   var costs = Map<Size, Int>()
   for link in graph.links_at[last.node] {
     (neighbor, cost) = (link.other_end(last.node), graph.cost(link, chain.moves))

@@ -32,14 +32,19 @@ pub State is saved_state.Stored {
     )
 
     tx.guard_rule("no unseen edit is overwritten", keeps_unseen_edits(before.plan, after.plan))
-    tx.guard_rule("measurements never get older", keeps_newest(before.plan, after.plan))
     tx.guard_rule("whatever changes gets a new revision", marks_changes(before.plan, after.plan))
 
+    newest = keeps_newest(before.plan, after.plan)
+    kept_newest = tx.keeps_rule("measurements never get older", newest)
+    proved require kept_newest
+
     by_lead = all_accepted(before, after, _ => tx.role >= lead_role)
-    tx.guard_rule("only the lead accepts a repair", by_lead)
+    kept_by_lead = tx.keeps_rule("only the lead accepts a repair", by_lead)
+    proved require kept_by_lead
 
     current = all_accepted(before, after, accepted => accepted.is_current(before.plan))
-    tx.guard_rule("a stale repair is refused", current)
+    kept_current = tx.keeps_rule("a stale repair is refused", current)
+    proved require kept_current
 
     unpinned = all_accepted(before, after, _ => {
       after.plan.points.all_old_rows(before.plan.points, point => not point.is_pinned)

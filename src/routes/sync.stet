@@ -74,10 +74,15 @@ fn upload_measurements(
   sent: MeasurementUpload,
 ) -> Response {
   database.write(request, caller, (state, tx) => {
-    outcomes = sent.measurements.map(one => {
+    var outcomes = List<MeasurementOutcome>()
+    spec earlier = state.plan
+    for one in sent.measurements {
+      invariant state.plan.is_measured_as_lately_as(earlier)
+
       SentMeasurement { listener, source, signal, source_power, measured_at } = one
-      state.plan.record(listener, source, Measurement { signal, source_power, measured_at }, tx.now)
-    })
+      taken = Measurement { signal, source_power, measured_at }
+      outcomes.push(state.plan.record(listener, source, taken, tx.now))
+    }
 
     http.json_of(200, MeasurementResults { outcomes })
   })
