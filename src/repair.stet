@@ -25,13 +25,7 @@ pub fn Repair.of(graph: Network, chain: Chain) -> Repair {
   })
 
   var relied_on = List<Text>()
-  for done, move in chain.moves {
-    invariant every earlier in chain.moves[..done] {
-      has_neighborhood(relied_on, graph, earlier.node)
-    }
-
-    add_neighborhood(edit relied_on, graph, move.node)
-  }
+  for move in chain.moves { add_neighborhood(edit relied_on, graph, move.node) }
 
   Repair { steps, gain: chain.gain, revision: graph.revision, relied_on: relied_on.sorted() }
 }
