@@ -32,7 +32,7 @@
   add it again.
 - A channel table is refused if it lists a band, channel and width twice, or forbids settings in use.
 - A pin, an edit that's later undone, or a newer measurement with the same signal also makes a repair
-  stale.
+  stale. A stale repair stays stale, even if what made it so is removed.
 - A clash gets no new offer while an open or dismissed one, with nothing changed under it, would move
   either end. The lead can still ask for one.
 - A stale offer is deleted after a week. Accepted and dismissed ones are kept, and can't be decided

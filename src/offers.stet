@@ -62,6 +62,7 @@ fn undecided(state: State, id: Str) -> Offer {
 
 pub fn accept(edit state: State, id: Str, author: Str, now: Moment) {
   offer = undecided(state, id)
+  if offer.status is :stale { fail repair.stale_error() }
   offer.repair.apply(edit state.plan, author)
   state.offers.put(id, Offer { ..offer, status: :accepted, updated_at: now })
 }

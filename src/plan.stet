@@ -33,6 +33,9 @@ pub type Plan {
   pub readonly channels_revision: Int = 0,
   pub readonly points: store.Table<Text, AccessPoint> = store.Table(),
   pub readonly readings: store.Table<Pair, Reading, store.InMemory, ReadingIndexes> = store.Table(),
+
+  // The last revision in which each access point lost a measurement, whose own row can't say so.
+  pub readonly losses: store.Table<Text, Int> = store.Table(),
 }
 
 pub Plan is store.Tables
@@ -109,9 +112,14 @@ pub fn Plan.set_pinned(edit self, id: Str, is_pinned: Bool) {
 
 pub fn Plan.remove_point(edit self, id: Str) {
   if not @points.has(id) { fail error.not_found() }
-  for pair in @pairs_with(id) { @readings.remove(pair) }
+  revision = @next_revision()
+  for pair in @pairs_with(id) {
+    @readings.remove(pair)
+    @losses.put(if pair.0 == id { pair.1 } else { pair.0 }, revision)
+  }
+
+  @losses.remove(id)
   @points.remove(id)
-  _ = @next_revision()
 }
 
 // Merges, in order, the edits that `author` made to their copy of the plan at `base_revision`.
@@ -143,7 +151,9 @@ pub fn Plan.pairs_with(self, id: Str) -> List<Pair> {
   @readings.all_with_key(it => it.point, id).keys()
 }
 
+// Whether a measurement of `id` was added, replaced or removed after `revision`.
 pub fn Plan.was_measured_after(self, id: Str, revision: Int) -> Bool {
+  if @losses.get(id) is some(lost_at) and lost_at > revision { return true }
   @readings.all_with_key(it => it.point, id).values().any(reading => reading.revision > revision)
 }
 

@@ -76,6 +76,9 @@ spec fn Repair.nothing_changed_in(self, district: Plan) -> Bool {
       district.points.row(id) is some(point) and point.revision <= @revision
     }
     and every step in @steps {
+      if district.losses.row(step.access_point) is some(lost_at) { lost_at <= @revision }
+    }
+    and every step in @steps {
       every pair: Pair {
         if district.readings.row(pair) is some(reading) and reading.revision > @revision {
           pair.0 != step.access_point and pair.1 != step.access_point

@@ -63,6 +63,14 @@ test "a repair is refused after a new measurement of what it moves, even from a 
   expect applies_after(it => { _ = it.record(listener, source, heard(-40), noon) }) == applies
 }
 
+test "a repair stays stale when the new neighbor that made it so is removed" {
+  (listener, source) = each(("a", "far"), ("far", "a"))
+  expect not applies_after(it => {
+    _ = it.record(listener, source, heard(-40), noon)
+    it.remove_point("far")
+  })
+}
+
 test "a repair is refused once the channel table is different" {
   expect not applies_after(it => it.set_channels(sample_channels.filter(row => row.width == 20)))
   expect applies_after(it => it.set_channels(sample_channels))
