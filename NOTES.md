@@ -26,6 +26,9 @@
 - Two uploads from the same download count as separate, even from one person, so they can conflict
   or clash.
 - Adding an access point counts as an edit of it, so an offline edit of a neighbor can clash with it.
+- An accepted repair counts as one edit by the lead, made from the revision that it was calculated
+  at. So it can clash with an edit that was saved between then and its acceptance, once a measurement
+  links the two. It also conflicts or clashes with offline edits, as any other edit does.
 - An upload with a malformed or out-of-range field, or a `base_revision` that the plan never had,
   gets 400 and saves nothing.
 - Removing an access point removes its measurements. To change its band or location, remove it and
