@@ -16,6 +16,22 @@ pub Edit is Json
 pub type EditOutcome = applied | unchanged | conflict | not_in_table | unknown_access_point
 pub EditOutcome is Json
 
+// Whether `now` is `was` after some edits from `upload`. Each setting is as it was, or else has the
+// upload's stamp in place of one that its author knew of.
+pub spec fn is_edited_by(was: AccessPoint, now: AccessPoint, upload: Stamp) -> Bool {
+  same_tuning = now.radio.channel == was.radio.channel
+    and now.radio.width == was.radio.width
+    and now.tuning_stamp == was.tuning_stamp
+
+  same_power = now.radio.power == was.radio.power and now.power_stamp == was.power_stamp
+  now.revision == upload.revision
+    and now.location == was.location
+    and now.is_pinned == was.is_pinned
+    and now.radio.band == was.radio.band
+    and (same_tuning or (now.tuning_stamp == upload and upload.knew_of(was.tuning_stamp)))
+    and (same_power or (now.power_stamp == upload and upload.knew_of(was.power_stamp)))
+}
+
 // Applies all of the edit or none of it. `upload` is the stamp of the upload that it came in.
 pub fn merge(edit point: AccessPoint, change: Edit, upload: Stamp, rows: [Channel]) -> EditOutcome {
   claim if result is not :applied { point == old point }

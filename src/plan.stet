@@ -114,6 +114,17 @@ pub fn Plan.remove_point(edit self, id: Str) {
   if not @points.has(id) { fail error.not_found() }
   revision = @next_revision()
   for pair in @pairs_with(id) {
+    invariant every other: Text {
+      @losses.row(other) == (old @losses).row(other) or @losses.row(other) == revision
+    }
+
+    invariant every kept: Pair {
+      identical(@readings.row(kept), (old @readings).row(kept))
+        or (@readings.row(kept) is none
+          and ((kept.0 == id and @losses.row(kept.1) == revision)
+            or (kept.1 == id and @losses.row(kept.0) == revision)))
+    }
+
     @readings.remove(pair)
     @losses.put(if pair.0 == id { pair.1 } else { pair.0 }, revision)
   }
@@ -134,7 +145,20 @@ pub fn Plan.merge_edits(
   }
 
   upload = Stamp { revision: @revision + 1, base_revision, author }
-  outcomes = changes.map(change => @merge_edit(change, upload))
+  var outcomes = List<EditOutcome>()
+  for change in changes {
+    invariant every id: Text {
+      identical(@points.row(id), (old @points).row(id))
+        or (outcomes.has(:applied)
+          and (old @points).row(id) is some(was)
+          and @points.row(id) is some(now)
+          and edits.is_edited_by(was, now, upload)
+          and now.radio.is_allowed_by(@channels))
+    }
+
+    outcomes.push(@merge_edit(change, upload))
+  }
+
   if outcomes.has(:applied) { @revision = upload.revision }
   outcomes
 }

@@ -63,8 +63,10 @@ test "a measurement can't go back in time" {
   expect rule_against(it => {
     _ = it.plan.readings.update(("a", "b"), reading => {
       reading.measurement.measured_at -= 1ms
-      reading.revision += 1
+      reading.revision = it.plan.revision + 1
     })
+
+    it.plan.revision += 1
   }) == "measurements never get older"
 }
 
@@ -78,6 +80,48 @@ test "a change can't be hidden from a repair" {
   expect rule_against(it => {
     _ = it.plan.readings.update(("a", "b"), reading => reading.measurement.signal = -50)
   }) == rule
+}
+
+test "a removal can't be hidden from a repair" {
+  rule = "whatever changes gets a new revision"
+  expect rule_against(it => it.plan.remove_point("b")) is none
+  expect rule_against(it => it.plan.points.remove("pinned")) == rule
+  expect broken_rule(it => it.plan.remove_point("b"), it => it.plan.losses.remove("a")) == rule
+  expect rule_against(it => {
+    it.plan.remove_point("b")
+    it.plan.losses.remove("a")
+  }) == rule
+}
+
+test "the plan's revision never falls, and no part's gets ahead of it" {
+  expect rule_against(it => it.plan.revision -= 1) == "the plan's revision never falls"
+
+  // Each of these is a fair change whose revision the plan then forgets.
+  part = each("table", "point", "reading", "loss")
+  expect rule_against(it => {
+    match part {
+      "table" => it.plan.set_channels(it.plan.channels.reversed())
+      "point" => it.plan.set_pinned("a", true)
+      "reading" => _ = it.plan.record("b", "a", heard(-60), noon)
+      else => it.plan.losses.put("a", it.plan.next_revision())
+    }
+
+    it.plan.revision -= 1
+  }) == "whatever changes gets a new revision"
+}
+
+test "a stamp can't be backdated, run ahead or claim to have seen the future" {
+  (revision_error, base_error) = each((-1, 0), (1, 0), (0, 1))
+  is_of_power = each(true, false)
+  expect rule_against(it => {
+    change = Edit { access_point: "a", channel: 6, power: 9 }
+    _ = it.plan.merge_edits([change], it.plan.revision, "ann")
+    _ = it.plan.points.update("a", point => {
+      edit stamp = if is_of_power { point.power_stamp } else { point.tuning_stamp }
+      stamp.revision += revision_error
+      stamp.base_revision += base_error
+    })
+  }) == "a changed setting gets a new stamp"
 }
 
 test "an accepted repair has to be the lead's, current, clear of pins and as good as it said" {

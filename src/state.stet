@@ -4,6 +4,7 @@ import server/store
 import ./network { Network }
 import ./offers { Offer, OfferIndexes }
 import ./plan { Plan }
+import ./plan_rules
 import ./repair { Repair }
 
 // Technicians have role 0.
@@ -26,15 +27,26 @@ pub State is saved_state.Stored {
 
   // A change that breaks one of these isn't saved, whichever route or task made it.
   fn rules(before: State, after: State, edit tx: Tx) {
-    tx.guard_rule(
-      "the channel table allows every setting",
-      settings_are_allowed(before.plan, after.plan),
-    )
+    allowed = plan_rules.settings_are_allowed(before.plan, after.plan)
+    kept_allowed = tx.keeps_rule("the channel table allows every setting", allowed)
+    proved require kept_allowed
 
-    tx.guard_rule("no unseen edit is overwritten", keeps_unseen_edits(before.plan, after.plan))
-    tx.guard_rule("whatever changes gets a new revision", marks_changes(before.plan, after.plan))
+    rising = after.plan.revision >= before.plan.revision
+    kept_rising = tx.keeps_rule("the plan's revision never falls", rising)
+    proved require kept_rising
 
-    newest = keeps_newest(before.plan, after.plan)
+    unseen = plan_rules.keeps_unseen_edits(before.plan, after.plan)
+    tx.guard_rule("no unseen edit is overwritten", unseen)
+
+    marked = plan_rules.marks_changes(before.plan, after.plan)
+    kept_marked = tx.keeps_rule("whatever changes gets a new revision", marked)
+    proved require kept_marked
+
+    stamped = plan_rules.stamps_settings(before.plan, after.plan)
+    kept_stamped = tx.keeps_rule("a changed setting gets a new stamp", stamped)
+    proved require kept_stamped
+
+    newest = plan_rules.keeps_newest(before.plan, after.plan)
     kept_newest = tx.keeps_rule("measurements never get older", newest)
     proved require kept_newest
 
@@ -55,50 +67,6 @@ pub State is saved_state.Stored {
     gains = all_accepted(before, after, accepted => has_its_gain(accepted, before.plan, after.plan))
     tx.guard_rule("a repair lowers the score by its gain", gains)
   }
-}
-
-fn settings_are_allowed(before: Plan, after: Plan) -> Bool {
-  if after.channels != before.channels {
-    return after.points.all().values().all(point => point.radio.is_allowed_by(after.channels))
-  }
-
-  after.points.all_new_values(
-    before.points,
-    point => point.radio,
-    radio => radio.is_allowed_by(after.channels),
-  )
-}
-
-fn keeps_unseen_edits(before: Plan, after: Plan) -> Bool {
-  after.points.all_changes(before.points, (_, old_row, new_row) => {
-    (some(was), some(now)) = (old_row, new_row) else return true
-    same_tuning = now.radio.channel == was.radio.channel and now.radio.width == was.radio.width
-    same_power = now.radio.power == was.radio.power
-    (same_tuning or now.tuning_stamp.base_revision >= was.tuning_stamp.revision)
-      and (same_power or now.power_stamp.base_revision >= was.power_stamp.revision)
-  })
-}
-
-fn keeps_newest(before: Plan, after: Plan) -> Bool {
-  after.readings.all_changes(before.readings, (_, old_row, new_row) => {
-    (some(was), some(now)) = (old_row, new_row) else return true
-    now.measurement.measured_at >= was.measurement.measured_at
-  })
-}
-
-// This is how a repair tells that it's stale.
-fn marks_changes(before: Plan, after: Plan) -> Bool {
-  (after.channels == before.channels or after.channels_revision > before.revision)
-    and after.points.all_new_values(
-      before.points,
-      point => point,
-      point => point.revision > before.revision,
-    )
-    and after.readings.all_new_values(
-      before.readings,
-      reading => reading,
-      reading => reading.revision > before.revision,
-    )
 }
 
 // Whether `rule` holds for each repair that the change accepts.

@@ -1,0 +1,85 @@
+// How the plan may change. `State.rules` applies these to every change.
+import ./access_point { AccessPoint, Stamp }
+import ./plan { Plan }
+
+pub fn settings_are_allowed(before: Plan, after: Plan) -> Bool {
+  if after.channels != before.channels {
+    return after.points.all().values().all(point => point.radio.is_allowed_by(after.channels))
+  }
+
+  after.points.all_new_values(
+    before.points,
+    point => point.radio,
+    radio => radio.is_allowed_by(after.channels),
+  )
+}
+
+fn has_same_tuning(was: AccessPoint, now: AccessPoint) -> Bool {
+  now.radio.channel == was.radio.channel and now.radio.width == was.radio.width
+}
+
+pub fn keeps_unseen_edits(before: Plan, after: Plan) -> Bool {
+  after.points.all_changes(before.points, (_, old_row, new_row) => {
+    (some(was), some(now)) = (old_row, new_row) else return true
+    same_power = now.radio.power == was.radio.power
+    (has_same_tuning(was, now) or now.tuning_stamp.base_revision >= was.tuning_stamp.revision)
+      and (same_power or now.power_stamp.base_revision >= was.power_stamp.revision)
+  })
+}
+
+pub fn keeps_newest(before: Plan, after: Plan) -> Bool {
+  after.readings.all_changes(before.readings, (_, old_row, new_row) => {
+    (some(was), some(now)) = (old_row, new_row) else return true
+    now.measurement.measured_at >= was.measurement.measured_at
+  })
+}
+
+// Whether this change made `revision`. One that was any later would be given out a second time.
+fn is_new(revision: Int, before: Plan, after: Plan) -> Bool {
+  before.revision < revision <= after.revision
+}
+
+// This is how a repair tells that it's stale.
+pub fn marks_changes(before: Plan, after: Plan) -> Bool {
+  same_table =
+    after.channels == before.channels and after.channels_revision == before.channels_revision
+
+  (same_table or is_new(after.channels_revision, before, after))
+    and after.points.all_changes(before.points, (_, _, new_row) => {
+      is_new(new_row?.revision else after.revision, before, after)
+    })
+    and after.readings.all_changes(before.readings, (pair, _, new_row) => match new_row {
+      some(reading) => is_new(reading.revision, before, after)
+      none => marks_loss(pair.0, before, after) and marks_loss(pair.1, before, after)
+    })
+    and after.losses.all_changes(before.losses, (id, _, _) => marks_loss(id, before, after))
+}
+
+fn marks_loss(id: Str, before: Plan, after: Plan) -> Bool {
+  match after.losses.get(id) {
+    some(lost_at) => is_new(lost_at, before, after)
+    none => not after.points.has(id)
+  }
+}
+
+// This is how conflicts and clashes are found.
+pub fn stamps_settings(before: Plan, after: Plan) -> Bool {
+  after.points.all_changes(before.points, (_, old_row, new_row) => {
+    now = new_row else return true
+    same_tuning = old_row is some(was)
+      and has_same_tuning(was, now)
+      and now.radio.band == was.radio.band
+      and now.tuning_stamp == was.tuning_stamp
+
+    same_power = old_row is some(was)
+      and now.radio.power == was.radio.power
+      and now.power_stamp == was.power_stamp
+
+    (same_tuning or is_new_stamp(now.tuning_stamp, before, after))
+      and (same_power or is_new_stamp(now.power_stamp, before, after))
+  })
+}
+
+fn is_new_stamp(stamp: Stamp, before: Plan, after: Plan) -> Bool {
+  is_new(stamp.revision, before, after) and stamp.base_revision < stamp.revision
+}
