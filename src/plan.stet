@@ -113,7 +113,9 @@ pub fn Plan.set_pinned(edit self, id: Str, is_pinned: Bool) {
 pub fn Plan.remove_point(edit self, id: Str) {
   if not @points.has(id) { fail error.not_found() }
   revision = @next_revision()
-  for pair in @pairs_with(id) {
+  pairs = @pairs_with(id)
+  for done, pair in pairs {
+    invariant every gone in pairs[..done] { @readings.row(gone) is none }
     invariant every other: Text {
       @losses.row(other) == (old @losses).row(other) or @losses.row(other) == revision
     }
@@ -172,6 +174,14 @@ fn Plan.merge_edit(edit self, change: Edit, upload: Stamp) -> EditOutcome {
 
 // Returns the measured pairs in which `id` is the listener or the source.
 pub fn Plan.pairs_with(self, id: Str) -> List<Pair> {
+  claim every pair in result {
+    @readings.row(pair) is not none and (pair.0 == id or pair.1 == id)
+  }
+
+  claim every pair: Pair {
+    if @readings.row(pair) is not none and (pair.0 == id or pair.1 == id) { result.has(pair) }
+  }
+
   @readings.all_with_key(it => it.point, id).keys()
 }
 

@@ -67,7 +67,28 @@ test "a measurement can't go back in time" {
     })
 
     it.plan.revision += 1
-  }) == "measurements never get older"
+  }) == "measurements are never lost or made older"
+}
+
+test "a measurement can't be dropped while both of its access points stay" {
+  expect rule_against(it => {
+    revision = it.plan.next_revision()
+    it.plan.readings.remove(("a", "b"))
+    for id in ["a", "b"] { it.plan.losses.put(id, revision) }
+  }) == "measurements are never lost or made older"
+}
+
+test "a measurement needs two access points, for as long as it's kept" {
+  rule = "a measurement is between two access points"
+  expect rule_against(it => {
+    _ = it.plan.next_revision()
+    it.plan.points.remove(each("a", "b"))
+  }) == rule
+
+  expect rule_against(it => {
+    reading = Reading { measurement: heard(-60), revision: it.plan.next_revision() }
+    it.plan.readings.put(each(("a", "a"), ("a", "z"), ("z", "a")), reading)
+  }) == rule
 }
 
 test "a change can't be hidden from a repair" {

@@ -27,11 +27,24 @@ pub fn keeps_unseen_edits(before: Plan, after: Plan) -> Bool {
   })
 }
 
+// A measurement that's dropped could be followed by an older one, so it may only go with one of its
+// access points.
 pub fn keeps_newest(before: Plan, after: Plan) -> Bool {
-  after.readings.all_changes(before.readings, (_, old_row, new_row) => {
-    (some(was), some(now)) = (old_row, new_row) else return true
+  after.readings.all_changes(before.readings, (pair, old_row, new_row) => {
+    was = old_row else return true
+    now = new_row else return not after.points.has(pair.0) or not after.points.has(pair.1)
     now.measurement.measured_at >= was.measurement.measured_at
   })
+}
+
+// No score could be worked out for a plan that broke this.
+pub fn measures_own_points(before: Plan, after: Plan) -> Bool {
+  after.readings.all_changes(before.readings, (pair, _, new_row) => {
+    new_row is none or (pair.0 != pair.1 and after.points.has(pair.0) and after.points.has(pair.1))
+  })
+    and after.points.all_changes(before.points, (id, _, new_row) => {
+      new_row is not none or after.pairs_with(id).is_empty()
+    })
 }
 
 // Whether this change made `revision`. One that was any later would be given out a second time.

@@ -47,8 +47,12 @@ pub State is saved_state.Stored {
     proved require kept_stamped
 
     newest = plan_rules.keeps_newest(before.plan, after.plan)
-    kept_newest = tx.keeps_rule("measurements never get older", newest)
+    kept_newest = tx.keeps_rule("measurements are never lost or made older", newest)
     proved require kept_newest
+
+    measured = plan_rules.measures_own_points(before.plan, after.plan)
+    kept_measured = tx.keeps_rule("a measurement is between two access points", measured)
+    proved require kept_measured
 
     by_lead = all_accepted(before, after, _ => tx.role >= lead_role)
     kept_by_lead = tx.keeps_rule("only the lead accepts a repair", by_lead)
