@@ -31,7 +31,13 @@ pub fn find(channels: [Channel], band: Band, number: Int, width: Int) -> Channel
   channels.first_where(row => row.band == band and row.number == number and row.width == width)
 }
 
+pub spec fn are_distinct(channels: [Channel]) -> Bool {
+  channels.all_distinct(row => (row.band, row.number, row.width))
+}
+
 pub fn has_duplicates(channels: [Channel]) -> Bool {
+  claim result == not are_distinct(channels)
+
   Set.of(channels.map(row => (row.band, row.number, row.width))).size != channels.size
 }
 

@@ -1,6 +1,43 @@
 // How the plan may change. `State.rules` applies these to every change.
 import ./access_point { AccessPoint, Stamp }
-import ./plan { Plan }
+import ./plan { Pair, Plan }
+import ./channels
+
+// What's true of every plan that the server saves. The proofs start from this.
+pub spec fn is_valid(district: Plan) -> Bool {
+  is_scorable(district) and has_no_part_ahead(district)
+}
+
+pub spec fn is_scorable(district: Plan) -> Bool {
+  channels.are_distinct(district.channels)
+    and every id: Text {
+      if district.points.row(id) is some(point) { point.radio.is_allowed_by(district.channels) }
+    }
+    and every pair: Pair {
+      if district.readings.row(pair) is not none {
+        pair.0 != pair.1
+          and district.points.row(pair.0) is not none
+          and district.points.row(pair.1) is not none
+      }
+    }
+}
+
+pub spec fn has_no_part_ahead(district: Plan) -> Bool {
+  0 <= district.channels_revision <= district.revision
+    and every id: Text {
+      if district.points.row(id) is some(point) {
+        point.tuning_stamp.revision <= point.revision
+          and point.power_stamp.revision <= point.revision
+          and point.revision <= district.revision
+      }
+    }
+    and every pair: Pair {
+      if district.readings.row(pair) is some(reading) { reading.revision <= district.revision }
+    }
+    and every id: Text {
+      if district.losses.row(id) is some(lost_at) { lost_at <= district.revision }
+    }
+}
 
 pub fn settings_are_allowed(before: Plan, after: Plan) -> Bool {
   if after.channels != before.channels {

@@ -20,6 +20,10 @@ pub State is store.Tables
 
 pub fn State.is_search_due(self) -> Bool { @searched_revision < @plan.revision }
 
+spec fn State.is_valid(self) -> Bool { plan_rules.is_valid(@plan) }
+
+pub proof fn new_state_is_valid() { claim State {}.is_valid() }
+
 pub const database = saved_state.Database<State>.new()
 
 pub State is saved_state.Stored {
@@ -70,6 +74,12 @@ pub State is saved_state.Stored {
 
     gains = all_accepted(before, after, accepted => has_its_gain(accepted, before.plan, after.plan))
     tx.guard_rule("a repair lowers the score by its gain", gains)
+
+    // A new server's state is valid, and every change keeps it so.
+    if not tx.skips_proof {
+      proved require if before.is_valid() { after.is_valid() }
+      proved require if before.is_valid() { unseen }
+    }
   }
 }
 
