@@ -17,6 +17,10 @@ pub Location is Json
 pub data Radio { band: Band, channel: ChannelNumber, width: Width, power: Power }
 
 pub fn Radio.is_allowed_by(self, rows: [Channel]) -> Bool {
+  spec is_listed = channels.allow(rows, @band, @channel, @width, @power)
+  claim if result { is_listed }
+  claim if is_listed and channels.are_distinct(rows) { result }
+
   channels.find(rows, @band, @channel, @width) is some(row) and @power <= row.max_power
 }
 

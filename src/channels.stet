@@ -31,6 +31,12 @@ pub fn find(channels: [Channel], band: Band, number: Int, width: Int) -> Channel
   channels.first_where(row => row.band == band and row.number == number and row.width == width)
 }
 
+pub spec fn allow(channels: [Channel], band: Band, number: Int, width: Int, power: Int) -> Bool {
+  any row in channels {
+    row.band == band and row.number == number and row.width == width and power <= row.max_power
+  }
+}
+
 pub spec fn are_distinct(channels: [Channel]) -> Bool {
   channels.all_distinct(row => (row.band, row.number, row.width))
 }
@@ -44,4 +50,22 @@ pub fn has_duplicates(channels: [Channel]) -> Bool {
 // Returns how many MHz the two channels share.
 pub fn overlap(a: Channel, b: Channel) -> Int {
   max(min(a.low_mhz + a.width, b.low_mhz + b.width) - max(a.low_mhz, b.low_mhz), 0)
+}
+
+pub proof fn overlap_counts_shared_mhz(a: Channel, b: Channel) {
+  claim overlap(a, b) == count_within(a.low_mhz, a.width, b)
+
+  count_is_a_difference(a.low_mhz, a.width, b)
+}
+
+// How many of the `width` MHz from `low_mhz` up are in the channel.
+spec fn count_within(low_mhz: Int, width: Int, channel: Channel) -> Int {
+  if width <= 0 { return 0 }
+  is_within = channel.low_mhz <= low_mhz + width - 1 < channel.low_mhz + channel.width
+  count_within(low_mhz, width - 1, channel) + if is_within { 1 } else { 0 }
+}
+
+proof fn count_is_a_difference(low_mhz: Int, width: Int, channel: Channel) {
+  claim count_within(low_mhz, width, channel)
+    == max(min(low_mhz + width, channel.low_mhz + channel.width) - max(low_mhz, channel.low_mhz), 0)
 }

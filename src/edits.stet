@@ -54,6 +54,29 @@ pub fn merge(edit point: AccessPoint, change: Edit, upload: Stamp, rows: [Channe
     point.radio.power == (old point).radio.power
   }
 
+  // There's no conflict unless a setting that the edit would change was saved after the download.
+  spec was = old point
+  spec retunes = (change.channel is some(channel) and channel != was.radio.channel)
+    or (change.width is some(width) and width != was.radio.width)
+
+  spec repowers = change.power is some(power) and power != was.radio.power
+  claim if result is :conflict {
+    (retunes and was.tuning_stamp.revision > upload.base_revision)
+      or (repowers and was.power_stamp.revision > upload.base_revision)
+  }
+
+  // Otherwise only the channel table can refuse it.
+  claim result is not :unknown_access_point
+  claim if result is :not_in_table and channels.are_distinct(rows) {
+    not channels.allow(
+      rows,
+      was.radio.band,
+      change.channel else was.radio.channel,
+      change.width else was.radio.width,
+      change.power else was.radio.power,
+    )
+  }
+
   wanted = Radio {
     band: point.radio.band,
     channel: change.channel else point.radio.channel,

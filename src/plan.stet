@@ -5,6 +5,7 @@ import ./access_point { AccessPoint, Location, Radio, Stamp }
 import ./channels { Channels }
 import ./edits { Edit, EditOutcome }
 import ./measurements { Measurement, MeasurementOutcome }
+import ./plan_rules
 
 const max_points = 10_000
 const max_readings = 300_000
@@ -213,6 +214,13 @@ pub fn Plan.record(
   }
 
   claim @is_measured_as_lately_as(old self)
+
+  // A newer measurement always replaces an older one, unless it's over five minutes ahead.
+  claim if (old @readings).row((listener, source)) is some(kept)
+      and kept.measurement.measured_at < measurement.measured_at <= now + 5m
+      and plan_rules.is_scorable(old self) {
+    result is :recorded
+  }
 
   if not @points.has(listener) or not @points.has(source) { return :unknown_access_point }
   if listener == source { return :same_access_point }
