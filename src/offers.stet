@@ -75,10 +75,22 @@ pub fn dismiss(edit state: State, id: Str, now: Moment) {
 // A stale repair never becomes current again, so `ids` may come from an earlier snapshot.
 pub fn mark_stale(edit state: State, ids: [Text], now: Moment) {
   for id in ids {
+    invariant every key: Text {
+      identical(state.offers.row(key), (old state).offers.row(key))
+        or ((old state).offers.row(key) is some(was)
+          and state.offers.row(key) is some(marked)
+          and was.status is :open
+          and marked.status is :stale
+          and identical(marked.repair, was.repair))
+    }
+
     if state.offers.get(id) is some(offer) and offer.status is :open {
       state.offers.put(id, Offer { ..offer, status: :stale, updated_at: now })
     }
   }
 }
 
-pub fn forget(edit state: State, edit _tx: Tx, id: Str) { state.offers.remove(id) }
+pub fn forget(edit state: State, edit _tx: Tx, id: Str) {
+  if state.offers.get(id)?.status != :stale { panic("only a stale offer is due to be forgotten") }
+  state.offers.remove(id)
+}

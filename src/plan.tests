@@ -1,7 +1,7 @@
 // These break each rule in `State.rules` on purpose. The routes never do, so nothing else would
 // notice if one were weakened. They're here since only this module's tests can damage a Plan.
 import server/saved_state
-import ./offers { Offer }
+import ./offers { Offer, Status }
 import ./repair
 import ./samples { heard, noon, plan_with }
 import ./state { State }
@@ -156,4 +156,54 @@ test "an accepted repair has to be the lead's, current, clear of pins and as goo
     accept_as(edit it, 6)
     retune(edit it, "pinned", 6)
   }) == "a repair changes nothing that's pinned"
+}
+
+test "an accepted repair makes the changes that it listed, and no others" {
+  rule = "a repair makes just the changes that it listed"
+
+  // None of these changes the score by a different amount.
+  expect rule_against(it => accept_as(edit it, 11)) == rule
+  extra = each("neighbor", "power", "pin", "removal", "table", "measurement")
+  expect rule_against(it => {
+    accept_as(edit it, 6)
+    match extra {
+      "neighbor" => retune(edit it, "b", 11)
+      "power" => {
+        _ = it.plan.merge_edits([Edit { access_point: "a", power: 9 }], it.plan.revision, "ann")
+      }
+      "pin" => it.plan.set_pinned("a", true)
+      "removal" => it.plan.remove_point("b")
+      "table" => it.plan.set_channels(it.plan.channels.reversed())
+      else => _ = it.plan.record("b", "a", heard(-60), noon)
+    }
+  }) == rule
+}
+
+test "an offer's repair can't be changed" {
+  field = each("steps", "gain", "revision", "relied_on")
+  expect rule_against(it => {
+    _ = it.offers.update("offer", offer => match field {
+      "steps" => offer.repair.steps[0].to_channel = 11
+      "gain" => offer.repair.gain += 1
+      "revision" => offer.repair.revision += 1
+      else => offer.repair.relied_on = ["a"]
+    })
+  }) == "an offer never changes, and a decision is final"
+}
+
+fn set_status(edit saved: State, status: Status?) {
+  match status {
+    some(new) => _ = saved.offers.update("offer", offer => offer.status = new)
+    none => saved.offers.remove("offer")
+  }
+}
+
+test "an offer is never reopened or decided twice, and only a stale one is deleted" {
+  was = each(Status.all)
+  now = each(none, some(Status.open), some(:accepted), some(:dismissed), some(:stale))
+  is_fair = now == was
+    or (was is :open and now is not none)
+    or (was is :stale and now is none | some(:dismissed))
+  broken = broken_rule(it => set_status(edit it, was), it => set_status(edit it, now))
+  expect (broken != "an offer never changes, and a decision is final") == is_fair
 }

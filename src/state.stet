@@ -1,11 +1,10 @@
 // The stored data, and the rules that every change to it has to pass.
 import server/saved_state { Tx }
 import server/store
-import ./network { Network }
+import ./offer_rules { all_accepted }
 import ./offers { Offer, OfferIndexes }
 import ./plan { Plan }
 import ./plan_rules
-import ./repair { Repair }
 
 // Technicians have role 0.
 pub const lead_role = 1
@@ -58,6 +57,10 @@ pub State is saved_state.Stored {
     kept_measured = tx.keeps_rule("a measurement is between two access points", measured)
     proved require kept_measured
 
+    fixed = offer_rules.keeps_offers(before, after)
+    kept_fixed = tx.keeps_rule("an offer never changes, and a decision is final", fixed)
+    proved require kept_fixed
+
     by_lead = all_accepted(before, after, _ => tx.role >= lead_role)
     kept_by_lead = tx.keeps_rule("only the lead accepts a repair", by_lead)
     proved require kept_by_lead
@@ -72,8 +75,17 @@ pub State is saved_state.Stored {
 
     tx.guard_rule("a repair changes nothing that's pinned", unpinned)
 
-    gains = all_accepted(before, after, accepted => has_its_gain(accepted, before.plan, after.plan))
+    gains = all_accepted(before, after, accepted => {
+      offer_rules.has_its_gain(accepted, before.plan, after.plan)
+    })
+
     tx.guard_rule("a repair lowers the score by its gain", gains)
+
+    as_shown = all_accepted(before, after, accepted => {
+      offer_rules.makes_just_its_steps(accepted, before.plan, after.plan)
+    })
+
+    tx.guard_rule("a repair makes just the changes that it listed", as_shown)
 
     // A new server's state is valid, and every change keeps it so.
     if not tx.skips_proof {
@@ -81,17 +93,4 @@ pub State is saved_state.Stored {
       proved require if before.is_valid() { unseen }
     }
   }
-}
-
-// Whether `rule` holds for each repair that the change accepts.
-fn all_accepted(before: State, after: State, rule: fn(Repair) -> Bool) -> Bool {
-  after.offers.all_changes(before.offers, (_, _, new_row) => {
-    offer = new_row else return true
-    offer.status is not :accepted or rule(offer.repair)
-  })
-}
-
-fn has_its_gain(accepted: Repair, before: Plan, after: Plan) -> Bool {
-  moved = accepted.moved()
-  Network.around(before, moved).score() - Network.around(after, moved).score() == accepted.gain
 }

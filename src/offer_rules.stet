@@ -1,0 +1,54 @@
+// How offers may change, and what accepting one may do. `State.rules` applies these to every
+// change.
+import ./network { Network }
+import ./offers { Status }
+import ./plan { Plan }
+import ./repair { Repair }
+import ./state { State }
+
+// What the lead is shown is what they'll accept, and a decision is final.
+pub fn keeps_offers(before: State, after: State) -> Bool {
+  after.offers.all_changes(before.offers, (_, old_row, new_row) => match (old_row, new_row) {
+    (some(was), some(now)) => now.repair == was.repair and may_become(was.status, now.status)
+    (some(was), none) => was.status is :stale
+    (none, _) => new_row?.status == :open
+  })
+}
+
+table may_become(was: Status, now: Status) -> Bool {
+  :open  | _          => true
+  :stale | :dismissed => true
+  _      | _          => false
+}
+
+// Whether `rule` holds for each repair that the change accepts, as it was before the change.
+pub fn all_accepted(before: State, after: State, rule: fn(Repair) -> Bool) -> Bool {
+  after.offers.all_changes(before.offers, (_, old_row, new_row) => {
+    new_row?.status != :accepted or (old_row is some(shown) and rule(shown.repair))
+  })
+}
+
+pub fn makes_just_its_steps(accepted: Repair, before: Plan, after: Plan) -> Bool {
+  makes_each_step = accepted.steps.all(step => {
+    before.points.get(step.access_point)?.radio.channel == step.from_channel
+      and after.points.get(step.access_point)?.radio.channel == step.to_channel
+  })
+
+  changes_nothing_else = after.points.all_changes(before.points, (id, old_row, new_row) => {
+    (some(was), some(now)) = (old_row, new_row) else return false
+    accepted.steps.any(step => step.access_point == id)
+      and (now.radio.band, now.radio.width) == (was.radio.band, was.radio.width)
+      and (now.radio.power, now.power_stamp) == (was.radio.power, was.power_stamp)
+      and (now.location, now.is_pinned) == (was.location, was.is_pinned)
+  })
+
+  makes_each_step
+    and changes_nothing_else
+    and after.channels == before.channels
+    and after.readings.all_changes(before.readings, (_, _, _) => false)
+}
+
+pub fn has_its_gain(accepted: Repair, before: Plan, after: Plan) -> Bool {
+  moved = accepted.moved()
+  Network.around(before, moved).score() - Network.around(after, moved).score() == accepted.gain
+}
