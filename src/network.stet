@@ -1,9 +1,13 @@
 // The plan at one revision as a graph, on which interference is scored. Each measured access point
 // is a node, and each measurement is a link.
+part proofs/network
+
 import ./access_point { AccessPoint }
 import ./channels { Channel, Power }
+import ./formula
 import ./measurements { Measurement }
 import ./plan { Pair, Plan }
+import ./repair { Step }
 
 const noise_floor = -95  // in dBm
 
@@ -31,16 +35,63 @@ pub type Network {
   pub readonly links: List<Link> = [],
   pub readonly links_at: List<List<Link>> = [],  // for each node
   positions: Map<Text, Size> = Map(),
+  pub readonly pairs: ProofOnly<List<Pair>> = proof_only([]),  // for each link
 }
   claim @links_at.size == @nodes.size
   claim every link in @links {
     link.listener < @links_at.size and link.source < @links_at.size
   }
   claim every node, found in @links_at { found == @links.filter(link => link.touches(node)) }
+  claim every id, at in @positions { at < @nodes.size and @nodes[at].id == id }
+  claim every at, node in @nodes { @positions.get(node.id) == at }
+  claim @pairs.size == @links.size
+  claim every at, link in @links {
+    @pairs[at].0 == @nodes[link.listener].id and @pairs[at].1 == @nodes[link.source].id
+  }
+
+// Whether all that's in the graph is as the plan has it, with no measurement twice.
+pub spec fn Network.is_part_of(self, district: Plan) -> Bool {
+  @revision == district.revision
+    and @channels == district.channels
+    and every node in @nodes { node.is_in(district) }
+    and every at, link in @links { link.strength == formula.strength(district, @pairs[at]) }
+    and every pair in @pairs { district.readings.row(pair) is not none }
+    and @pairs.all_distinct(pair => pair)
+}
+
+pub spec fn Node.is_in(self, district: Plan) -> Bool {
+  radio = @point.radio
+  district.points.row(@id) == @point
+    and channels.find(district.channels, radio.band, radio.channel, radio.width) == @channel
+}
+
+pub spec fn Network.is_all_of(self, district: Plan) -> Bool {
+  @is_part_of(district) and every pair: Pair {
+    if district.readings.row(pair) is not none { @pairs.has(pair) }
+  }
+}
 
 pub fn Network.of(district: Plan) -> Network {
+  claim result.is_all_of(district)
+  claim result.score_after([]) == formula.score(district) by {
+    scores_agree(result, district, [], [])
+  }
+
   var network = Network { revision: district.revision, channels: district.channels }
-  for row in district.readings.all() { network.add(district, row.key(), row.value().measurement) }
+  for row in district.readings.all() {
+    invariant network.is_part_of(district)
+    invariant every pair: Pair {
+      if _rest.rows_left().has(pair) {
+        identical(_rest.rows_left().get(pair), district.readings.row(pair))
+          and not network.pairs.has(pair)
+      } else {
+        district.readings.row(pair) is none or network.pairs.has(pair)
+      }
+    }
+
+    network.add(district, row.key(), row.value().measurement)
+  }
+
   network
 }
 
@@ -56,6 +107,13 @@ pub fn Network.around(district: Plan, ids: [Text]) -> Network {
 }
 
 fn Network.add(edit self, district: Plan, pair: Pair, measurement: Measurement) {
+  claim @pairs == old @pairs + [pair]
+  claim if (old self).is_part_of(district)
+      and district.readings.row(pair)?.measurement == measurement
+      and not (old @pairs).has(pair) {
+    @is_part_of(district)
+  }
+
   listener = @find(pair.0) else @add_node(district, pair.0)
   source = @find(pair.1) else @add_node(district, pair.1)
   strength = strength_at(@nodes[source].point.radio.power, measurement)
@@ -63,9 +121,12 @@ fn Network.add(edit self, district: Plan, pair: Pair, measurement: Measurement) 
   @links.push(link)
   @links_at[listener].push(link)
   @links_at[source].push(link)
+  @pairs = proof_only(@pairs + [pair])
 }
 
 fn Network.add_node(edit self, district: Plan, id: Str) -> Size {
+  proved require not @positions.has(id)
+
   point = district.points.get(id) else panic("a measurement goes when its access point does")
   radio = point.radio
   channel = channels.find(district.channels, radio.band, radio.channel, radio.width)

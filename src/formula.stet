@@ -1,0 +1,50 @@
+// README.md's formula for the interference score, on the stored plan itself. The proofs judge the
+// graph and the repairs by this, so it mustn't use any of their code.
+import ./channels { Channel }
+import ./plan { Pair, Plan }
+import ./repair { Step }
+
+// The score that the plan would have after `steps`.
+pub spec fn score_after(district: Plan, steps: [Step]) -> Int {
+  district.readings.contents().keys().sum(pair => cost(district, pair, steps))
+}
+
+pub spec fn score(district: Plan) -> Int { score_after(district, []) }
+
+pub spec fn cost(district: Plan, pair: Pair, steps: [Step]) -> Int {
+  listened_to = channel_of(district, pair.0, steps) else return 0
+  sent_on = channel_of(district, pair.1, steps) else return 0
+  strength(district, pair) * channels.overlap(listened_to, sent_on)
+}
+
+pub spec fn strength(district: Plan, pair: Pair) -> Int {
+  reading = district.readings.row(pair) else return 0
+  source = district.points.row(pair.1) else return 0
+  max(0, reading.measurement.signal + source.radio.power - reading.measurement.source_power + 95)
+}
+
+pub spec fn channel_of(district: Plan, id: Text, steps: [Step]) -> Channel? {
+  radio = (try district.points.row(id)).radio
+  number = steps.first_where(step => step.access_point == id)?.to_channel else radio.channel
+  channels.find(district.channels, radio.band, number, radio.width)
+}
+
+// Two lists of pairs have the same sum if they differ only in order, and in pairs that add nothing.
+pub proof fn sums_agree(some_pairs: [Pair], others: [Pair], amount: fn(Pair) -> Int) {
+  require some_pairs.all_distinct(pair => pair), others.all_distinct(pair => pair)
+  require every pair in some_pairs { amount(pair) == 0 or others.has(pair) }
+  require every pair in others { amount(pair) == 0 or some_pairs.has(pair) }
+  claim some_pairs.sum(amount) == others.sum(amount)
+  decreases some_pairs.size
+
+  last = some_pairs.last() else return
+  rest = some_pairs[..some_pairs.size - 1]
+  match others.find(last) {
+    some(at) => {
+      distinct_without(others, at, pair => pair)
+      sum_without(others, at, amount)
+      sums_agree(rest, others.without(at), amount)
+    }
+    none => sums_agree(rest, others, amount)
+  }
+}
