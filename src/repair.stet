@@ -1,9 +1,12 @@
 // A repair, which may only be applied while everything that it was calculated from is unchanged.
+part proofs/repair
+
 import error
 import json { Json }
 import ./access_point { PointId }
 import ./channels { ChannelNumber }
 import ./edits { Edit }
+import ./formula
 import ./network { Network }
 import ./plan { Pair, Plan }
 import ./search { Chain }
@@ -16,8 +19,35 @@ pub Step is Json
 pub data Repair { steps: List<Step>, gain: Int, revision: Int, relied_on: List<Text> }
   where gain > 0, steps.size > 0
 
+// All that the lead is promised about a repair, in terms of the stored plan.
+pub spec fn Repair.is_right_for(self, district: Plan) -> Bool {
+  @steps.all_distinct(step => step.access_point)
+    and every step in @steps { step.is_allowed_in(district) }
+    and every step in @steps { has_neighbors(@relied_on, district, step.access_point) }
+    and formula.score_after(district, @steps) == formula.score(district) - @gain
+}
+
+pub spec fn Step.is_allowed_in(self, district: Plan) -> Bool {
+  point = district.points.row(@access_point) else return false
+  radio = point.radio
+  not point.is_pinned
+    and @from_channel == radio.channel
+    and @to_channel != radio.channel
+    and channels.allow(district.channels, radio.band, @to_channel, radio.width, radio.power)
+}
+
+// Whether `ids` has `id`, and both ends of each of its measurements.
+spec fn has_neighbors(ids: [Text], district: Plan, id: Text) -> Bool {
+  ids.has(id) and every pair: Pair {
+    if district.readings.row(pair) is not none and (pair.0 == id or pair.1 == id) {
+      ids.has(pair.0) and ids.has(pair.1)
+    }
+  }
+}
+
 pub fn Repair.of(graph: Network, chain: Chain) -> Repair {
   claim every move in chain.moves { has_neighborhood(result.relied_on, graph, move.node) }
+  claim result.is_copy_of(graph, chain)
 
   steps = chain.moves.map(move => {
     node = graph.nodes[move.node]
@@ -30,10 +60,23 @@ pub fn Repair.of(graph: Network, chain: Chain) -> Repair {
   Repair { steps, gain: chain.gain, revision: graph.revision, relied_on: relied_on.sorted() }
 }
 
-// Whether `ids` has both ends of each of the node's links.
+spec fn Repair.is_copy_of(self, graph: Network, chain: Chain) -> Bool {
+  @gain == chain.gain
+    and @revision == graph.revision
+    and @steps.size == chain.moves.size
+    and every at, move in chain.moves {
+      graph.nodes.get(move.node) is some(node)
+        and @steps[at].access_point == node.id
+        and @steps[at].from_channel == node.channel.number
+        and @steps[at].to_channel == move.to.number
+        and has_neighborhood(@relied_on, graph, move.node)
+    }
+}
+
+// Whether `ids` has the node, and both ends of each of its links.
 spec fn has_neighborhood(ids: [Text], graph: Network, node: Size) -> Bool {
   links = graph.links_at.get(node) else return false
-  every link in links {
+  ids.has(graph.nodes[node].id) and every link in links {
     graph.nodes.get(link.listener) is some(listener)
       and ids.has(listener.id)
       and graph.nodes.get(link.source) is some(source)
@@ -45,6 +88,7 @@ fn add_neighborhood(edit ids: List<Text>, graph: Network, node: Size) {
   claim has_neighborhood(ids, graph, node)
   claim every id in old ids { ids.has(id) }
 
+  ids.push_unique(graph.nodes[node].id)
   for link in graph.links_at[node] {
     ids.push_unique(graph.nodes[link.listener].id)
     ids.push_unique(graph.nodes[link.source].id)
@@ -53,8 +97,22 @@ fn add_neighborhood(edit ids: List<Text>, graph: Network, node: Size) {
 
 // Looks for a repair that begins by moving `id`.
 pub fn find(district: Plan, id: Str) -> Repair? {
+  claim if result is some(found) and channels.are_distinct(district.channels) {
+    found.is_right_for(district)
+  }
+
+  claim if result is some(found) {
+    found.revision == district.revision and found.steps.size <= 3
+  }
+
   graph = Network.of(district)
-  Repair.of(graph, try search.best_chain(graph, try graph.find(id)))
+  chain = try search.best_chain(graph, try graph.find(id))
+  found = Repair.of(graph, chain)
+  proof {
+    if channels.are_distinct(district.channels) { copy_is_right(found, graph, chain, district) }
+  }
+
+  found
 }
 
 pub fn Repair.start(self) -> Str { @steps[0].access_point }

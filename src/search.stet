@@ -12,10 +12,15 @@ const neighbors_tried = 4   // at the end of each chain
 // `gain` is how much the moves lower the score.
 pub data Chain { moves: List<Move> = [], gain: Int = 0 }
 
-spec fn Chain.is_sound(self, graph: Network) -> Bool {
-  graph.score_after(@moves) == graph.score_after([]) - @gain and every move in @moves {
-    move.node < graph.nodes.size and not graph.nodes[move.node].point.is_pinned
-  }
+pub spec fn Chain.is_sound(self, graph: Network) -> Bool {
+  graph.score_after(@moves) == graph.score_after([]) - @gain
+    and @moves.all_distinct(move => move.node)
+    and every move in @moves {
+      move.node < graph.nodes.size
+        and not graph.nodes[move.node].point.is_pinned
+        and graph.channels.has(move.to)
+        and can_take(graph.nodes[move.node], move.to)
+    }
 }
 
 // Returns the best chain found that begins at `start`, and of equals the shortest.
@@ -29,6 +34,7 @@ pub fn best_chain(graph: Network, start: Size) -> Chain? {
     graph.score_after(chain.moves) == graph.score_after([]) - chain.gain
   }
 
+  claim if result is some(chain) { chain.is_sound(graph) }
   claim if result is some(chain) { 1 <= chain.moves.size <= 3 }
 
   var best = Chain {}, chains = extensions(graph, Chain {}, start)

@@ -1,0 +1,33 @@
+// The proofs that a repair is right for the plan that it was found in.
+part of repair
+
+// A sound chain in the whole plan's graph makes a repair that's right for the plan.
+proof fn copy_is_right(found: Repair, graph: Network, chain: Chain, district: Plan) {
+  require graph.is_all_of(district), channels.are_distinct(district.channels)
+  require chain.is_sound(graph), found.is_copy_of(graph, chain)
+  claim found.is_right_for(district)
+
+  prove graph.has_steps(chain.moves, found.steps)
+  prove every step in found.steps { step.is_allowed_in(district) }
+  prove found.steps.all_distinct(step => step.access_point)
+
+  network.scores_agree(graph, district, chain.moves, found.steps)
+  network.scores_agree(graph, district, [], [])
+  prove every at, step in found.steps {
+    has_neighbors(found.relied_on, district, step.access_point)
+  } by {
+    neighbors_are_linked(found.relied_on, graph, chain.moves[at].node, district)
+  }
+}
+
+proof fn neighbors_are_linked(ids: [Text], graph: Network, node: Size, district: Plan) {
+  require graph.is_all_of(district), node < graph.nodes.size, has_neighborhood(ids, graph, node)
+  claim has_neighbors(ids, district, graph.nodes[node].id)
+
+  spec id = graph.nodes[node].id
+  prove every at, link in graph.links {
+    if graph.pairs[at].0 == id or graph.pairs[at].1 == id {
+      graph.links_at[node].has(link) and ids.has(graph.pairs[at].0) and ids.has(graph.pairs[at].1)
+    }
+  }
+}
