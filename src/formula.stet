@@ -11,6 +11,10 @@ pub spec fn score_after(district: Plan, steps: [Step]) -> Int {
 
 pub spec fn score(district: Plan) -> Int { score_after(district, []) }
 
+pub spec fn gain(district: Plan, steps: [Step]) -> Int {
+  score(district) - score_after(district, steps)
+}
+
 pub spec fn cost(district: Plan, pair: Pair, steps: [Step]) -> Int {
   listened_to = channel_of(district, pair.0, steps) else return 0
   sent_on = channel_of(district, pair.1, steps) else return 0
@@ -27,6 +31,27 @@ pub spec fn channel_of(district: Plan, id: Text, steps: [Step]) -> Channel? {
   radio = (try district.points.row(id)).radio
   number = steps.first_where(step => step.access_point == id)?.to_channel else radio.channel
   channels.find(district.channels, radio.band, number, radio.width)
+}
+
+pub spec fn moves_either(steps: [Step], pair: Pair) -> Bool {
+  any step in steps { step.access_point == pair.0 or step.access_point == pair.1 }
+}
+
+// Only the measurements of what's moved count toward the gain.
+pub proof fn gain_is_local(district: Plan, steps: [Step], pairs: List<Pair>) {
+  require pairs.all_distinct(pair => pair)
+  require every pair: Pair {
+    if district.readings.row(pair) is not none and moves_either(steps, pair) { pairs.has(pair) }
+  }
+
+  claim gain(district, steps)
+    == pairs.sum(pair => cost(district, pair, []) - cost(district, pair, steps))
+
+  sums_agree(
+    district.readings.contents().keys(),
+    pairs,
+    pair => cost(district, pair, []) - cost(district, pair, steps),
+  )
 }
 
 // Two lists of pairs have the same sum if they differ only in order, and in pairs that add nothing.

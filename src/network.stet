@@ -14,7 +14,7 @@ const noise_floor = -95  // in dBm
 pub data Node { id: Text, point: AccessPoint, channel: Channel }
 
 // In dB above the noise floor. The most is a signal of 0 dBm whose source has gained 50 dB.
-type Strength = Int where 0 <= it <= 145
+pub type Strength = Int where 0 <= it <= 145
 
 // A link of no strength is kept, because a change of its source's power would matter.
 pub data Link { listener: Size, source: Size, strength: Strength } where listener != source
@@ -143,7 +143,7 @@ fn Network.add_node(edit self, district: Plan, id: Str) -> Size {
 pub fn Network.find(self, id: Str) -> Size? { @positions.get(id) }
 
 // A signal rises and falls, dB for dB, with its source's power.
-fn strength_at(power: Power, measurement: Measurement) -> Strength {
+pub fn strength_at(power: Power, measurement: Measurement) -> Strength {
   max(measurement.signal + power - measurement.source_power - noise_floor, 0)
 }
 

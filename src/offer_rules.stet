@@ -5,6 +5,7 @@ import ./offers { Status }
 import ./plan { Plan }
 import ./repair { Repair }
 import ./state { State }
+import ./audit
 
 // What the lead is shown is what they'll accept, and a decision is final.
 pub fn keeps_offers(before: State, after: State) -> Bool {
@@ -19,6 +20,15 @@ table may_become(was: Status, now: Status) -> Bool {
   :open  | _          => true
   :stale | :dismissed => true
   _      | _          => false
+}
+
+pub fn offers_right_repairs(before: State, after: State) -> Bool {
+  after.offers.all_changes(before.offers, (_, old_row, new_row) => {
+    (none, some(offer)) = (old_row, new_row) else return true
+    offer.repair.revision <= after.plan.revision
+      and offer.repair.is_current(after.plan)
+      and audit.passes(offer.repair, after.plan)
+  })
 }
 
 // Whether `rule` holds for each repair that the change accepts, as it was before the change.

@@ -24,7 +24,7 @@ pub spec fn Repair.is_right_for(self, district: Plan) -> Bool {
   @steps.all_distinct(step => step.access_point)
     and every step in @steps { step.is_allowed_in(district) }
     and every step in @steps { has_neighbors(@relied_on, district, step.access_point) }
-    and formula.score_after(district, @steps) == formula.score(district) - @gain
+    and formula.gain(district, @steps) == @gain
 }
 
 pub spec fn Step.is_allowed_in(self, district: Plan) -> Bool {
@@ -37,7 +37,7 @@ pub spec fn Step.is_allowed_in(self, district: Plan) -> Bool {
 }
 
 // Whether `ids` has `id`, and both ends of each of its measurements.
-spec fn has_neighbors(ids: [Text], district: Plan, id: Text) -> Bool {
+pub spec fn has_neighbors(ids: [Text], district: Plan, id: Text) -> Bool {
   ids.has(id) and every pair: Pair {
     if district.readings.row(pair) is not none and (pair.0 == id or pair.1 == id) {
       ids.has(pair.0) and ids.has(pair.1)

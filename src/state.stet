@@ -61,6 +61,10 @@ pub State is saved_state.Stored {
     kept_fixed = tx.keeps_rule("an offer never changes, and a decision is final", fixed)
     proved require kept_fixed
 
+    // A proof can't know that the search's snapshot was an earlier version of this plan.
+    audited = offer_rules.offers_right_repairs(before, after)
+    tx.guard_rule("a new offer is right for the plan", audited)
+
     by_lead = all_accepted(before, after, _ => tx.role >= lead_role)
     kept_by_lead = tx.keeps_rule("only the lead accepts a repair", by_lead)
     proved require kept_by_lead
