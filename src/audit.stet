@@ -8,10 +8,13 @@ import ./repair { Repair, Step }
 import ./network
 
 pub fn passes(found: Repair, district: Plan) -> Bool {
-  claim if channels.are_distinct(district.channels) { result == found.is_right_for(district) }
+  claim if channels.are_distinct(district.channels) {
+    result == (found.revision <= district.revision and found.is_right_for(district))
+  }
 
   moved = found.moved()
-  Set.of(moved).size == moved.size
+  found.revision <= district.revision
+    and Set.of(moved).size == moved.size
     and found.steps.all(step => is_allowed(step, district))
     and found.steps.all(step => lists_neighbors(found.relied_on, district, step.access_point))
     and gain_of(found.steps, district) == found.gain

@@ -54,6 +54,54 @@ pub proof fn gain_is_local(district: Plan, steps: [Step], pairs: List<Pair>) {
   )
 }
 
+// The gain depends only on the table, the measurements of what's moved, and both ends of those.
+pub proof fn gain_is_kept(before: Plan, after: Plan, steps: [Step]) {
+  require after.channels == before.channels
+  require every pair: Pair {
+    if moves_either(steps, pair) {
+      after.readings.row(pair) == before.readings.row(pair)
+        and if before.readings.row(pair) is not none {
+          after.points.row(pair.0) == before.points.row(pair.0)
+            and after.points.row(pair.1) == before.points.row(pair.1)
+        }
+    }
+  }
+
+  claim gain(after, steps) == gain(before, steps)
+
+  gain_adds_up(before, steps)
+  gain_adds_up(after, steps)
+  prove every pair: Pair {
+    if not moves_either(steps, pair) {
+      saving(before, pair, steps) == 0 and saving(after, pair, steps) == 0
+    }
+  }
+
+  prove every pair: Pair { saving(after, pair, steps) == saving(before, pair, steps) } by {
+    cases moves_either(steps, pair)
+  }
+
+  sums_agree(
+    before.readings.contents().keys(),
+    after.readings.contents().keys(),
+    pair => saving(before, pair, steps),
+  )
+  sum_same(
+    after.readings.contents().keys(),
+    pair => saving(before, pair, steps),
+    pair => saving(after, pair, steps),
+  )
+}
+
+spec fn saving(district: Plan, pair: Pair, steps: [Step]) -> Int {
+  cost(district, pair, []) - cost(district, pair, steps)
+}
+
+proof fn gain_adds_up(district: Plan, steps: [Step]) {
+  claim gain(district, steps)
+    == district.readings.contents().keys().sum(pair => saving(district, pair, steps))
+}
+
 // Two lists of pairs have the same sum if they differ only in order, and in pairs that add nothing.
 pub proof fn sums_agree(some_pairs: [Pair], others: [Pair], amount: fn(Pair) -> Int) {
   require some_pairs.all_distinct(pair => pair), others.all_distinct(pair => pair)

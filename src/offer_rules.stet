@@ -5,7 +5,41 @@ import ./offers { Status }
 import ./plan { Plan }
 import ./repair { Repair }
 import ./state { State }
-import ./audit
+import ./channels
+import ./plan_rules
+
+pub spec fn are_valid(saved: State) -> Bool {
+  every id: Text {
+    if saved.offers.row(id) is some(offer) { offer.repair.is_valid_in(saved.plan) }
+  }
+}
+
+pub spec fn are_old_or_right(before: State, after: State) -> Bool {
+  every id: Text {
+    if after.offers.row(id) is some(offer) {
+      before.offers.row(id)?.repair == offer.repair
+        or if channels.are_distinct(after.plan.channels) {
+          offer.repair.revision <= after.plan.revision and offer.repair.is_right_for(after.plan)
+        }
+    }
+  }
+}
+
+pub proof fn stay_valid(before: State, after: State) {
+  spec is_fair = plan_rules.follows(before.plan, after.plan)
+    and channels.are_distinct(after.plan.channels)
+    and are_old_or_right(before, after)
+  claim if are_valid(before) and is_fair { are_valid(after) }
+
+  if not (are_valid(before) and is_fair) { return }
+  prove every id: Text {
+    if before.offers.row(id) is some(offer) { offer.repair.is_valid_in(after.plan) }
+  } by {
+    if before.offers.row(id) is some(offer) {
+      repair.stays_valid(offer.repair, before.plan, after.plan)
+    }
+  }
+}
 
 // What the lead is shown is what they'll accept, and a decision is final.
 pub fn keeps_offers(before: State, after: State) -> Bool {
@@ -20,15 +54,6 @@ table may_become(was: Status, now: Status) -> Bool {
   :open  | _          => true
   :stale | :dismissed => true
   _      | _          => false
-}
-
-pub fn offers_right_repairs(before: State, after: State) -> Bool {
-  after.offers.all_changes(before.offers, (_, old_row, new_row) => {
-    (none, some(offer)) = (old_row, new_row) else return true
-    offer.repair.revision <= after.plan.revision
-      and offer.repair.is_current(after.plan)
-      and audit.passes(offer.repair, after.plan)
-  })
 }
 
 // Whether `rule` holds for each repair that the change accepts, as it was before the change.

@@ -3,6 +3,7 @@ import error
 import json { Json }
 import server/saved_state { Tx }
 import server/store
+import ./audit
 import ./plan { Plan }
 import ./repair { Repair }
 import ./state { State }
@@ -45,6 +46,9 @@ pub fn make(edit state: State, edit tx: Tx, found: Repair) -> Text? {
     earlier = row.value().repair
     if earlier.steps == found.steps and earlier.is_current(state.plan) { return row.key() }
   }
+
+  // A proof can't know that the search's snapshot was an earlier version of this plan.
+  if not audit.passes(found, state.plan) { panic("a current repair is right for the plan") }
 
   id = tx.new_id()
   state.offers.insert(id, Offer { repair: found, status: :open, updated_at: tx.now })

@@ -1,10 +1,42 @@
+import server/saved_state
 import ./samples { heard, noon, plan_with }
 
-// An earlier version saved such offers, when a neighbor had come and gone.
-test "an offer that's saved as stale is refused, even if the plan shows no change" {
+// Returns a state with a and b on one channel, and a repair that moves a to channel 6.
+fn two_rooms() -> (State, Repair) {
   var saved = State { plan: plan_with([("a", 1), ("b", 1)]) }
   _ = saved.plan.record("a", "b", heard(-60), noon)
   found = repair.find(saved.plan, "a") else panic("a can move to channel 6")
+  (saved, found)
+}
+
+// An earlier version saved such offers, when a neighbor had come and gone.
+test "an offer that's saved as stale is refused, even if the plan shows no change" {
+  var (saved, found) = two_rooms()
   saved.offers.insert("offer", Offer { repair: found, status: :stale, updated_at: noon })
   expect accept(edit saved, "offer", "lead", noon) fails error.Error { status: 409, .. }
+}
+
+test "a repair that went stale during the search isn't offered" {
+  var (saved, found) = two_rooms()
+  var tx = saved_state.fake_tx("lead", noon)
+  saved.plan.set_pinned(each("a", "b"), true)
+  expect make(edit saved, edit tx, found) is none and saved.offers.size() == 0
+}
+
+fn passes_audit(damage: fn(edit Repair), pins_a: Bool = false) -> Bool {
+  var (saved, found) = two_rooms()
+  saved.plan.set_pinned("a", pins_a)
+  damage(edit found)
+  audit.passes(found, saved.plan)
+}
+
+test "a new offer has to be clear of pins, and right about its revision, steps, gain and neighbors" {
+  expect passes_audit(_ => {})
+  expect not passes_audit(_ => {}, pins_a: true)
+  expect not passes_audit(it => it.revision += 1)
+  expect not passes_audit(it => it.gain += each(-1, 1))
+  expect not passes_audit(it => it.relied_on = [each("a", "b")])
+  expect not passes_audit(it => it.steps[0].from_channel = 3)
+  expect not passes_audit(it => it.steps[0].to_channel = each(3, 36))
+  expect not passes_audit(it => it.steps = it.steps + it.steps)
 }

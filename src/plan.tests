@@ -2,7 +2,7 @@
 // notice if one were weakened. They're here since only this module's tests can damage a Plan.
 import server/saved_state
 import ./offers { Offer, Status }
-import ./repair { Repair }
+import ./repair
 import ./samples { heard, noon, plan_with }
 import ./state { State }
 
@@ -206,29 +206,4 @@ test "an offer is never reopened or decided twice, and only a stale one is delet
     or (was is :stale and now is none | some(:dismissed))
   broken = broken_rule(it => set_status(edit it, was), it => set_status(edit it, now))
   expect (broken != "an offer never changes, and a decision is final") == is_fair
-}
-
-// Returns the rule that's broken by a second offer, which is the first after `damage`.
-fn rule_against_offer(damage: fn(edit Repair), pins_a: Bool = false) -> Text? {
-  broken_rule(
-    it => it.plan.set_pinned("a", pins_a),
-    it => {
-      var offer = it.offers.get("offer") else panic("there's one offer to start with")
-      offer.repair.revision = it.plan.revision
-      damage(edit offer.repair)
-      it.offers.insert("second", offer)
-    },
-  )
-}
-
-test "a new offer has to be current, clear of pins, and right about its steps, gain and neighbors" {
-  rule = "a new offer is right for the plan"
-  expect rule_against_offer(_ => {}) is none
-  expect rule_against_offer(_ => {}, pins_a: true) == rule
-  expect rule_against_offer(it => it.revision += each(-1, 1)) == rule
-  expect rule_against_offer(it => it.gain += each(-1, 1)) == rule
-  expect rule_against_offer(it => it.relied_on = [each("a", "b")]) == rule
-  expect rule_against_offer(it => it.steps[0].from_channel = 3) == rule
-  expect rule_against_offer(it => it.steps[0].to_channel = each(3, 36)) == rule
-  expect rule_against_offer(it => it.steps = it.steps + it.steps) == rule
 }

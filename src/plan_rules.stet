@@ -39,6 +39,34 @@ pub spec fn has_no_part_ahead(district: Plan) -> Bool {
     }
 }
 
+// What `marks_changes` tests, for the proofs about repairs: all that differs has a later revision.
+pub spec fn follows(before: Plan, after: Plan) -> Bool {
+  same_table =
+    after.channels == before.channels and after.channels_revision == before.channels_revision
+
+  after.revision >= before.revision
+    and (same_table or after.channels_revision > before.revision)
+    and every id: Text {
+      if after.points.row(id) is some(point) {
+        before.points.row(id) == point or point.revision > before.revision
+      }
+    }
+    and every pair: Pair {
+      after.readings.row(pair) == before.readings.row(pair) or match after.readings.row(pair) {
+        some(reading) => reading.revision > before.revision
+        none => shows_loss(pair.0, before, after) and shows_loss(pair.1, before, after)
+      }
+    }
+    and every id: Text {
+      after.losses.row(id) == before.losses.row(id) or shows_loss(id, before, after)
+    }
+}
+
+spec fn shows_loss(id: Text, before: Plan, after: Plan) -> Bool {
+  after.points.row(id) is none
+    or (after.losses.row(id) is some(lost_at) and lost_at > before.revision)
+}
+
 pub fn settings_are_allowed(before: Plan, after: Plan) -> Bool {
   if after.channels != before.channels {
     return after.points.all().values().all(point => point.radio.is_allowed_by(after.channels))

@@ -9,6 +9,7 @@ import ./edits { Edit }
 import ./formula
 import ./network { Network }
 import ./plan { Pair, Plan }
+import ./plan_rules
 import ./search { Chain }
 
 pub data Step { access_point: PointId, from_channel: ChannelNumber, to_channel: ChannelNumber }
@@ -128,7 +129,7 @@ pub fn Repair.is_current(self, district: Plan) -> Bool {
     and not @steps.any(step => district.was_measured_after(step.access_point, @revision))
 }
 
-spec fn Repair.nothing_changed_in(self, district: Plan) -> Bool {
+pub spec fn Repair.nothing_changed_in(self, district: Plan) -> Bool {
   district.channels_revision <= @revision
     and every id in @relied_on {
       district.points.row(id) is some(point) and point.revision <= @revision
@@ -143,6 +144,13 @@ spec fn Repair.nothing_changed_in(self, district: Plan) -> Bool {
         }
       }
     }
+}
+
+// What's true of every saved offer: for as long as it isn't stale, it's right.
+pub spec fn Repair.is_valid_in(self, district: Plan) -> Bool {
+  @revision <= district.revision
+    and every step in @steps { @relied_on.has(step.access_point) }
+    and if @nothing_changed_in(district) { @is_right_for(district) }
 }
 
 pub fn stale_error() -> error.Error {

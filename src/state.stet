@@ -19,7 +19,7 @@ pub State is store.Tables
 
 pub fn State.is_search_due(self) -> Bool { @searched_revision < @plan.revision }
 
-spec fn State.is_valid(self) -> Bool { plan_rules.is_valid(@plan) }
+spec fn State.is_valid(self) -> Bool { plan_rules.is_valid(@plan) and offer_rules.are_valid(self) }
 
 pub proof fn new_state_is_valid() { claim State {}.is_valid() }
 
@@ -61,10 +61,6 @@ pub State is saved_state.Stored {
     kept_fixed = tx.keeps_rule("an offer never changes, and a decision is final", fixed)
     proved require kept_fixed
 
-    // A proof can't know that the search's snapshot was an earlier version of this plan.
-    audited = offer_rules.offers_right_repairs(before, after)
-    tx.guard_rule("a new offer is right for the plan", audited)
-
     by_lead = all_accepted(before, after, _ => tx.role >= lead_role)
     kept_by_lead = tx.keeps_rule("only the lead accepts a repair", by_lead)
     proved require kept_by_lead
@@ -93,6 +89,9 @@ pub State is saved_state.Stored {
 
     // A new server's state is valid, and every change keeps it so.
     if not tx.skips_proof {
+      proved require plan_rules.follows(before.plan, after.plan)
+      proved require offer_rules.are_old_or_right(before, after)
+      proof offer_rules.stay_valid(before, after)
       proved require if before.is_valid() { after.is_valid() }
       proved require if before.is_valid() { unseen }
     }

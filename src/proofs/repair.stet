@@ -31,3 +31,21 @@ proof fn neighbors_are_linked(ids: [Text], graph: Network, node: Size, district:
     }
   }
 }
+
+// No change to the plan revives a stale repair, or spoils one without making it stale.
+pub proof fn stays_valid(offered: Repair, before: Plan, after: Plan) {
+  require plan_rules.follows(before, after), offered.is_valid_in(before)
+  claim offered.is_valid_in(after)
+  claim if offered.nothing_changed_in(after) { offered.nothing_changed_in(before) }
+
+  if not offered.nothing_changed_in(after) { return }
+  prove every id in offered.relied_on { after.points.row(id) == before.points.row(id) }
+  prove every pair: Pair {
+    if formula.moves_either(offered.steps, pair) {
+      after.readings.row(pair) == before.readings.row(pair)
+    }
+  }
+
+  prove offered.nothing_changed_in(before)
+  formula.gain_is_kept(before, after, offered.steps)
+}
