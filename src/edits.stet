@@ -32,9 +32,36 @@ pub spec fn is_edited_by(was: AccessPoint, now: AccessPoint, upload: Stamp) -> B
     and (same_power or (now.power_stamp == upload and upload.knew_of(was.power_stamp)))
 }
 
+// What an edit does to an access point that nothing else in its upload touches.
+pub spec fn takes_alone(
+  was: AccessPoint,
+  now: AccessPoint,
+  change: Edit,
+  outcome: EditOutcome,
+  upload: Stamp,
+  rows: [Channel],
+) -> Bool {
+  wanted = Radio {
+    band: was.radio.band,
+    channel: change.channel else was.radio.channel,
+    width: change.width else was.radio.width,
+    power: change.power else was.radio.power,
+  }
+
+  is_fair = wanted != was.radio
+    and was.tuning_stamp.revision <= upload.base_revision
+    and was.power_stamp.revision <= upload.base_revision
+    and channels.are_distinct(rows)
+    and channels.allow(rows, wanted.band, wanted.channel, wanted.width, wanted.power)
+
+  if outcome is not :applied { return not is_fair and now == was }
+  now.radio == wanted and (change.power is not none or now.power_stamp == was.power_stamp)
+}
+
 // Applies all of the edit or none of it. `upload` is the stamp of the upload that it came in.
 pub fn merge(edit point: AccessPoint, change: Edit, upload: Stamp, rows: [Channel]) -> EditOutcome {
   claim if result is not :applied { point == old point }
+  claim takes_alone(old point, point, change, result, upload, rows)
   claim if result is :applied { point.radio.is_allowed_by(rows) }
 
   // An edit that's reported as done has the settings that it named, and leaves the others alone.

@@ -7,6 +7,7 @@ import ./repair { Repair }
 import ./state { State }
 import ./channels
 import ./plan_rules
+import ./formula
 
 pub spec fn are_valid(saved: State) -> Bool {
   every id: Text {
@@ -81,6 +82,17 @@ pub fn makes_just_its_steps(accepted: Repair, before: Plan, after: Plan) -> Bool
     and changes_nothing_else
     and after.channels == before.channels
     and after.readings.all_changes(before.readings, (_, _, _) => false)
+}
+
+// What `has_its_gain` tests, but of the whole plan, by the formula.
+pub spec fn lowers_whole_score(before: State, after: State) -> Bool {
+  every id: Text {
+    if before.offers.row(id) is some(shown)
+        and shown.status is not :accepted
+        and after.offers.row(id)?.status == :accepted {
+      formula.score(after.plan) == formula.score(before.plan) - shown.repair.gain
+    }
+  }
 }
 
 pub fn has_its_gain(accepted: Repair, before: Plan, after: Plan) -> Bool {

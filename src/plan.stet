@@ -149,7 +149,22 @@ pub fn Plan.merge_edits(
 
   upload = Stamp { revision: @revision + 1, base_revision, author }
   var outcomes = List<EditOutcome>()
-  for change in changes {
+  for done, change in changes {
+    invariant outcomes.size == done
+    invariant every id: Text {
+      identical(@points.row(id), (old @points).row(id))
+        or any earlier in changes[..done] { earlier.access_point == id }
+    }
+
+    invariant if changes.all_distinct(it => it.access_point) {
+      every at in 0..done {
+        if (old @points).row(changes[at].access_point) is some(was) {
+          @points.row(changes[at].access_point) is some(now)
+            and edits.takes_alone(was, now, changes[at], outcomes[at], upload, @channels)
+        }
+      }
+    }
+
     invariant every id: Text {
       identical(@points.row(id), (old @points).row(id))
         or (outcomes.has(:applied)

@@ -3,7 +3,7 @@ part proofs/repair
 
 import error
 import json { Json }
-import ./access_point { PointId }
+import ./access_point { PointId, Radio }
 import ./channels { ChannelNumber }
 import ./edits { Edit }
 import ./formula
@@ -153,6 +153,23 @@ pub spec fn Repair.is_valid_in(self, district: Plan) -> Bool {
     and if @nothing_changed_in(district) { @is_right_for(district) }
 }
 
+// Whether `after` is `before` with each step's channel, and all other settings as they were.
+pub spec fn Repair.leads_from(self, before: Plan, after: Plan) -> Bool {
+  after.channels == before.channels
+    and identical(after.readings, before.readings)
+    and every step in @steps {
+      before.points.row(step.access_point) is some(was)
+        and after.points.row(step.access_point) is some(now)
+        and now.radio == Radio { ..was.radio, channel: step.to_channel }
+        and (now.location, now.is_pinned, now.power_stamp)
+          == (was.location, was.is_pinned, was.power_stamp)
+    }
+    and every id: Text {
+      identical(after.points.row(id), before.points.row(id))
+        or any step in @steps { step.access_point == id }
+    }
+}
+
 pub fn stale_error() -> error.Error {
   error.conflict("something that this repair relied on has changed", code: "stale_repair")
 }
@@ -160,11 +177,31 @@ pub fn stale_error() -> error.Error {
 pub fn Repair.apply(self, edit district: Plan, author: Str) {
   claim if not @nothing_changed_in(old district) { fails and identical(district, old district) }
 
+  claim if @nothing_changed_in(old district)
+      and @is_valid_in(old district)
+      and plan_rules.is_valid(old district) {
+    succeeds
+      and @leads_from(old district, district)
+      and formula.score(district) == formula.score(old district) - @gain
+  }
+
   if not @is_current(district) { fail stale_error() }
 
   changes = @steps.map(step => Edit { access_point: step.access_point, channel: step.to_channel })
+  spec is_sure = @is_valid_in(district) and plan_rules.is_valid(district)
+  prove if is_sure { changes.all_distinct(it => it.access_point) }
   outcomes = district.merge_edits(changes, @revision, author)
+
+  // So the panic can't happen to a saved offer.
+  prove if is_sure {
+    every outcome in outcomes { outcome is :applied }
+  }
+
   if outcomes.any(outcome => outcome is not :applied) {
     panic("a current repair's steps all apply")
+  }
+
+  proof {
+    if is_sure { gains_as_foreseen(self, old district, district) }
   }
 }

@@ -94,6 +94,9 @@ pub State is saved_state.Stored {
       proof offer_rules.stay_valid(before, after)
       proved require if before.is_valid() { after.is_valid() }
       proved require if before.is_valid() { unseen }
+      proved require if before.is_valid() { unpinned }
+      proved require if before.is_valid() { as_shown }
+      proved require if before.is_valid() { offer_rules.lowers_whole_score(before, after) }
     }
   }
 }

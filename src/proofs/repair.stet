@@ -49,3 +49,23 @@ pub proof fn stays_valid(offered: Repair, before: Plan, after: Plan) {
   prove offered.nothing_changed_in(before)
   formula.gain_is_kept(before, after, offered.steps)
 }
+
+// The plan that a repair leads to has the score that the repair foresaw.
+pub proof fn gains_as_foreseen(accepted: Repair, before: Plan, after: Plan) {
+  require accepted.is_right_for(before), accepted.leads_from(before, after)
+  claim formula.score(after) == formula.score(before) - accepted.gain
+
+  prove every id: Text {
+    formula.channel_of(after, id, []) == formula.channel_of(before, id, accepted.steps)
+  }
+
+  prove every pair: Pair {
+    formula.strength(after, pair) == formula.strength(before, pair)
+  }
+
+  sum_same(
+    before.readings.contents().keys(),
+    pair => formula.cost(after, pair, []),
+    pair => formula.cost(before, pair, accepted.steps),
+  )
+}
