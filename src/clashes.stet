@@ -1,14 +1,77 @@
 // The pairs of access points that interfere, and which of those are clashes between edits.
-import ./access_point { AccessPoint }
-import ./network { Network }
+import ./access_point { AccessPoint, Stamp }
+import ./network { Link, Network }
 
 // `score` is what the two nodes add to the plan's score, in both directions.
 pub data Interference { first: Size, second: Size, score: Int, is_clash: Bool }
 
+spec fn joins(link: Link, a: Int, b: Int) -> Bool {
+  (link.listener == a and link.source == b) or (link.listener == b and link.source == a)
+}
+
+spec fn score_between(graph: Network, links: [Link], a: Int, b: Int) -> Int {
+  links.sum(link => if joins(link, a, b) { graph.exact_cost(link, []) } else { 0 })
+}
+
+// They're from different uploads, and each was saved after the other's author had downloaded.
+spec fn crossed(a: Stamp, b: Stamp) -> Bool {
+  a.revision != b.revision and a.revision > b.base_revision and b.revision > a.base_revision
+}
+
+spec fn have_crossed_edits(a: AccessPoint, b: AccessPoint) -> Bool {
+  any ours in [a.tuning_stamp, a.power_stamp] {
+    any theirs in [b.tuning_stamp, b.power_stamp] { crossed(ours, theirs) }
+  }
+}
+
 // Returns them worst first, and then by their ids. In each, `first` has the lower id.
 pub fn interfering_pairs(graph: Network) -> List<Interference> {
+  claim every pair in result {
+    graph.nodes.get(pair.first) is some(first)
+      and graph.nodes.get(pair.second) is some(second)
+      and first.id < second.id
+      and pair.is_clash == have_crossed_edits(first.point, second.point)
+  }
+
+  claim every pair in result {
+    pair.score > 0 and pair.score == score_between(graph, graph.links, pair.first, pair.second)
+  }
+
+  // No pair that interferes is left out, or listed twice.
+  claim every link in graph.links {
+    if graph.exact_cost(link, []) > 0 {
+      any pair in result { joins(link, pair.first, pair.second) }
+    }
+  }
+
+  claim result.all_distinct(pair => (pair.first, pair.second))
+
   var scores = Map<(Size, Size), Int>()
-  for link in graph.links {
+  for done, link in graph.links {
+    invariant every (first, second), score in scores {
+      first < graph.nodes.size
+        and second < graph.nodes.size
+        and graph.nodes[first].id < graph.nodes[second].id
+        and score > 0
+    }
+
+    invariant every first: Size {
+      every second: Size {
+        if first < graph.nodes.size
+            and second < graph.nodes.size
+            and graph.nodes[first].id < graph.nodes[second].id {
+          (scores.get((first, second)) else 0)
+            == score_between(graph, graph.links[..done], first, second)
+        }
+      }
+    }
+
+    invariant every earlier in graph.links[..done] {
+      graph.exact_cost(earlier, []) == 0
+        or scores.has((earlier.listener, earlier.source))
+        or scores.has((earlier.source, earlier.listener))
+    }
+
     cost = graph.cost(link)
     if cost == 0 { continue }
     (a, b) = (link.listener, link.source)
@@ -32,6 +95,8 @@ pub fn interfering_pairs(graph: Network) -> List<Interference> {
 // Whether each has a setting that was chosen without knowing of the other's. This is worked out
 // from the stamps each time, so that a measurement which arrives after both edits still shows it.
 fn were_edited_apart(a: AccessPoint, b: AccessPoint) -> Bool {
+  claim result == have_crossed_edits(a, b)
+
   a.tuning_stamp.is_apart_from(b.tuning_stamp)
     or a.tuning_stamp.is_apart_from(b.power_stamp)
     or a.power_stamp.is_apart_from(b.tuning_stamp)

@@ -163,7 +163,7 @@ spec fn Network.channel_of(self, node: Int, moves: [Move]) -> Channel? {
   moves.first_where(move => move.node == node)?.to else @nodes.get(node)?.channel
 }
 
-spec fn Network.exact_cost(self, link: Link, moves: [Move]) -> Int {
+pub spec fn Network.exact_cost(self, link: Link, moves: [Move]) -> Int {
   a = @channel_of(link.listener, moves) else return 0
   b = @channel_of(link.source, moves) else return 0
   link.strength * channels.overlap(a, b)
