@@ -26,6 +26,9 @@ test "a measurement that arrives after two edits shows that they clash" {
     expect found.int_at("count") == 1 and found.int_at("pairs.0.score") == 700
     expect found.text_at("pairs.0.first.id") == "a" and found.text_at("pairs.0.second.id") == "b"
 
+    everything = lead.get("/interference")
+    expect everything.json_at("pairs.0.clash") == "false"
+      and everything.json_at("pairs.1.clash") == "true"
     expect lead.get("/interference?building=Lincoln").int_at("count") == 2
     expect lead.get("/interference?building=Adams").int_at("count") == 0
     expect lead.get("/interference?limit=1").int_at("pairs.size") == 1

@@ -71,3 +71,63 @@ test "of two neighbors' repairs that are accepted at the same time, one is refus
     expect statuses.sorted() == [200, 409] and score(lead) == 0
   })
 }
+
+test "the lead is shown a whole chain, and accepting it changes the plan in just that way" {
+  with_server(() => {
+    // The only channel that's free for a is b's, and b can move on to 11.
+    lead = set_up([("a", 1), ("b", 6), ("far", 1), ("on-1", 1), ("on-11", 11)])
+    for id in ["on-1", "on-11"] { _ = lead.put("/access-points/{id}/pin", `{"pinned":true}`) }
+    for source in ["b", "on-1", "on-11"] { _ = measure(lead, "a", source, -60) }
+    _ = measure(lead, "b", "on-1", -60)
+    calculated_at = revision_seen(lead)
+    id = seek_repair(lead, "a").text_at("id")
+    _ = retune(lead, calculated_at, "far", 3)
+
+    shown = lead.get("/repairs/{id}")
+    expect shown.json_at("changes")
+      == `[{"access_point":"a","from_channel":1,"to_channel":6},`
+        + `{"access_point":"b","from_channel":6,"to_channel":11}]`
+    expect shown.json_at("relied_on") == `["a","b","on-1","on-11"]`
+    expect shown.int_at("calculated_at_revision") == calculated_at
+    expect shown.int_at("lowers_score_by") == 700 and score(lead) == 700
+    expect lead.get("/repairs").json_at("repairs.0") == shown.body
+
+    expect lead.post("/repairs/{id}/accept", "").status() == 200 and score(lead) == 0
+    saved = lead.get("/plan")
+    expect List.filled_by(5, i => saved.int_at("access_points.{i}.channel")) == [6, 11, 3, 1, 11]
+    expect saved.text_at("access_points.0.channel_edit.author") == "lead"
+    expect saved.int_at("access_points.0.channel_edit.base_revision") == calculated_at
+  })
+}
+
+test "a repair that's sought and accepted during a pin moves nothing once it's pinned" {
+  with_server(() => {
+    lead = set_up([("a", 1), ("b", 1)])
+    _ = measure(lead, "a", "b", -60)
+    channel_of_a = "access_points.0.channel"
+    (when_pinned, outcome) = simulate(
+      only: [],
+      () => tasks.all(
+        () => {
+          expect lead.put("/access-points/a/pin", `{"pinned":true}`).status() == 204
+          lead.get("/plan").int_at(channel_of_a)
+        },
+        () => {
+          var reply = seek_repair(lead, "a")
+          if reply.status() == 200 {
+            reply = lead.post("/repairs/{reply.text_at("id")}/accept", "")
+          }
+
+          reply.text_at(if reply.status() == 200 { "status" } else { "error" })
+        },
+      ),
+    )
+
+    expect lead.get("/plan").int_at(channel_of_a) == when_pinned
+    expect if when_pinned == 6 {
+      outcome == "accepted"
+    } else {
+      ["no_repair", "stale_repair"].has(outcome)
+    }
+  })
+}

@@ -82,3 +82,33 @@ test "of several measurements that are uploaded at the same time, the newest is 
     expect lead.get("/access-points/z/measurements").status() == 404
   })
 }
+
+test "a download has each setting as it was uploaded, and who chose it" {
+  with_server(() => {
+    lead = set_up([("a", 1)])
+    (ann, bo) = (hire(lead, "ann"), hire(lead, "bo"))
+    _ = ann.post(
+      "/edits",
+      `{"base_revision":2,"edits":[{"access_point":"a","channel":3,"width":40}]}`,
+    )
+    _ = bo.post("/edits", `{"base_revision":2,"edits":[{"access_point":"a","power":9}]}`)
+    expect ann.get("/plan").json_at("access_points.0")
+      == `{"id":"a","location":{"building":"Lincoln","floor":1,"room":"a"},`
+        + `"band":"2.4","channel":3,"width":40,"power":9,"pinned":false,`
+        + `"channel_edit":{"revision":3,"base_revision":2,"author":"ann"},`
+        + `"power_edit":{"revision":4,"base_revision":2,"author":"bo"}}`
+  })
+}
+
+test "a batch's newest measurement is kept as it was sent, and scored at the planned power" {
+  with_server(() => {
+    lead = set_up([("a", 1), ("b", 1)])
+    start = `{"listener":"a","source":"b",`
+    newer = start + `"signal":-70,"source_power":5,"measured_at":"2027-01-02T00:00:00.000Z"}`
+    older = start + `"signal":-40,"source_power":20,"measured_at":"2027-01-01T00:00:00.000Z"}`
+    batch = each("{newer},{older}", "{older},{newer}")
+    expect lead.post("/measurements", `{"measurements":[` + batch + "]}").status() == 200
+    expect lead.get("/access-points/a/measurements").json_at("measurements") == "[{newer}]"
+    expect scenes.score(lead) == 20 * (-70 + 15 - 5 + 95)
+  })
+}
