@@ -116,6 +116,8 @@ test "a removal can't be hidden from a repair" {
 
 test "the plan's revision never falls, and no part's gets ahead of it" {
   expect rule_against(it => it.plan.revision -= 1) == "the plan's revision never falls"
+  expect rule_against(it => it.searched_revision = it.plan.revision + 1)
+    == "the search is never ahead of the plan"
 
   // Each of these is a fair change whose revision the plan then forgets.
   part = each("table", "point", "reading", "loss")

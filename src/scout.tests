@@ -1,5 +1,8 @@
 import server/scenarios { TestClient, becomes_true, day, move_clock, wait }
-import ./scenes { measure, refusal, retune, revision_seen, score, set_up, with_server }
+import ./samples { sample_channels }
+import ./scenes {
+  measure, put_channels, refusal, retune, revision_seen, score, set_up, with_server,
+}
 
 with scenarios
 
@@ -74,6 +77,46 @@ test "a dismissed repair isn't offered again until a neighbor changes" {
     expect offered(lead).is_empty()
     _ = measure(lead, "b", "a", -70)
     expect offered(lead).size == 1
+  })
+}
+
+test "each clash gets an offer from its better end, and other interference gets none" {
+  with_server(() => {
+    lead = set_up([("a", 1), ("b", 11), ("c", 1), ("d", 11), ("hub", 1), ("x", 1), ("y", 1)])
+    _ = put_channels(lead, sample_channels.filter(row => row.number != 3))
+    for (listener, source, signal) in [
+      ("a", "hub", -50),
+      ("b", "hub", -55),
+      ("c", "d", -60),
+      ("x", "y", -40),
+    ] {
+      _ = measure(lead, listener, source, signal)
+    }
+
+    // Moving the hub settles two clashes, where moving a or b would settle one.
+    base = revision_seen(lead)
+    for id in ["a", "b", "c", "d", "hub"] { _ = retune(lead, base, id, 6) }
+    ids = offered(lead)
+    shown = ids.map(id => lead.get("/repairs/{id}"))
+    expect shown
+        .map(it => (it.text_at("changes.0.access_point"), it.int_at("lowers_score_by")))
+        .sorted()
+      == [("c", 700), ("hub", 1_700)]
+
+    for id in ids { expect lead.post("/repairs/{id}/accept", "").status() == 200 }
+    expect score(lead) == 1_100 and offered(lead).is_empty()
+  })
+}
+
+test "a change in the middle of a search leads to another" {
+  with_server(() => {
+    lead = set_up_clash()
+    simulate(only: [], () => {
+      wait(settling_time)
+      _ = measure(lead, "b", "a", -70)
+    })
+
+    expect lead.get("/repairs/{only_offer(lead)}").int_at("lowers_score_by") == 1_200
   })
 }
 

@@ -38,6 +38,9 @@ pub State is saved_state.Stored {
     kept_rising = tx.keeps_rule("the plan's revision never falls", rising)
     proved require kept_rising
 
+    behind = after.searched_revision <= after.plan.revision
+    tx.guard_rule("the search is never ahead of the plan", behind)
+
     unseen = plan_rules.keeps_unseen_edits(before.plan, after.plan)
     tx.guard_rule("no unseen edit is overwritten", unseen)
 
