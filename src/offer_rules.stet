@@ -15,6 +15,7 @@ pub spec fn are_valid(saved: State) -> Bool {
   }
 }
 
+// Each offer was there before with the same repair, or is right for the plan that it's saved with.
 pub spec fn are_old_or_right(before: State, after: State) -> Bool {
   every id: Text {
     if after.offers.row(id) is some(offer) {

@@ -96,9 +96,13 @@ pub State is saved_state.Stored {
       proved require offer_rules.are_old_or_right(before, after)
       proof offer_rules.stay_valid(before, after)
       proved require if before.is_valid() { after.is_valid() }
+
+      // So the guards above never refuse a change for these.
       proved require if before.is_valid() { unseen }
       proved require if before.is_valid() { unpinned }
       proved require if before.is_valid() { as_shown }
+
+      // This is the gain again, but of the whole plan's score, by the formula.
       proved require if before.is_valid() { offer_rules.lowers_whole_score(before, after) }
     }
   }

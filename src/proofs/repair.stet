@@ -1,4 +1,5 @@
-// The proofs that a repair is right for the plan that it was found in.
+// The proofs that a repair is right for the plan that it was found in, and stays so until it's
+// stale.
 part of repair
 
 // A sound chain in the whole plan's graph makes a repair that's right for the plan.
@@ -37,6 +38,11 @@ pub proof fn stays_valid(offered: Repair, before: Plan, after: Plan) {
   require plan_rules.follows(before, after), offered.is_valid_in(before)
   claim offered.is_valid_in(after)
   claim if offered.nothing_changed_in(after) { offered.nothing_changed_in(before) }
+
+  // Whatever the revisions say, a repair doesn't outlast any change to what it relied on.
+  claim if any id in offered.relied_on { after.points.row(id) != before.points.row(id) } {
+    not offered.nothing_changed_in(after)
+  }
 
   if not offered.nothing_changed_in(after) { return }
   prove every id in offered.relied_on { after.points.row(id) == before.points.row(id) }
