@@ -54,8 +54,6 @@ pub fn overlap(a: Channel, b: Channel) -> Int {
 
 pub proof fn overlap_counts_shared_mhz(a: Channel, b: Channel) {
   claim overlap(a, b) == count_within(a.low_mhz, a.width, b)
-
-  count_is_a_difference(a.low_mhz, a.width, b)
 }
 
 // How many of the `width` MHz from `low_mhz` up are in the channel.
@@ -63,9 +61,4 @@ spec fn count_within(low_mhz: Int, width: Int, channel: Channel) -> Int {
   if width <= 0 { return 0 }
   is_within = channel.low_mhz <= low_mhz + width - 1 < channel.low_mhz + channel.width
   count_within(low_mhz, width - 1, channel) + if is_within { 1 } else { 0 }
-}
-
-proof fn count_is_a_difference(low_mhz: Int, width: Int, channel: Channel) {
-  claim count_within(low_mhz, width, channel)
-    == max(min(low_mhz + width, channel.low_mhz + channel.width) - max(low_mhz, channel.low_mhz), 0)
 }

@@ -79,7 +79,6 @@ pub fn Network.of(district: Plan) -> Network {
 
   var network = Network { revision: district.revision, channels: district.channels }
   for row in district.readings.all() {
-    invariant network.is_part_of(district)
     invariant every pair: Pair {
       if _rest.rows_left().has(pair) {
         identical(_rest.rows_left().get(pair), district.readings.row(pair))

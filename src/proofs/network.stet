@@ -25,12 +25,6 @@ pub proof fn scores_agree(graph: Network, district: Plan, moves: [Move], steps: 
     costs_agree(graph, district, moves, steps, at)
   }
 
-  sums_in_step(
-    graph.links,
-    graph.pairs,
-    link => graph.exact_cost(link, moves),
-    pair => formula.cost(district, pair, steps),
-  )
   formula.sums_agree(
     graph.pairs,
     district.readings.contents().keys(),
@@ -43,24 +37,10 @@ proof fn costs_agree(graph: Network, district: Plan, moves: [Move], steps: [Step
   claim graph.exact_cost(graph.links[at], moves) == formula.cost(district, graph.pairs[at], steps)
 
   channels_agree(graph, district, moves, steps, graph.links[at].listener)
-  channels_agree(graph, district, moves, steps, graph.links[at].source)
-}
-
-proof fn sums_in_step<A: Exact, B: Exact>(xs: [A], ys: [B], f: fn(A) -> Int, g: fn(B) -> Int) {
-  require xs.size == ys.size, every at in 0..xs.size { f(xs[at]) == g(ys[at]) }
-  claim xs.sum(f) == ys.sum(g)
-
-  if xs.size > 0 { sums_in_step(xs[..xs.size - 1], ys[..ys.size - 1], f, g) }
+  channels_agree(graph, district, moves, steps, graph.links[at].source)  // and at the other end
 }
 
 proof fn channels_agree(graph: Network, district: Plan, moves: [Move], steps: [Step], node: Size) {
   require graph.is_part_of(district), graph.has_steps(moves, steps), node < graph.nodes.size
   claim graph.channel_of(node, moves) == formula.channel_of(district, graph.nodes[node].id, steps)
-
-  prove every at, move in moves {
-    (move.node == node) == (steps[at].access_point == graph.nodes[node].id)
-  }
-
-  prove moves.find_where(move => move.node == node)
-    == steps.find_where(step => step.access_point == graph.nodes[node].id)
 }

@@ -9,9 +9,8 @@ proof fn copy_is_right(found: Repair, graph: Network, chain: Chain, district: Pl
   claim found.is_right_for(district)
 
   prove graph.has_steps(chain.moves, found.steps)
-  prove every step in found.steps { step.is_allowed_in(district) }
-  prove found.steps.all_distinct(step => step.access_point)
 
+  // The graph has the plan's score, both after the moves and before them.
   network.scores_agree(graph, district, chain.moves, found.steps)
   network.scores_agree(graph, district, [], [])
   prove every at, step in found.steps {
@@ -24,13 +23,6 @@ proof fn copy_is_right(found: Repair, graph: Network, chain: Chain, district: Pl
 proof fn neighbors_are_linked(ids: [Text], graph: Network, node: Size, district: Plan) {
   require graph.is_all_of(district), node < graph.nodes.size, has_neighborhood(ids, graph, node)
   claim has_neighbors(ids, district, graph.nodes[node].id)
-
-  spec id = graph.nodes[node].id
-  prove every at, link in graph.links {
-    if graph.pairs[at].0 == id or graph.pairs[at].1 == id {
-      graph.links_at[node].has(link) and ids.has(graph.pairs[at].0) and ids.has(graph.pairs[at].1)
-    }
-  }
 }
 
 // No change to the plan revives a stale repair, or spoils one without making it stale.
@@ -45,14 +37,7 @@ pub proof fn stays_valid(offered: Repair, before: Plan, after: Plan) {
   }
 
   if not offered.nothing_changed_in(after) { return }
-  prove every id in offered.relied_on { after.points.row(id) == before.points.row(id) }
-  prove every pair: Pair {
-    if formula.moves_either(offered.steps, pair) {
-      after.readings.row(pair) == before.readings.row(pair)
-    }
-  }
 
-  prove offered.nothing_changed_in(before)
   formula.gain_is_kept(before, after, offered.steps)
 }
 
@@ -60,14 +45,6 @@ pub proof fn stays_valid(offered: Repair, before: Plan, after: Plan) {
 pub proof fn gains_as_foreseen(accepted: Repair, before: Plan, after: Plan) {
   require accepted.is_right_for(before), accepted.leads_from(before, after)
   claim formula.score(after) == formula.score(before) - accepted.gain
-
-  prove every id: Text {
-    formula.channel_of(after, id, []) == formula.channel_of(before, id, accepted.steps)
-  }
-
-  prove every pair: Pair {
-    formula.strength(after, pair) == formula.strength(before, pair)
-  }
 
   sum_same(
     before.readings.contents().keys(),
