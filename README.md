@@ -84,33 +84,62 @@ as another. Edits apply in order, each whole or not at all. An edit's outcome is
     MHz that the two channels share × max(0, signal + source's planned power − source_power + 95)
 
 **A clash** is a pair that adds to the score, where each has a setting whose author hadn't seen the
-other's. A measurement can reveal one long after the edits.
+other's. A measurement can reveal one long after the edits. An accepted repair counts as an edit by
+someone who had seen the plan at the revision that it was calculated at.
 
 **A repair** moves an access point to another channel, then perhaps a neighbor that it disturbs, up
 to three in all. Bands, widths and powers stay as they are. About a second after the plan changes,
 the service searches from both ends of each clash. It extends only the 16 best chains of each
 length, by 4 neighbors each, so it can miss a repair. A repair relies on the access points that it
 moves, all their measured neighbors, their measurements and the channel table. Once any of those
-changes it's stale, and if the clash remains, another is sought.
+changes it's stale for good, and if the clash remains, another is sought.
 
 ## What's proved, and what isn't
 
-Proved, taking the store and sign-in libraries on trust:
-- The search never moves a pinned access point, and makes one to three moves. They lower the whole
-  graph's score by exactly the gain that it reports, which is above zero. Building that graph from
-  the stored plan, and copying the moves into an offer, are only tested.
-- No route replaces a stored measurement with an older one.
-- A repair lists every neighbor that its access points have in that graph. No route accepts it if
-  one of those is gone or has a later revision, or if the channel table or a measurement of what it
-  moves has a later revision. Otherwise it doesn't count as stale.
-- No route lets anyone but a lead accept a repair.
-- Merging an edit into an access point never overwrites a setting whose stamp is from between the
-  download and the upload. An edit that's refused leaves it as it was.
+The proofs take the store and sign-in libraries on trust. They follow the data from an empty plan,
+so they assume that whatever an earlier release saved kept these rules too.
 
-Checked on every change, which isn't saved if it fails: whatever changes gets a later revision, no
-unseen edit is overwritten, the table allows every setting, and an accepted repair changes nothing
-that's pinned and lowers the score by its stated gain.
+**Proved for every route and background task,** including any that's added later:
+- An offer that's still open is right for the stored plan. It moves nothing that's pinned, starts from
+  the channels in use, ends on ones that the table allows, and lists every measured neighbor. It
+  would lower the whole score, by the formula above, by exactly its gain, which is above zero. This
+  rests on an audit that runs as each offer is saved, since the search works from a snapshot. The
+  audit is proved to pass just the right repairs, and later changes to keep one right or make it stale.
+- A change to an access point that a repair relied on, to a measurement of what it moves or to the
+  channel table makes it stale. It then stays stale, and can't be accepted.
+- An offer's steps, gain, revision and neighbors never change. Only a stale one is deleted, and a
+  decision is final.
+- Only a lead accepts a repair. That makes its steps, changes no other setting, pin or measurement,
+  and lowers the score by its gain.
+- A measurement is never replaced by an older one. It's removed when one of its access points is,
+  and only then.
+- The plan's revision never falls, and no part's is ahead of it. Whatever changes gets a new one, and
+  a setting that changes gets a new stamp.
+- A setting is never overwritten by an edit whose `base_revision` is from before it was saved.
+- The channel table allows every access point's settings.
 
-Only tested: the score's formula (against a plain version), which pairs are clashes, that the search
-finds repairs, who may call the other routes, simultaneous requests, crashes and disk faults, and
-the largest plan (test/run.py). NOTES.md has the limits and the smaller rules.
+**Proved of the functions that the routes call:**
+- The graph on which the report and the search work has just the plan's measurements, and the
+  formula's score. What the search finds in it has one to three steps, and is right for that plan.
+- Each pair that interferes in a graph is listed once, with its score. It's marked as a clash exactly
+  when two of its stamps are from different uploads, and each was saved after the other's download.
+- An edit of an access point that exists is only refused for a setting that changed after its
+  download, or by the channel table. One that's refused changes nothing.
+- A newer measurement replaces the one that's kept, unless it's over five minutes ahead.
+- Every step of an offer that's still open can be applied.
+
+**Checked on every change,** which isn't saved if it fails: the rules in src/state.stet. They repeat
+most of the first list, as a guard against bad stored data. That the background search's revision is
+never ahead of the plan's is only checked there.
+
+**Only tested:**
+- That stamps and revisions capture who had seen what, and that an offer goes stale no sooner than it
+  should. src/history.tests draws histories of downloads, uploads, measurements and accepted repairs,
+  and compares them with a plain version that has no revisions.
+- That the routes pass on what was sent and show what's stored, including the order of the pairs and
+  an upload's `clashes_with`.
+- That the search finds repairs, and that the background task offers one for each clash that it can.
+- Who may call the other routes, simultaneous requests, crashes and disk faults, and the largest plan
+  (test/run.py).
+
+NOTES.md has the limits and the smaller rules.

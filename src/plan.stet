@@ -156,6 +156,7 @@ pub fn Plan.merge_edits(
         or any earlier in changes[..done] { earlier.access_point == id }
     }
 
+    // This is for repairs, which edit no access point twice.
     invariant if changes.all_distinct(it => it.access_point) {
       every at in 0..done {
         if (old @points).row(changes[at].access_point) is some(was) {
@@ -165,6 +166,7 @@ pub fn Plan.merge_edits(
       }
     }
 
+    // This is for the rules on revisions, stamps and unseen edits.
     invariant every id: Text {
       identical(@points.row(id), (old @points).row(id))
         or (outcomes.has(:applied)

@@ -177,6 +177,7 @@ pub fn stale_error() -> error.Error {
 pub fn Repair.apply(self, edit district: Plan, author: Str) {
   claim if not @nothing_changed_in(old district) { fails and identical(district, old district) }
 
+  // A saved offer that isn't stale can always be applied, and does just what it said.
   claim if @nothing_changed_in(old district)
       and @is_valid_in(old district)
       and plan_rules.is_valid(old district) {
@@ -192,7 +193,7 @@ pub fn Repair.apply(self, edit district: Plan, author: Str) {
   prove if is_sure { changes.all_distinct(it => it.access_point) }
   outcomes = district.merge_edits(changes, @revision, author)
 
-  // So the panic can't happen to a saved offer.
+  // This shows that no saved offer reaches the panic.
   prove if is_sure {
     every outcome in outcomes { outcome is :applied }
   }
