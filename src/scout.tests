@@ -1,7 +1,7 @@
 import server/scenarios { TestClient, becomes_true, day, move_clock, wait }
 import ./samples { sample_channels }
 import ./scenes {
-  measure, put_channels, refusal, retune, revision_seen, score, set_up, with_server,
+  measure, post_point, put_channels, refusal, retune, revision_seen, score, set_up, with_server,
 }
 
 with scenarios
@@ -66,6 +66,46 @@ test "an offer outlasts a distant edit, but a stale one is replaced, and forgott
     move_clock(day * 7)
     wait(5s)
     expect lead.get("/repairs/{first}").status() == 404 and only_offer(lead) == second
+  })
+}
+
+fn count_offers(lead: TestClient, status: Str) -> Int {
+  var count = 0, cursor = ""
+  loop {
+    page = lead.get("/repairs?status={status}&limit=200&from={cursor}")
+    count += page.int_at("repairs.size")
+    if not page.body.contains(`"next":"`) { return count }
+    cursor = page.text_at("next")
+  }
+}
+
+test "however often a neighbor is edited, only the latest 1,000 stale offers are kept" {
+  set_time_limit(2m)
+  with_server(() => {
+    // There are 40 clashes, and the repair of each relies on the hall.
+    lead = set_up([("hall", 1)])
+    rooms = List.filled_by(80, i => "r{i}")
+    for id in rooms {
+      _ = post_point(lead, id, 1)
+      _ = measure(lead, id, "hall", -120)
+    }
+
+    for pair in rooms.chunks(2) { _ = measure(lead, pair[0], pair[1], -60) }
+    base = revision_seen(lead)
+    for id in rooms { _ = retune(lead, base, id, 6) }
+
+    var batches = List<List<Text>>()
+    for turn in 0..27 {
+      batches.push(offered(lead))
+      _ = retune(lead, revision_seen(lead), "hall", [11, 1][turn % 2])
+    }
+
+    expect offered(lead).size == 40
+    expect count_offers(lead, "stale") == 1_000
+    for id in batches[1] { expect lead.post("/repairs/{id}/accept", "").status() == 404 }
+    for id in batches[2] + batches[26] {
+      expect refusal(lead.post("/repairs/{id}/accept", "")) == (409, "stale_repair")
+    }
   })
 }
 
