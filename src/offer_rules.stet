@@ -58,6 +58,11 @@ table may_become(was: Status, now: Status) -> Bool {
   _      | _          => false
 }
 
+// Any upload can make many offers stale. An earlier release may have saved more than the limit.
+pub fn limits_stale_offers(before: State, after: State) -> Bool {
+  offers.stale_count(after) <= max(offers.max_stale_offers, offers.stale_count(before))
+}
+
 // Whether `rule` holds for each repair that the change accepts, as it was before the change.
 pub fn all_accepted(before: State, after: State, rule: fn(Repair) -> Bool) -> Bool {
   after.offers.all_changes(before.offers, (_, old_row, new_row) => {

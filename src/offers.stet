@@ -14,6 +14,7 @@ pub Status is Json
 pub data Offer { repair: Repair, status: Status, updated_at: Moment }
 
 const stale_offer_lifetime = 24h * 7
+pub const max_stale_offers = 1_000
 
 pub data OfferIndexes {
   status: store.Index<Text>,
@@ -36,6 +37,10 @@ pub fn Offer.status_in(self, district: Plan) -> Status {
 
 pub fn saved_as(state: State, status: Status) -> List<(Text, Offer)> {
   state.offers.all_with_key(it => it.status, status.name).to_list()
+}
+
+pub fn stale_count(state: State) -> Int {
+  state.offers.count_by(it => it.status, Status.stale.name)
 }
 
 // Returns the offer's id, which is an earlier one's if that's open and has the same steps. Returns

@@ -209,3 +209,17 @@ test "an offer is never reopened or decided twice, and only a stale one is delet
   broken = broken_rule(it => set_status(edit it, was), it => set_status(edit it, now))
   expect (broken != "an offer never changes, and a decision is final") == is_fair
 }
+
+fn add_stale_offers(edit saved: State, count: Size) {
+  offer = saved.offers.get("offer") else panic("`broken_rule` makes this offer")
+  for i in 0..count {
+    saved.offers.insert("stale-{i}", Offer { ..offer, status: :stale })
+  }
+}
+
+test "no change takes the number of stale offers over 1,000, or further over" {
+  count = each(999, 1_000, 1_001)
+  expect broken_rule(it => add_stale_offers(edit it, count), it => set_status(edit it, :stale))
+    == if count < 1_000 { none } else { some("stale offers don't pile up") }
+  expect broken_rule(it => add_stale_offers(edit it, count), it => retune(edit it, "a", 6)) is none
+}

@@ -64,6 +64,9 @@ pub State is saved_state.Stored {
     kept_fixed = tx.keeps_rule("an offer never changes, and a decision is final", fixed)
     proved require kept_fixed
 
+    limited = offer_rules.limits_stale_offers(before, after)
+    tx.guard_rule("stale offers don't pile up", limited)
+
     by_lead = all_accepted(before, after, _ => tx.role >= lead_role)
     kept_by_lead = tx.keeps_rule("only the lead accepts a repair", by_lead)
     proved require kept_by_lead
