@@ -23,6 +23,7 @@
 7. Only the network lead accepts a repair.
 8. An offer's repair never changes, and accepting it makes just the changes that the lead was shown.
 9. The plan's revision never falls, every change raises it, and no part's revision is ahead of it.
+10. No change takes the number of stale offers over 1,000, since any upload can make many.
 
 ## Other rules
 - Of two measurements taken in the same microsecond, the one with more interference is kept.
@@ -43,8 +44,8 @@
   stale. A stale repair stays stale, even if what made it so is removed.
 - A clash gets no new offer while an open or dismissed one, with nothing changed under it, would move
   either end. The lead can still ask for one.
-- A stale offer is deleted after a week. Accepted and dismissed ones are kept, and can't be decided
-  again.
+- A stale offer is deleted after a week, or sooner if it's the oldest of 1,000 and another goes stale.
+  Accepting it then gets 404. Accepted and dismissed ones are kept, and can't be decided again.
 - A removed technician's edits and measurements stay.
 - The lead chooses a technician's first password, so can sign in as them until they change it.
 - An id has 1 to 64 ASCII letters, digits, `-`, `_` or `:`, and its case matters. A building or a room

@@ -129,8 +129,8 @@ so they assume that whatever an earlier release saved kept these rules too.
 - Every step of an offer that's still open can be applied.
 
 **Checked on every change,** which isn't saved if it fails: the rules in src/state.stet. They repeat
-most of the first list, as a guard against bad stored data. That the background search's revision is
-never ahead of the plan's is only checked there.
+most of the first list, as a guard against bad stored data. Two are only checked there: that the
+background search's revision is never ahead of the plan's, and that stale offers don't pile up.
 
 **Only tested:**
 - That stamps and revisions capture who had seen what, and that an offer goes stale no sooner than it

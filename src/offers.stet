@@ -83,9 +83,11 @@ pub fn dismiss(edit state: State, id: Str, now: Moment) {
 
 // A stale repair never becomes current again, so `ids` may come from an earlier snapshot.
 pub fn mark_stale(edit state: State, ids: [Text], now: Moment) {
+  make_room_for_stale(edit state, ids.size)
   for id in ids {
     invariant every key: Text {
       identical(state.offers.row(key), (old state).offers.row(key))
+        or ((old state).offers.row(key)?.status == :stale and state.offers.row(key) is none)
         or ((old state).offers.row(key) is some(was)
           and state.offers.row(key) is some(marked)
           and was.status is :open
@@ -99,7 +101,22 @@ pub fn mark_stale(edit state: State, ids: [Text], now: Moment) {
   }
 }
 
-pub fn forget(edit state: State, edit _tx: Tx, id: Str) {
+// Forgets the offers that went stale first. It stops at `count`, to keep the change small.
+fn make_room_for_stale(edit state: State, count: Int) {
+  excess = min(stale_count(state) + count - max_stale_offers, count)
+  for id in state.offers.all_by(it => it.forgotten.index).limit(excess).keys() {
+    invariant every key: Text {
+      identical(state.offers.row(key), (old state).offers.row(key))
+        or ((old state).offers.row(key)?.status == :stale and state.offers.row(key) is none)
+    }
+
+    remove_stale(edit state, id)
+  }
+}
+
+pub fn forget(edit state: State, edit _tx: Tx, id: Str) { remove_stale(edit state, id) }
+
+fn remove_stale(edit state: State, id: Str) {
   if state.offers.get(id)?.status != :stale { panic("only a stale offer is due to be forgotten") }
   state.offers.remove(id)
 }

@@ -40,3 +40,17 @@ test "a new offer has to be clear of pins, and right about its revision, steps, 
   expect not passes_audit(it => it.steps[0].to_channel = each(3, 36))
   expect not passes_audit(it => it.steps = it.steps + it.steps)
 }
+
+// An earlier version had no limit.
+test "a new stale offer takes the place of the oldest, even if there are too many already" {
+  var (saved, found) = two_rooms()
+  count = each(999, 1_000, 1_500)
+  for i in 0..count {
+    saved.offers.insert("{i}", Offer { repair: found, status: :stale, updated_at: noon - 1s * i })
+  }
+
+  saved.offers.insert("new", Offer { repair: found, status: :open, updated_at: noon })
+  mark_stale(edit saved, ["new"], noon)
+  expect saved.offers.get("new")?.status == :stale and stale_count(saved) == max(count, 1_000)
+  expect saved.offers.has("{count - 1}") == (count < 1_000)
+}
