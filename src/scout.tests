@@ -148,6 +148,27 @@ test "each clash gets an offer from its better end, and other interference gets 
   })
 }
 
+test "a clash gets its own offer if another's moves one end without easing it" {
+  with_server(() => {
+    lead = set_up([("a", 1), ("b", 1), ("c", 1), ("on-6", 6), ("on-11", 11)])
+    for id in ["a", "on-6", "on-11"] { _ = lead.put("/access-points/{id}/pin", `{"pinned":true}`) }
+    for (listener, source) in [("a", "b"), ("b", "on-11"), ("c", "on-6"), ("c", "on-11")] {
+      _ = measure(lead, listener, source, -40)
+    }
+
+    base = revision_seen(lead)
+    for (id, channel) in [("a", 6), ("b", 6), ("c", 3)] { _ = retune(lead, base, id, channel) }
+    _ = measure(lead, "b", "c", -60)
+
+    // To get away from a, b moves to channel 1, which shares even more with c's channel 3.
+    changes = offered(lead).map(id => lead.get("/repairs/{id}").json_at("changes"))
+    expect changes == [
+      `[{"access_point":"b","from_channel":6,"to_channel":1}]`,
+      `[{"access_point":"c","from_channel":3,"to_channel":1}]`,
+    ]
+  })
+}
+
 test "a change in the middle of a search leads to another" {
   with_server(() => {
     lead = set_up_clash()
