@@ -1,7 +1,9 @@
-import server/scenarios { TestClient, becomes_true, day, move_clock, wait }
+import json
+import server/scenarios { Reply, TestClient, becomes_true, day, move_clock, wait }
 import ./samples { sample_channels }
 import ./scenes {
-  measure, post_point, put_channels, refusal, retune, revision_seen, score, set_up, with_server,
+  measure, post_point, put_channels, refusal, retune, revision_seen, score, seek_repair, set_up,
+  with_server,
 }
 
 with scenarios
@@ -166,6 +168,68 @@ test "a clash gets its own offer if another's moves one end without easing it" {
       `[{"access_point":"b","from_channel":6,"to_channel":1}]`,
       `[{"access_point":"c","from_channel":3,"to_channel":1}]`,
     ]
+  })
+}
+
+// At 2.4 GHz and 20 MHz. Each hears the ones before it.
+type Row = Int where 0 <= it < 4  // of sample_channels
+type Loudness = Int where 0 <= it <= 5
+data DrawnRoom { row: Row, is_pinned: Bool, hears: [Loudness; 6] }
+
+// Returns the channels that the offer would move access points to.
+fn moves_of(offer: Reply) -> Map<Text, Int> {
+  Map.of(List.filled_by(offer.int_at("changes.size"), i => i), i => {
+    (offer.text_at("changes.{i}.access_point"), offer.int_at("changes.{i}.to_channel"))
+  })
+}
+
+// How many MHz the two ends of the report's pair would share after `moves`.
+fn shared_mhz(report: Reply, pair: Int, moves: Map<Text, Int>) -> Int {
+  lows = ["first", "second"].map(end => {
+    path = "pairs.{pair}.{end}"
+    number = moves.get(report.text_at("{path}.id")) else report.int_at("{path}.channel")
+    (sample_channels.first_where(row => row.number == number) else panic("not a channel")).low_mhz
+  })
+
+  max(0, 20 - (lows[0] - lows[1]).abs())
+}
+
+test "the lead is offered help with each clash that asking would help, and only once" (
+  rooms: [DrawnRoom; 6],
+) {
+  set_time_limit(5m)
+  with_server(() => {
+    lead = set_up([("far", 1)])
+    for i, drawn in rooms {
+      _ = post_point(lead, "r{i}", if drawn.row == 0 { 11 } else { 1 })
+      _ = lead.put("/access-points/r{i}/pin", json.object().put("pinned", drawn.is_pinned).finish())
+      for j in 0..i { _ = measure(lead, "r{i}", "r{j}", -95 + 10 * drawn.hears[j]) }
+    }
+
+    base = revision_seen(lead)
+    for i, drawn in rooms {
+      _ = retune(lead, base, "r{i}", sample_channels[drawn.row].number)
+    }
+
+    ids = offered(lead)
+    offers = ids.map(id => moves_of(lead.get("/repairs/{id}")))
+    for id in ids.first_items(1) { _ = lead.post("/repairs/{id}/dismiss", "") }
+    _ = retune(lead, base, "far", 11)
+    expect offered(lead) == ids[min(1, ids.size)..]
+
+    report = lead.get("/interference?clashes_only=true")
+    for pair in 0..report.int_at("count") {
+      ends = ["first", "second"].map(end => report.text_at("pairs.{pair}.{end}.id"))
+      now = shared_mhz(report, pair, Map())
+      for end in ends {
+        asked = seek_repair(lead, end)
+        if asked.status() != 200 { continue }
+        expect offers.any(moves => ends.any(it => moves.has(it)))
+        if shared_mhz(report, pair, moves_of(asked)) < now {
+          expect offers.any(moves => shared_mhz(report, pair, moves) < now)
+        }
+      }
+    }
   })
 }
 
