@@ -42,8 +42,10 @@
 - A channel table is refused if it lists a band, channel and width twice, or forbids settings in use.
 - A pin, an edit that's later undone, or a newer measurement with the same signal also makes a repair
   stale. A stale repair stays stale, even if what made it so is removed.
-- A clash gets no new offer while an open or dismissed one, with nothing changed under it, would move
-  either end. The lead can still ask for one.
+- A clash gets no new offer while an open or dismissed one, with nothing changed under it, would ease
+  it, by having its two ends share fewer MHz. The lead can still ask for one.
+- Of the best chains from a clash's two ends, one that eases it comes first. One that only lowers the
+  score elsewhere is offered if no other offer would move either end.
 - A stale offer is deleted after a week, or sooner if it's the oldest of 1,000 and another goes stale.
   Accepting it then gets 404. Accepted and dismissed ones are kept, and can't be decided again.
 - A removed technician's edits and measurements stay.

@@ -138,7 +138,8 @@ background search's revision is never ahead of the plan's, and that stale offers
   and compares them with a plain version that has no revisions.
 - That the routes pass on what was sent and show what's stored, including the order of the pairs and
   an upload's `clashes_with`.
-- That the search finds repairs, and that the background task offers one for each clash that it can.
+- That the search finds repairs, and that the background task offers one that eases each clash for
+  which it finds one.
 - Who may call the other routes, simultaneous requests, crashes and disk faults, and the largest plan
   (test/run.py).
 

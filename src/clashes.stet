@@ -1,9 +1,16 @@
 // The pairs of access points that interfere, and which of those are clashes between edits.
 import ./access_point { AccessPoint, Stamp }
-import ./network { Link, Network }
+import ./channels
+import ./network { Link, Move, Network }
 
 // `score` is what the two nodes add to the plan's score, in both directions.
 pub data Interference { first: Size, second: Size, score: Int, is_clash: Bool }
+
+// Whether the two would interfere less after `moves`, which change no power.
+pub fn Interference.is_eased_by(self, graph: Network, moves: [Move]) -> Bool {
+  channels.overlap(graph.channel_after(@first, moves), graph.channel_after(@second, moves))
+    < channels.overlap(graph.nodes[@first].channel, graph.nodes[@second].channel)
+}
 
 spec fn joins(link: Link, a: Int, b: Int) -> Bool {
   (link.listener == a and link.source == b) or (link.listener == b and link.source == a)

@@ -146,7 +146,7 @@ pub fn strength_at(power: Power, measurement: Measurement) -> Strength {
   max(measurement.signal + power - measurement.source_power - noise_floor, 0)
 }
 
-fn Network.channel_after(self, node: Size, moves: [Move]) -> Channel {
+pub fn Network.channel_after(self, node: Size, moves: [Move]) -> Channel {
   moves.first_where(move => move.node == node)?.to else @nodes[node].channel
 }
 

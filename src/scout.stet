@@ -6,9 +6,10 @@ import cores
 import tasks
 import server/rules
 import ./clashes { Interference }
-import ./network { Network }
+import ./channels
+import ./network { Move, Network }
 import ./offers
-import ./repair { Repair }
+import ./repair { Repair, Step }
 import ./search { Chain }
 import ./state { State, database }
 
@@ -26,14 +27,21 @@ pub fn run() {
   }
 }
 
-// `covered` has the nodes that a current offer would move. That includes a dismissed offer, so that
-// the lead isn't asked again until something has changed.
-data Round {
-  graph: Network,
-  clashes: List<Interference>,
-  covered: Set<Size>,
-  stale_ids: List<Text>,
+// The moves of each current offer, under each node that it would move. That includes a dismissed
+// offer, so that the lead isn't asked again until something has changed.
+data Offered { by_node: Map<Size, List<List<Move>>> = Map() }
+
+fn Offered.add(edit self, moves: List<Move>) {
+  for move in moves { @by_node.get_or_insert(move.node, []).push(moves) }
 }
+
+fn Offered.eases(self, graph: Network, clash: Interference) -> Bool {
+  [clash.first, clash.second].any(end => {
+    @by_node.get(end) is some(found) and found.any(moves => clash.is_eased_by(graph, moves))
+  })
+}
+
+data Round { graph: Network, clashes: List<Interference>, offered: Offered, stale_ids: List<Text> }
 
 // Returns none if there's nothing new, or the server is stopping.
 fn next_round() -> Frozen<Round>? {
@@ -44,19 +52,26 @@ fn next_round() -> Frozen<Round>? {
 
 fn Round.of(saved: State) -> Round {
   graph = Network.of(saved.plan)
-  var covered = Set<Size>(), stale_ids = List<Text>()
+  var offered = Offered {}, stale_ids = List<Text>()
   for (id, offer) in offers.saved_as(saved, :open) + offers.saved_as(saved, :dismissed) {
     if offer.repair.is_current(saved.plan) {
-      for moved in offer.repair.moved() {
-        covered.add(graph.find(moved) else panic("a current repair moves only what's measured"))
-      }
+      offered.add(offer.repair.steps.map(step => move_of(step, graph)))
     } else if offer.status is :open {
       stale_ids.push(id)
     }
   }
 
   clashing = clashes.interfering_pairs(graph).filter(pair => pair.is_clash)
-  Round { graph, clashes: clashing, covered, stale_ids }
+  Round { graph, clashes: clashing, offered, stale_ids }
+}
+
+fn move_of(step: Step, graph: Network) -> Move {
+  node = graph.find(step.access_point) else panic("a current repair moves only what's measured")
+  from = graph.nodes[node].channel
+  to = channels.find(graph.channels, from.band, step.to_channel, from.width)
+    else panic("a current repair's channels are in the table")
+
+  Move { node, to }
 }
 
 fn Round.carry_out(self) {
@@ -64,19 +79,24 @@ fn Round.carry_out(self) {
     database.change(rules.no_caller(), (state, tx) => offers.mark_stale(edit state, ids, tx.now))
   }
 
-  var covered = copy @covered, best_from = Map<Size, Chain?>()
+  var offered = copy @offered, best_from = Map<Size, Chain?>()
   for clash in @clashes {
+    if offered.eases(@graph, clash) { continue }
     ends = [clash.first, clash.second]
-    if ends.any(end => covered.has(end)) { continue }
     for end in ends {
       if best_from.has(end) { continue }
       some(best) = cores.compute(() => search.best_chain(@graph, end)) else return
       best_from[end] = best
     }
 
-    chains = ends.filter_map(end => try best_from.get(end))
+    // A chain can lower the score without easing this clash. That's only offered for want of any
+    // other offer at either end, so it isn't offered twice.
+    var chains = ends.filter_map(end => try best_from.get(end))
+    easing = chains.filter(it => clash.is_eased_by(@graph, it.moves))
+    if not easing.is_empty() or ends.any(end => offered.by_node.has(end)) { chains = easing }
+
     chain = chains.min_by(it => (-it.gain, it.moves.size)) else continue
-    covered.extend(chain.moves.map(move => move.node))
+    offered.add(chain.moves)
     found = Repair.of(@graph, chain)
     _ = database.change(rules.no_caller(), (state, tx) => offers.make(edit state, edit tx, found))
   }

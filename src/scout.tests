@@ -171,6 +171,25 @@ test "a clash gets its own offer if another's moves one end without easing it" {
   })
 }
 
+test "a clash that a chain's later move settles gets no offer of its own" {
+  with_server(() => {
+    lead = set_up([("a", 11), ("b", 11), ("on-1", 11), ("on-6", 11), ("on-11", 11)])
+    for id in ["on-1", "on-6", "on-11"] {
+      _ = lead.put("/access-points/{id}/pin", `{"pinned":true}`)
+    }
+
+    for source in ["b", "on-6", "on-11"] { _ = measure(lead, "a", source, -40) }
+    _ = measure(lead, "b", "on-1", -60)
+    base = revision_seen(lead)
+    for (id, channel) in [("a", 6), ("on-6", 6), ("b", 1), ("on-1", 1)] {
+      _ = retune(lead, base, id, channel)
+    }
+
+    expect lead.get("/interference?clashes_only=true").int_at("count") == 2
+    expect lead.get("/repairs/{only_offer(lead)}").int_at("lowers_score_by") == score(lead)
+  })
+}
+
 // At 2.4 GHz and 20 MHz. Each hears the ones before it.
 type Row = Int where 0 <= it < 4  // of sample_channels
 type Loudness = Int where 0 <= it <= 5
