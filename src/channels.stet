@@ -28,6 +28,14 @@ pub Channel is Json { number as "channel" }
 pub type Channels = List<Channel> where it.size <= 500
 
 pub fn find(channels: [Channel], band: Band, number: Int, width: Int) -> Channel? {
+  claim if result is some(found) {
+    channels.has(found) and (found.band, found.number, found.width) == (band, number, width)
+  }
+
+  claim if result is none {
+    every row in channels { (row.band, row.number, row.width) != (band, number, width) }
+  }
+
   channels.first_where(row => row.band == band and row.number == number and row.width == width)
 }
 
