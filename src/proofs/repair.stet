@@ -36,6 +36,17 @@ pub proof fn stays_valid(offered: Repair, before: Plan, after: Plan) {
     not offered.nothing_changed_in(after)
   }
 
+  claim if after.channels != before.channels { not offered.nothing_changed_in(after) }
+  claim if offered.nothing_changed_in(after) {
+    every step in offered.steps {
+      every pair: Pair {
+        if pair.0 == step.access_point or pair.1 == step.access_point {
+          after.readings.row(pair) == before.readings.row(pair)
+        }
+      }
+    }
+  }
+
   if not offered.nothing_changed_in(after) { return }
 
   formula.gain_is_kept(before, after, offered.steps)
