@@ -6,11 +6,22 @@
 - **When were two access points "separately edited"?** Here, when neither editor had downloaded the
   other's edit. Other interference counts in the score and is listed, but a repair for it is only
   sought when the lead asks.
+- **Is a clash over once a repair has eased it?** Here, yes, since the repair had seen both edits.
+  Whatever interference remains is listed, but no longer as a clash, so it gets no further offer. That
+  is common if the table has overlapping channels. It could stay a clash until it stops interfering.
+- **Should dismissing a repair bring up the next best?** Here, no. Pinning what it would move does.
 - **What had an accepted repair "seen"?** Here, the plan that it was calculated from, though the lead
   may have looked at a later one before accepting it.
 - **How is interference scored?** The spec gives no formula. README.md has the one that we chose.
 - **Who wins when two people change the same setting?** The first to upload. The second is told,
   and can download the plan and make the edit again.
+- **Is half of a channel and width a conflict?** If someone went from channel 36 at 20 MHz to 44 at 40,
+  a late edit of just the width, to 40, is `unchanged`, though its author meant channel 36. Calling it
+  a conflict would also make one of an upload that's sent again with no idempotency key.
+- **Does an id that's removed and added again keep its past?** Here, no, so a late upload can record a
+  measurement that was taken at its old location. Those from before the removal could be refused.
+- **Should a loud measurement push out a faint one?** Here, no. An access point that's in 200 gets
+  `too_many` for a new neighbor, even if all 200 are retired, until it or a neighbor is removed.
 
 ## Rules that must always hold
 1. A repair never changes a pinned access point, whether it's only proposed or accepted.

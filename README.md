@@ -97,7 +97,9 @@ changes it's stale for good, and if the clash remains, another is sought.
 ## What's proved, and what isn't
 
 The proofs take the store and sign-in libraries on trust. They follow the data from an empty plan,
-so they assume that whatever an earlier release saved kept these rules too.
+so they assume that whatever an earlier release saved kept these rules too. They know a repair by its
+offer being accepted, so new code that made a chain's moves as plain edits wouldn't be held to the
+rules on repairs, such as sparing pins.
 
 **Proved for every route and background task,** including any that's added later:
 - An offer that's still open is right for the stored plan. It moves nothing that's pinned, starts from
@@ -136,6 +138,7 @@ background search's revision is never ahead of the plan's, and that stale offers
 - That stamps and revisions capture who had seen what, and that an offer goes stale no sooner than it
   should. src/history.tests draws histories of downloads, uploads, measurements and accepted repairs,
   and compares them with a plain version that has no revisions.
+- That a pair's first measurement is recorded while there's room for it.
 - That the routes pass on what was sent and show what's stored, including the order of the pairs and
   an upload's `clashes_with`.
 - That the search finds repairs, and that the background task offers one that eases each clash for
