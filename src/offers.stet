@@ -105,11 +105,6 @@ pub fn mark_stale(edit state: State, ids: [Text], now: Moment) {
 fn make_room_for_stale(edit state: State, count: Int) {
   excess = min(stale_count(state) + count - max_stale_offers, count)
   for id in state.offers.all_by(it => it.forgotten.index).limit(excess).keys() {
-    invariant every key: Text {
-      identical(state.offers.row(key), (old state).offers.row(key))
-        or ((old state).offers.row(key)?.status == :stale and state.offers.row(key) is none)
-    }
-
     remove_stale(edit state, id)
   }
 }

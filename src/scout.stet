@@ -5,8 +5,8 @@
 import cores
 import tasks
 import server/rules
-import ./clashes { Interference }
 import ./channels
+import ./clashes { Interference }
 import ./network { Move, Network }
 import ./offers
 import ./repair { Repair, Step }

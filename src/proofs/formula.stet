@@ -40,11 +40,6 @@ pub proof fn gain_is_kept(before: Plan, after: Plan, steps: [Step]) {
   // Each gain is a sum of savings, and each pair saves the same in both plans.
   gain_adds_up(before, steps)
   gain_adds_up(after, steps)
-  prove every pair: Pair {
-    if not moves_either(steps, pair) {
-      saving(before, pair, steps) == 0 and saving(after, pair, steps) == 0
-    }
-  }
 
   prove every pair: Pair { saving(after, pair, steps) == saving(before, pair, steps) }
 

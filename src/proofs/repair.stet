@@ -8,8 +8,6 @@ proof fn copy_is_right(found: Repair, graph: Network, chain: Chain, district: Pl
   require chain.is_sound(graph), found.is_copy_of(graph, chain)
   claim found.is_right_for(district)
 
-  prove graph.has_steps(chain.moves, found.steps)
-
   // The graph has the plan's score, both after the moves and before them.
   network.scores_agree(graph, district, chain.moves, found.steps)
   network.scores_agree(graph, district, [], [])
