@@ -18,6 +18,17 @@ pub const sample_channels: Channels = [
   Channel { band: :ghz_6, number: 1, width: 20, low_mhz: 5945, max_power: 18 },
 ]
 
+// At 2.4 GHz, only 1 and 6 are apart. At 5 GHz, each channel has two widths.
+pub const few_channels: Channels = [
+  Channel { band: :ghz_2_4, number: 1, width: 20, low_mhz: 2402, max_power: 20 },
+  Channel { band: :ghz_2_4, number: 3, width: 20, low_mhz: 2412, max_power: 20 },
+  Channel { band: :ghz_2_4, number: 6, width: 20, low_mhz: 2427, max_power: 20 },
+  Channel { band: :ghz_5, number: 36, width: 20, low_mhz: 5170, max_power: 20 },
+  Channel { band: :ghz_5, number: 36, width: 40, low_mhz: 5170, max_power: 20 },
+  Channel { band: :ghz_5, number: 44, width: 20, low_mhz: 5210, max_power: 20 },
+  Channel { band: :ghz_5, number: 44, width: 40, low_mhz: 5210, max_power: 20 },
+]
+
 pub fn room(name: Str) -> Location { Location { building: "Lincoln", floor: 1, room: name } }
 
 pub fn radio_on(channel: ChannelNumber) -> Radio {

@@ -57,12 +57,15 @@ pub fn set_up(points: [(Str, Int)]) -> TestClient {
 
 pub fn revision_seen(client: TestClient) -> Int { client.get("/plan").int_at("revision") }
 
-pub fn retune(client: TestClient, base_revision: Int, id: Str, channel: Int) -> Reply {
-  changes: List<Edit> = [Edit { access_point: id, channel }]
+pub fn post_edits(client: TestClient, base_revision: Int, changes: List<Edit>) -> Reply {
   client.post(
     "/edits",
     json.object().put("base_revision", base_revision).put("edits", changes).finish(),
   )
+}
+
+pub fn retune(client: TestClient, base_revision: Int, id: Str, channel: Int) -> Reply {
+  post_edits(client, base_revision, [Edit { access_point: id, channel }])
 }
 
 pub fn measure(

@@ -1,9 +1,10 @@
 import json
-import server/scenarios { Reply, TestClient, becomes_true, day, move_clock, wait }
-import ./samples { sample_channels }
+import server/scenarios { Reply, TestClient, becomes_true, day, kill, move_clock, start, wait }
+import ./edits { Edit }
+import ./samples { few_channels, noon, sample_channels }
 import ./scenes {
-  measure, post_point, put_channels, refusal, retune, revision_seen, score, seek_repair, set_up,
-  with_server,
+  measure, post_edits, post_point, put_channels, refusal, retune, revision_seen, score, seek_repair,
+  set_up, with_server,
 }
 
 with scenarios
@@ -187,6 +188,87 @@ test "a clash that a chain's later move settles gets no offer of its own" {
 
     expect lead.get("/interference?clashes_only=true").int_at("count") == 2
     expect lead.get("/repairs/{only_offer(lead)}").int_at("lowers_score_by") == score(lead)
+  })
+}
+
+// Returns each pair in the report, with its score and whether it's a clash.
+fn pairs_listed(lead: TestClient) -> List<(Text, Text, Int, Bool)> {
+  report = lead.get("/interference")
+  pairs = List.filled_by(report.int_at("count"), i => {
+    (first, second) = (report.text_at("pairs.{i}.first.id"), report.text_at("pairs.{i}.second.id"))
+    (first, second, report.int_at("pairs.{i}.score"), report.json_at("pairs.{i}.clash") == "true")
+  })
+
+  expect lead.get("/interference?clashes_only=true").int_at("count") == pairs.count(it => it.3)
+  pairs
+}
+
+fn accept_only_offer(lead: TestClient, id: Str, to_channel: Int, gain: Int) {
+  path = "/repairs/{only_offer(lead)}"
+  shown = lead.get(path)
+  expect moves_of(shown).map((moved, to) => (moved, to)) == [(id, to_channel)]
+  expect shown.int_at("lowers_score_by") == gain
+  expect lead.post("{path}/accept", "").status() == 200
+}
+
+// b clashes with a and c, which are pinned. Its repair gets it away from a, but closer to c, and
+// onto the channel of d, if there is one.
+fn repair_one_of_two_clashes(has_d: Bool = false) -> TestClient {
+  lead = set_up([("a", 1), ("b", 3), ("c", 6)])
+  _ = put_channels(lead, few_channels)
+  for id in ["a", "c"] { _ = lead.put("/access-points/{id}/pin", `{"pinned":true}`) }
+  _ = measure(lead, "a", "b", -50)
+  _ = measure(lead, "b", "c", -85)
+  if has_d {
+    _ = post_point(lead, "d", 6)
+    _ = lead.put("/access-points/d/pin", `{"pinned":true}`)
+    _ = measure(lead, "b", "d", -90)
+  }
+
+  base = revision_seen(lead)
+  for (id, channel) in [("a", 6), ("b", 6), ("c", 3)] { _ = retune(lead, base, id, channel) }
+  if has_d { _ = retune(lead, base, "d", 1) }
+  expect pairs_listed(lead) == [("a", "b", 900, true), ("b", "c", 50, true)]
+  accept_only_offer(lead, "b", 1, if has_d { 750 } else { 850 })
+  lead
+}
+
+test "a clash that a repair didn't end stays one, and is searched, even after a restart" {
+  with_server(() => {
+    lead = repair_one_of_two_clashes()
+    expect pairs_listed(lead) == [("b", "c", 100, true)]
+
+    kill()
+    start([])
+    _ = lead.put("/access-points/c/pin", `{"pinned":false}`)
+    accept_only_offer(lead, "c", 6, 100)
+    expect score(lead) == 0
+  })
+}
+
+test "a clash that a repair didn't end outlasts measurements, but not an applied edit" {
+  with_server(() => {
+    lead = repair_one_of_two_clashes()
+    _ = measure(lead, "b", "c", -120, noon + 1m)
+    expect pairs_listed(lead).is_empty()
+    _ = measure(lead, "b", "c", -85, noon + 2m)
+    expect pairs_listed(lead) == [("b", "c", 100, true)]
+
+    base = revision_seen(lead)
+    same = post_edits(lead, base, [Edit { access_point: "c", power: 15 }])
+    expect same.text_at("results.0.outcome") == "unchanged"
+    expect same.json_at("results.0.clashes_with") == `["b"]`
+
+    quieter = post_edits(lead, base, [Edit { access_point: "c", power: 10 }])
+    expect quieter.text_at("results.0.outcome") == "applied"
+    expect pairs_listed(lead) == [("b", "c", 50, false)]
+  })
+}
+
+test "interference that a repair begins isn't a clash" {
+  with_server(() => {
+    lead = repair_one_of_two_clashes(has_d: true)
+    expect pairs_listed(lead) == [("b", "c", 100, true), ("b", "d", 100, false)]
   })
 }
 
