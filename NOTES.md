@@ -35,6 +35,7 @@
 8. An offer's repair never changes, and accepting it makes just the changes that the lead was shown.
 9. The plan's revision never falls, every change raises it, and no part's revision is ahead of it.
 10. No change takes the number of stale offers over 1,000, since any upload can make many.
+11. Accepting a repair never takes a pair off the list of clashes while it still interferes.
 
 ## Other rules
 - Of two measurements taken in the same microsecond, the one with more interference is kept.

@@ -3,7 +3,7 @@
 import error
 import server/saved_state
 import ./access_point { PointId, Radio }
-import ./channels { ChannelNumber }
+import ./channels { ChannelNumber, Channels }
 import ./clashes
 import ./edits { Edit, EditOutcome }
 import ./measurements { Measurement }
@@ -26,6 +26,7 @@ type Event =
   | measure(Name, Name, Small, Small)
   | add_or_remove(Name)
   | pin_or_unpin(Name)
+  | swap_table
   | seek(Name)
   | accept(Small)
 
@@ -43,11 +44,17 @@ data PlainOffer {
   status: offers.Status = :open,
 }
 
+fn PlainOffer.moves_either(self, pair: (Text, Text)) -> Bool {
+  @moves.any(((id, _)) => id == pair.0 or id == pair.1)
+}
+
 type PlainPlan {
+  channels: Channels = sample_channels,
   edits: Set<Int> = Set(),
   points: Map<Text, PlainPoint> = Map(),
   measurements: Map<(Text, Text), Measurement> = Map(),
   offers: List<PlainOffer> = [],
+  kept_clashes: Set<(Text, Text)> = Set(),  // that a repair didn't end, with the lower id first
 }
 
 fn PlainPlan.new_edit(edit self, known: Set<Int>) -> Origin {
@@ -65,11 +72,15 @@ fn PlainPlan.spoil_offers(edit self, is_affected: fn(PlainOffer) -> Bool) {
 fn PlainPlan.note_change(edit self, id: Str) { @spoil_offers(offer => offer.relied_on.has(id)) }
 
 fn PlainPlan.note_measurement(edit self, pair: (Text, Text)) {
-  @spoil_offers(offer => offer.moves.any(((id, _)) => id == pair.0 or id == pair.1))
+  @spoil_offers(offer => offer.moves_either(pair))
 }
 
-fn frequencies(radio: Radio) -> Set<Int>? {
-  row = try sample_channels.first_where(it => {
+fn PlainPlan.end_kept_clashes(edit self, id: Str) {
+  @kept_clashes.retain(pair => pair.0 != id and pair.1 != id)
+}
+
+fn PlainPlan.frequencies(self, radio: Radio) -> Set<Int>? {
+  row = try @channels.first_where(it => {
     (it.band, it.number, it.width) == (radio.band, radio.channel, radio.width)
   })
 
@@ -95,7 +106,7 @@ fn PlainPlan.merge(edit self, change: Edit, origin: Origin) -> EditOutcome {
     point.power = origin
   }
 
-  if frequencies(point.radio) is none { return :not_in_table }
+  if @frequencies(point.radio) is none { return :not_in_table }
   @points[change.access_point] = point
   @note_change(change.access_point)
   :applied
@@ -105,7 +116,8 @@ fn PlainPlan.merge(edit self, change: Edit, origin: Origin) -> EditOutcome {
 fn PlainPlan.cost(self, listener: Str, source: Str) -> Int {
   taken = @measurements.get((listener, source)) else return 0
   (ear, mouth) = (@points[listener].radio, @points[source].radio)
-  (some(heard), some(sent)) = (frequencies(ear), frequencies(mouth)) else panic("not in the table")
+  (some(heard), some(sent)) =
+    (@frequencies(ear), @frequencies(mouth)) else panic("not in the table")
   heard.intersection(sent).size * max(0, taken.signal + mouth.power - taken.source_power + 95)
 }
 
@@ -118,13 +130,13 @@ fn PlainPlan.pairs(self) -> List<(Text, Text, Int, Bool)> {
     for second in @points.keys().sorted() {
       score = @cost(first, second) + @cost(second, first)
       if first >= second or score == 0 { continue }
-      is_clash = [@points[first].tuning, @points[first].power].any(one => {
+      is_apart = [@points[first].tuning, @points[first].power].any(one => {
         [@points[second].tuning, @points[second].power].any(other => {
           not one.known.has(other.number) and not other.known.has(one.number)
         })
       })
 
-      found.push((first, second, score, is_clash))
+      found.push((first, second, score, is_apart or @kept_clashes.has((first, second))))
     }
   }
 
@@ -150,8 +162,11 @@ fn DrawnEdit.build(self) -> Edit {
 
 fn History.upload(edit self, from: Download, changes: [Edit]) {
   origin = @plain.new_edit(from.known)
-  expect @saved.plan.merge_edits(changes, from.revision, "ann")
-    == changes.map(change => @plain.merge(change, origin))
+  outcomes = changes.map(change => @plain.merge(change, origin))
+  expect @saved.plan.merge_edits(changes, from.revision, "ann") == outcomes
+  for at, outcome in outcomes {
+    if outcome is :applied { @plain.end_kept_clashes(changes[at].access_point) }
+  }
 }
 
 // The faintest signal only counts once its source has been turned up.
@@ -190,6 +205,7 @@ fn History.add_or_remove(edit self, id: Str) {
     _ = @saved.plan.add_point(id, room(id), radio_on(6), "lead")
   } else {
     @plain.measurements.retain((pair, _) => pair.0 != id and pair.1 != id)
+    @plain.end_kept_clashes(id)
     @plain.note_change(id)
     @saved.plan.remove_point(id)
   }
@@ -200,6 +216,19 @@ fn History.pin_or_unpin(edit self, id: Str) {
   point.is_pinned = not point.is_pinned
   @saved.plan.set_pinned(id, point.is_pinned)
   @plain.note_change(id)
+}
+
+// The other table has channel 3 clear of all the rest, and channel 11 partly over channel 6.
+fn History.swap_table(edit self) {
+  var rows = copy sample_channels
+  if @plain.channels == sample_channels {
+    rows[1].low_mhz = 2472
+    rows[3].low_mhz = 2442
+  }
+
+  @saved.plan.set_channels(rows)
+  @plain.channels = rows
+  @plain.spoil_offers(_ => true)
 }
 
 // The plain version has no search, so it takes the real one's moves, and judges them below.
@@ -219,13 +248,20 @@ fn History.seek(edit self, start: Str, edit tx: saved_state.Tx) {
 
 // A repair is an edit by someone who downloaded the plan when it was calculated.
 fn PlainPlan.carry_out(edit self, offer: PlainOffer) {
-  (score, origin) = (@score(), @new_edit(offer.known))
+  (score, before, origin) = (@score(), @pairs(), @new_edit(offer.known))
   for (id, channel) in offer.moves {
     expect not @points[id].is_pinned
     expect @merge(Edit { access_point: id, channel }, origin) == :applied
   }
 
   expect offer.gain > 0 and @score() == score - offer.gain
+
+  for (first, second, _, was_clash) in before {
+    if was_clash and offer.moves_either((first, second)) { @kept_clashes.add((first, second)) }
+  }
+
+  interfering = @pairs().map(pair => (pair.0, pair.1))
+  @kept_clashes.retain(pair => interfering.has(pair) or not offer.moves_either(pair))
 }
 
 fn History.accept(edit self, at: Int) {
@@ -254,6 +290,7 @@ fn History.undergo(edit self, event: Event) {
       @measure(listener.name, source.name, age, faintness)
     :add_or_remove(name) => @add_or_remove(name.name)
     :pin_or_unpin(name) => @pin_or_unpin(name.name)
+    :swap_table => @swap_table()
     :seek(name) => @seek(name.name, edit tx)
     :accept(age) => @accept(@plain.offers.size - 1 - age)
   }
@@ -308,6 +345,22 @@ fn History.new() -> History {
 test "conflicts, clashes and offers agree with the plain version" (events: [Event; 30]) {
   var history = History()
   for event in events { history.undergo(event) }
+}
+
+// All four hear each other and were edited apart, and there are too few channels to part them.
+test "the clashes that repairs leave agree with the plain version" (
+  rows: [Row; 4],
+  rounds: [(Name, Event, Event); 6],
+) {
+  var history = History()
+  for listener in Name.all {
+    history.undergo(:upload(0, to_row(listener, rows[Int(listener)]), none))
+    for source in Name.all[..Int(listener)] { history.undergo(:measure(listener, source, 1, 1)) }
+  }
+
+  for (start, first, second) in rounds {
+    for event in [Event.seek(start), :accept(0), first, second] { history.undergo(event) }
+  }
 }
 
 fn to_row(name: Name, row: Row) -> DrawnEdit { DrawnEdit { name, row, power: none } }

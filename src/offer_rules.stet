@@ -6,6 +6,7 @@ import ./plan { Plan }
 import ./repair { Repair }
 import ./state { State }
 import ./channels
+import ./clashes
 import ./plan_rules
 import ./formula
 
@@ -104,4 +105,15 @@ pub spec fn lowers_whole_score(before: State, after: State) -> Bool {
 pub fn has_its_gain(accepted: Repair, before: Plan, after: Plan) -> Bool {
   moved = accepted.moved()
   Network.around(before, moved).score() - Network.around(after, moved).score() == accepted.gain
+}
+
+// Whether each clash of what's moved is still listed as one, unless it no longer interferes.
+pub fn hides_no_clash(accepted: Repair, before: Plan, after: Plan) -> Bool {
+  moved = accepted.moved()
+  clashed = clashes.by_access_point(Network.around(before, moved))
+  graph = Network.around(after, moved)
+  clashes.interfering_pairs(graph).all(pair => {
+    others = clashed.get(graph.nodes[pair.first].id) else return true
+    pair.is_clash or not others.has(graph.nodes[pair.second].id)
+  })
 }

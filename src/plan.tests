@@ -181,6 +181,25 @@ test "an accepted repair makes the changes that it listed, and no others" {
   }) == rule
 }
 
+// a and b clash, and the offer moves a to channel 1, which still overlaps b's channel 3.
+fn offer_half_a_repair(edit saved: State) {
+  saved.plan.set_pinned("b", true)
+  base = saved.plan.revision
+  for id in ["a", "b"] {
+    _ = saved.plan.merge_edits([Edit { access_point: id, channel: 3 }], base, id)
+  }
+
+  saved.plan.set_channels(saved.plan.channels.filter(row => row.number <= 3))
+  found = repair.find(saved.plan, "a") else panic("a can move to channel 1")
+  _ = saved.offers.update("offer", offer => offer.repair = found)
+}
+
+test "an accepted repair leaves a clash listed if it still interferes" {
+  expect broken_rule(offer_half_a_repair, it => accept_as(edit it, 1)) == "a repair hides no clash"
+  expect broken_rule(offer_half_a_repair, it => offers.accept(edit it, "offer", "lead", noon))
+    is none
+}
+
 test "an offer's repair can't be changed" {
   field = each("steps", "gain", "revision", "relied_on")
   expect rule_against(it => {

@@ -93,6 +93,12 @@ pub State is saved_state.Stored {
 
     tx.guard_rule("a repair makes just the changes that it listed", as_shown)
 
+    listed = all_accepted(before, after, accepted => {
+      offer_rules.hides_no_clash(accepted, before.plan, after.plan)
+    })
+
+    tx.guard_rule("a repair hides no clash", listed)
+
     // A new server's state is valid, and every change keeps it so.
     if not tx.skips_proof {
       proved require plan_rules.follows(before.plan, after.plan)
