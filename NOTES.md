@@ -6,9 +6,6 @@
 - **When were two access points "separately edited"?** Here, when neither editor had downloaded the
   other's edit. Other interference counts in the score and is listed, but a repair for it is only
   sought when the lead asks.
-- **Is a clash over once a repair has eased it?** Here, yes, since the repair had seen both edits.
-  Whatever interference remains is listed, but no longer as a clash, so it gets no further offer. That
-  is common if the table has overlapping channels. It could stay a clash until it stops interfering.
 - **Should dismissing a repair bring up the next best?** Here, no. Pinning what it would move does.
 - **What had an accepted repair "seen"?** Here, the plan that it was calculated from, though the lead
   may have looked at a later one before accepting it.
@@ -47,6 +44,9 @@
 - An accepted repair counts as one edit by the lead, made from the revision that it was calculated
   at. So it can clash with an edit that was saved between then and its acceptance, once a measurement
   links the two. It also conflicts or clashes with offline edits, as any other edit does.
+- A repair only keeps the clashes of what it moves. The rest are still judged by who had seen what.
+- If a new channel table has parted a kept clash, and a repair brings the two together again, it's
+  still a clash. A clash that a repair hid under an earlier release isn't found again.
 - An upload with a malformed or out-of-range field, or a `base_revision` that the plan never had,
   gets 400 and saves nothing.
 - Removing an access point removes its measurements. To change its band or location, remove it and

@@ -87,6 +87,11 @@ as another. Edits apply in order, each whole or not at all. An edit's outcome is
 other's. A measurement can reveal one long after the edits. An accepted repair counts as an edit by
 someone who had seen the plan at the revision that it was calculated at.
 
+A clash that still interferes after a repair is accepted stays a clash, whether it got better or
+worse. It's kept until an edit of either end is `applied`, a repair that moves either end leaves the
+two not interfering, or either is removed. Pins, measurements and a new channel table don't end it,
+though it's only listed while the pair interferes.
+
 **A repair** moves an access point to another channel, then perhaps a neighbor that it disturbs, up
 to three in all. Bands, widths and powers stay as they are. About a second after the plan changes,
 the service searches from both ends of each clash. It extends only the 16 best chains of each

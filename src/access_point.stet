@@ -48,3 +48,8 @@ pub data AccessPoint {
   power_stamp: Stamp,
   revision: Int,
 }
+
+// The last revision in which an edit or a repair changed any of its settings.
+pub fn AccessPoint.last_edited_in(self) -> Int {
+  max(@tuning_stamp.revision, @power_stamp.revision)
+}

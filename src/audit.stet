@@ -46,7 +46,8 @@ fn gain_of(steps: [Step], district: Plan) -> Int {
   keys.sum(pair => cost(district, pair, []) - cost(district, pair, steps))
 }
 
-fn cost(district: Plan, pair: Pair, steps: [Step]) -> Int {
+// What the pair's measurement would add to the score after `steps`.
+pub fn cost(district: Plan, pair: Pair, steps: [Step]) -> Int {
   claim result == formula.cost(district, pair, steps)
 
   reading = district.readings.get(pair) else return 0

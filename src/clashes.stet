@@ -1,7 +1,10 @@
 // The pairs of access points that interfere, and which of those are clashes between edits.
 import ./access_point { AccessPoint, Stamp }
+import ./audit
 import ./channels
-import ./network { Link, Move, Network }
+import ./network { Link, Move, Network, Node }
+import ./plan { KeptClashes, Plan }
+import ./repair { Step }
 
 // `score` is what the two nodes add to the plan's score, in both directions.
 pub data Interference { first: Size, second: Size, score: Int, is_clash: Bool }
@@ -31,13 +34,27 @@ spec fn have_crossed_edits(a: AccessPoint, b: AccessPoint) -> Bool {
   }
 }
 
+// A repair left `own` clashing with `other`, and every setting of both was saved by then.
+spec fn keeps(row: KeptClashes?, own: AccessPoint, other: AccessPoint, other_id: Text) -> Bool {
+  row is some(kept)
+    and kept.others.has(other_id)
+    and every stamp in [own.tuning_stamp, own.power_stamp, other.tuning_stamp, other.power_stamp] {
+      stamp.revision <= kept.revision
+    }
+}
+
+spec fn have_kept_clash(a: Node, b: Node) -> Bool {
+  keeps(a.kept_clashes, a.point, b.point, b.id) or keeps(b.kept_clashes, b.point, a.point, a.id)
+}
+
 // Returns them worst first, and then by their ids. In each, `first` has the lower id.
 pub fn interfering_pairs(graph: Network) -> List<Interference> {
   claim every pair in result {
     graph.nodes.get(pair.first) is some(first)
       and graph.nodes.get(pair.second) is some(second)
       and first.id < second.id
-      and pair.is_clash == have_crossed_edits(first.point, second.point)
+      and pair.is_clash
+        == (have_crossed_edits(first.point, second.point) or have_kept_clash(first, second))
   }
 
   claim every pair in result {
@@ -89,7 +106,8 @@ pub fn interfering_pairs(graph: Network) -> List<Interference> {
   }
 
   var pairs = scores.map(((first, second), score) => {
-    is_clash = were_edited_apart(graph.nodes[first].point, graph.nodes[second].point)
+    (a, b) = (graph.nodes[first], graph.nodes[second])
+    is_clash = were_edited_apart(a.point, b.point) or is_kept(a, b)
     Interference { first, second, score, is_clash }
   })
 
@@ -108,6 +126,34 @@ fn were_edited_apart(a: AccessPoint, b: AccessPoint) -> Bool {
     or a.tuning_stamp.is_apart_from(b.power_stamp)
     or a.power_stamp.is_apart_from(b.tuning_stamp)
     or a.power_stamp.is_apart_from(b.power_stamp)
+}
+
+// Whether a repair left the two clashing, and neither has been edited or moved since.
+fn is_kept(a: Node, b: Node) -> Bool {
+  claim result == have_kept_clash(a, b)
+
+  edited_in = max(a.point.last_edited_in(), b.point.last_edited_in())
+  (a.kept_clashes is some(ours) and ours.revision >= edited_in and ours.others.has(b.id))
+    or (b.kept_clashes is some(theirs) and theirs.revision >= edited_in and theirs.others.has(a.id))
+}
+
+// Returns the neighbors that `id` would still clash with after `steps`. A clash that's already kept
+// counts even if it doesn't interfere at the moment.
+pub fn left_after(district: Plan, steps: [Step], id: Str) -> List<Text> {
+  own = Node.of(district, id)
+  neighbors =
+    Set.of(district.pairs_with(id).map(pair => if pair.0 == id { pair.1 } else { pair.0 }))
+  neighbors.keys().filter(neighbor => {
+    other = Node.of(district, neighbor)
+    is_clash = is_kept(own, other)
+      or (were_edited_apart(own.point, other.point) and interfere(district, id, neighbor, []))
+
+    is_clash and interfere(district, id, neighbor, steps)
+  })
+}
+
+fn interfere(district: Plan, a: Str, b: Str, steps: [Step]) -> Bool {
+  audit.cost(district, (a, b), steps) > 0 or audit.cost(district, (b, a), steps) > 0
 }
 
 // Returns the ids that each access point clashes with, worst first.

@@ -6,12 +6,21 @@ import ./access_point { AccessPoint }
 import ./channels { Channel, Power }
 import ./formula
 import ./measurements { Measurement }
-import ./plan { Pair, Plan }
+import ./plan { KeptClashes, Pair, Plan }
 import ./repair { Step }
 
 const noise_floor = -95  // in dBm
 
-pub data Node { id: Text, point: AccessPoint, channel: Channel }
+pub data Node { id: Text, point: AccessPoint, channel: Channel, kept_clashes: KeptClashes? }
+
+pub fn Node.of(district: Plan, id: Str) -> Node {
+  point = district.points.get(id) else panic("a measurement goes when its access point does")
+  radio = point.radio
+  channel = channels.find(district.channels, radio.band, radio.channel, radio.width)
+    else panic("every access point's channel is in the table")
+
+  Node { id, point, channel, kept_clashes: district.kept_clashes.get(id) }
+}
 
 // In dB above the noise floor. The most is a signal of 0 dBm whose source has gained 50 dB.
 pub type Strength = Int where 0 <= it <= 145
@@ -62,6 +71,7 @@ pub spec fn Network.is_part_of(self, district: Plan) -> Bool {
 pub spec fn Node.is_in(self, district: Plan) -> Bool {
   radio = @point.radio
   district.points.row(@id) == @point
+    and district.kept_clashes.row(@id) == @kept_clashes
     and channels.find(district.channels, radio.band, radio.channel, radio.width) == @channel
 }
 
@@ -126,13 +136,8 @@ fn Network.add(edit self, district: Plan, pair: Pair, measurement: Measurement) 
 fn Network.add_node(edit self, district: Plan, id: Str) -> Size {
   proved require not @positions.has(id)
 
-  point = district.points.get(id) else panic("a measurement goes when its access point does")
-  radio = point.radio
-  channel = channels.find(district.channels, radio.band, radio.channel, radio.width)
-    else panic("every access point's channel is in the table")
-
   position = @nodes.size
-  @nodes.push(Node { id, point, channel })
+  @nodes.push(Node.of(district, id))
   @links_at.push([])
   @positions[id] = position
   position

@@ -26,6 +26,10 @@ pub ReadingIndexes is store.Indexes<Pair, Reading> {
   }
 }
 
+// The neighbors with which a repair left an access point still clashing, and the revision that it
+// was accepted in. Each of those clashes is kept until either end gets a later stamp.
+pub data KeptClashes { others: List<Text>, revision: Int }
+
 // `revision` goes up with every change to the plan. Each part of the plan records the revision in
 // which it last changed, which shows whether an offline edit or a repair knew of that change.
 pub type Plan {
@@ -37,6 +41,9 @@ pub type Plan {
 
   // The last revision in which each access point lost a measurement, whose own row can't say so.
   pub readonly losses: store.Table<Text, Int> = store.Table(),
+
+  // For each access point that a repair has moved, from the last one that did.
+  pub readonly kept_clashes: store.Table<Text, KeptClashes> = store.Table(),
 }
 
 pub Plan is store.Tables
@@ -133,6 +140,7 @@ pub fn Plan.remove_point(edit self, id: Str) {
   }
 
   @losses.remove(id)
+  @kept_clashes.remove(id)
   @points.remove(id)
 }
 
@@ -188,6 +196,11 @@ fn Plan.merge_edit(edit self, change: Edit, upload: Stamp) -> EditOutcome {
   outcome = edits.merge(edit point, change, upload, @channels)
   if outcome is :applied { @points.put(change.access_point, point) }
   outcome
+}
+
+// This is for the repair that has just moved `id`, and is part of its revision.
+pub fn Plan.keep_clashes(edit self, id: Str, take others: List<Text>) {
+  @kept_clashes.put(id, KeptClashes { others, revision: @revision })
 }
 
 // Returns the measured pairs in which `id` is the listener or the source.

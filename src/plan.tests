@@ -200,6 +200,22 @@ test "an accepted repair leaves a clash listed if it still interferes" {
     is none
 }
 
+test "a kept clash can't be dropped or dated ahead, and goes with its access point" {
+  damage = each("drop", "empty", "ahead", "remove")
+  expect broken_rule(
+    it => it.plan.keep_clashes("a", ["b"]),
+    it => match damage {
+      "drop" => it.plan.kept_clashes.remove("a")
+      "empty" => it.plan.keep_clashes("a", [])
+      "ahead" => _ = it.plan.kept_clashes.update("a", kept => kept.revision += 1)
+      else => {
+        it.plan.remove_point("a")
+        expect it.plan.kept_clashes.size() == 0
+      }
+    },
+  ) == if damage == "remove" { none } else { some("whatever changes gets a new revision") }
+}
+
 test "an offer's repair can't be changed" {
   field = each("steps", "gain", "revision", "relied_on")
   expect rule_against(it => {

@@ -131,6 +131,10 @@ pub fn marks_changes(before: Plan, after: Plan) -> Bool {
       none => marks_loss(pair.0, before, after) and marks_loss(pair.1, before, after)
     })
     and after.losses.all_changes(before.losses, (id, _, _) => marks_loss(id, before, after))
+    and after.kept_clashes.all_changes(before.kept_clashes, (id, _, new_row) => match new_row {
+      some(kept) => is_new(kept.revision, before, after)
+      none => not after.points.has(id)
+    })
 }
 
 fn marks_loss(id: Str, before: Plan, after: Plan) -> Bool {

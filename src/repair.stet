@@ -5,6 +5,7 @@ import error
 import json { Json }
 import ./access_point { PointId, Radio }
 import ./channels { ChannelNumber }
+import ./clashes
 import ./edits { Edit }
 import ./formula
 import ./network { Network }
@@ -188,6 +189,9 @@ pub fn Repair.apply(self, edit district: Plan, author: Str) {
 
   if not @is_current(district) { fail stale_error() }
 
+  // The moves replace the stamps that show these clashes.
+  left = @steps.map(step => clashes.left_after(district, @steps, step.access_point))
+
   changes = @steps.map(step => Edit { access_point: step.access_point, channel: step.to_channel })
   spec is_sure = @is_valid_in(district) and plan_rules.is_valid(district)
   prove if is_sure { changes.all_distinct(it => it.access_point) }
@@ -201,6 +205,8 @@ pub fn Repair.apply(self, edit district: Plan, author: Str) {
   if outcomes.any(outcome => outcome is not :applied) {
     panic("a current repair's steps all apply")
   }
+
+  for at, step in @steps { district.keep_clashes(step.access_point, left[at]) }
 
   proof {
     if is_sure { gains_as_foreseen(self, old district, district) }
