@@ -1,7 +1,10 @@
 import tasks
-import server/scenarios
-import ../samples { noon }
-import ../scenes { hire, measure, refusal, retune, revision_seen, set_up, with_server }
+import server/scenarios { TestClient }
+import ../samples { few_channels, noon }
+import ../scenes {
+  hire, measure, post_edits, post_point, put_channels, refusal, retune, revision_seen, set_up,
+  with_server,
+}
 
 with scenarios
 
@@ -16,6 +19,53 @@ test "an upload says what became of each edit, and who got there first" {
     expect late.text_at("results.0.outcome") == "conflict"
     expect late.int_at("results.0.current.channel") == 6
     expect late.text_at("results.0.current.channel_edit.author") == "ann"
+  })
+}
+
+// x is on channel 36 at 20 MHz.
+fn set_up_x() -> TestClient {
+  lead = set_up([])
+  _ = put_channels(lead, few_channels)
+  expect post_point(lead, "x", 36, band: "5").status() == 201
+  lead
+}
+
+fn outcomes_of(client: TestClient, base_revision: Int, changes: List<Edit>) -> List<Text> {
+  reply = post_edits(client, base_revision, changes)
+  List.filled_by(changes.size, i => reply.text_at("results.{i}.outcome"))
+}
+
+test "just a channel, or just a width, conflicts once someone else has changed the other" {
+  with_server(() => {
+    lead = set_up_x()
+    base = revision_seen(lead)
+    for (change, outcome, power) in [
+      (Edit { access_point: "x", channel: 44, width: 40 }, "applied", 15),
+      (Edit { access_point: "x", width: 40 }, "conflict", 15),
+      (Edit { access_point: "x", channel: 44 }, "conflict", 15),
+      (Edit { access_point: "x", width: 40, power: 9 }, "conflict", 15),
+      (Edit { access_point: "x", channel: 44, width: 40 }, "unchanged", 15),
+      (Edit { access_point: "x", power: 9 }, "applied", 9),
+    ] {
+      expect outcomes_of(lead, base, [change]) == [outcome]
+      expect lead.get("/plan").int_at("access_points.0.power") == power
+    }
+  })
+}
+
+test "just a channel, or just a width, doesn't conflict with a repeat or with its own upload" {
+  with_server(() => {
+    lead = set_up_x()
+    base = revision_seen(lead)
+    for outcome in ["applied", "unchanged"] {
+      expect outcomes_of(lead, base, [Edit { access_point: "x", channel: 44 }]) == [outcome]
+    }
+
+    halves: List<Edit> = [
+      Edit { access_point: "x", channel: 36 },
+      Edit { access_point: "x", width: 40 },
+    ]
+    expect outcomes_of(lead, revision_seen(lead), halves) == ["applied", "applied"]
   })
 }
 
