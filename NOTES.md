@@ -33,6 +33,8 @@
 9. The plan's revision never falls, every change raises it, and no part's revision is ahead of it.
 10. No change takes the number of stale offers over 1,000, since any upload can make many.
 11. Accepting a repair never takes a pair off the list of clashes while it still interferes.
+12. An edit of just the channel, or just the width, is never `applied` or `unchanged` if the other
+    changed without its author seeing.
 
 ## Other rules
 - Of two measurements taken in the same microsecond, the one with more interference is kept.

@@ -18,7 +18,8 @@ type Name = a | b | c | d
 type Device = Int where 0 <= it < 3
 type Row = Int where 0 <= it < 5  // of sample_channels, at 2.4 GHz
 type Small = Int where 0 <= it <= 2
-data DrawnEdit { name: Name, row: Row?, power: Small? }
+type Half = channel | width
+data DrawnEdit { name: Name, row: Row?, left_out: Half?, power: Small? }
 
 type Event =
   | download(Device)
@@ -32,7 +33,16 @@ type Event =
 
 // The edit that a setting came from, and the edits that its author knew of, including that one.
 data Origin { number: Int, known: Set<Int> }
-data PlainPoint { radio: Radio, is_pinned: Bool, tuning: Origin, power: Origin }
+
+data PlainPoint {
+  radio: Radio,
+  is_pinned: Bool,
+  tuning: Origin,
+  power: Origin,
+  channel_edits: Set<Int>,  // all that have changed it
+  width_edits: Set<Int>,
+}
+
 data Download { revision: Int, known: Set<Int> }
 
 data PlainOffer {
@@ -90,6 +100,12 @@ fn PlainPlan.frequencies(self, radio: Radio) -> Set<Int>? {
 
 fn PlainPlan.merge(edit self, change: Edit, origin: Origin) -> EditOutcome {
   var point = @points.get(change.access_point) else return :unknown_access_point
+  match (change.channel, change.width) {
+    (some(_), none) => if not origin.known.has_all(point.width_edits) { return :conflict }
+    (none, some(_)) => if not origin.known.has_all(point.channel_edits) { return :conflict }
+    else => {}
+  }
+
   was = point.radio
   if change.channel is some(channel) { point.radio.channel = channel }
   if change.width is some(width) { point.radio.width = width }
@@ -99,6 +115,8 @@ fn PlainPlan.merge(edit self, change: Edit, origin: Origin) -> EditOutcome {
   if (point.radio.channel, point.radio.width) != (was.channel, was.width) {
     if not origin.known.has(point.tuning.number) { return :conflict }
     point.tuning = origin
+    if point.radio.channel != was.channel { point.channel_edits.add(origin.number) }
+    if point.radio.width != was.width { point.width_edits.add(origin.number) }
   }
 
   if point.radio.power != was.power {
@@ -154,8 +172,8 @@ fn DrawnEdit.build(self) -> Edit {
   row = @row.map(at => sample_channels[at])
   Edit {
     access_point: @name.name,
-    channel: row?.number,
-    width: row?.width,
+    channel: if @left_out == :channel { none } else { row?.number },
+    width: if @left_out == :width { none } else { row?.width },
     power: @power.map(step => 12 + 3 * step),
   }
 }
@@ -200,6 +218,8 @@ fn History.add_or_remove(edit self, id: Str) {
       is_pinned: false,
       tuning: origin,
       power: origin,
+      channel_edits: Set.of([origin.number]),
+      width_edits: Set.of([origin.number]),
     }
 
     _ = @saved.plan.add_point(id, room(id), radio_on(6), "lead")
@@ -363,7 +383,21 @@ test "the clashes that repairs leave agree with the plain version" (
   }
 }
 
-fn to_row(name: Name, row: Row) -> DrawnEdit { DrawnEdit { name, row, power: none } }
+fn to_row(name: Name, row: Row, left_out: Half? = none) -> DrawnEdit {
+  DrawnEdit { name, row, left_out, power: none }
+}
+
+// The rows are channel 1, and channel 3 at both of its widths, so each half often changes back.
+test "edits of one access point's channel and width agree with the plain version" (
+  uploads: [(Device, Bool, [(Small, Half?); 2], Bool); 12],
+) {
+  var history = History()
+  for (device, downloads_first, drawn, sends_both) in uploads {
+    if downloads_first { history.undergo(:download(device)) }
+    changes = drawn.map(((at, left_out)) => to_row(:a, [0, 1, 4][at], left_out))
+    history.undergo(:upload(device, changes[0], if sends_both { changes[1] } else { none }))
+  }
+}
 
 test "an accepted repair is an edit made from the revision that it was calculated at" {
   is_calculated_first = each(true, false)
