@@ -12,9 +12,6 @@
 - **How is interference scored?** The spec gives no formula. README.md has the one that we chose.
 - **Who wins when two people change the same setting?** The first to upload. The second is told,
   and can download the plan and make the edit again.
-- **Is half of a channel and width a conflict?** If someone went from channel 36 at 20 MHz to 44 at 40,
-  a late edit of just the width, to 40, is `unchanged`, though its author meant channel 36. Calling it
-  a conflict would also make one of an upload that's sent again with no idempotency key.
 - **Does an id that's removed and added again keep its past?** Here, no, so a late upload can record a
   measurement that was taken at its old location. Those from before the removal could be refused.
 - **Should a loud measurement push out a faint one?** Here, no. An access point that's in 200 gets
@@ -43,6 +40,10 @@
 - Two uploads from the same download count as separate, even from one person, so they can conflict
   or clash.
 - Adding an access point counts as an edit of it, so an offline edit of a neighbor can clash with it.
+- Adding an access point changes both its channel and its width. A channel and width that an earlier
+  release saved both count as changed when they were saved.
+- An edit of just the channel, or just the width, that's sent twice is `unchanged` the second time. If
+  one upload changes both, in an edit each, then sending it again gets `conflict` for both.
 - An accepted repair counts as one edit by the lead, made from the revision that it was calculated
   at. So it can clash with an edit that was saved between then and its acceptance, once a measurement
   links the two. It also conflicts or clashes with offline edits, as any other edit does.

@@ -74,7 +74,8 @@ Bodies are JSON. Widths are in MHz, and powers and signals in dBm. A refusal is
 `base_revision`, and then download the plan again. Channel and width merge as one setting, and power
 as another. Edits apply in order, each whole or not at all. An edit's outcome is `applied`,
 `unchanged`, `conflict` (that setting has changed since your download), `not_in_table` or
-`unknown_access_point`.
+`unknown_access_point`. An edit that names just one of channel and width is also a `conflict` if
+another upload or a repair has changed the other since your download, even if it was changed back.
 
 **Measurements.** The latest by `measured_at` is kept for each listener and source. An outcome is
 `recorded`, `superseded`, `in_future`, `unknown_access_point`, `same_access_point` or `too_many`.

@@ -30,9 +30,11 @@ pub data Stamp { revision: Int, base_revision: Int, author: Text }
 pub Stamp is Json
 
 // An editor knows of what they had downloaded, and of the rest of their own upload.
-pub fn Stamp.knew_of(self, other: Stamp) -> Bool {
-  other.revision <= @base_revision or other.revision == @revision
+pub fn Stamp.knew_of_revision(self, revision: Int) -> Bool {
+  revision <= @base_revision or revision == @revision
 }
+
+pub fn Stamp.knew_of(self, other: Stamp) -> Bool { @knew_of_revision(other.revision) }
 
 pub fn Stamp.is_apart_from(self, other: Stamp) -> Bool {
   not @knew_of(other) and not other.knew_of(self)
@@ -47,7 +49,16 @@ pub data AccessPoint {
   tuning_stamp: Stamp,
   power_stamp: Stamp,
   revision: Int,
+
+  // The last revision in which each half of the tuning changed. They're none if it's as it was
+  // added, or as an earlier release saved it, and then both count as changed with `tuning_stamp`.
+  channel_revision: Int? = none,
+  width_revision: Int? = none,
 }
+
+pub fn AccessPoint.channel_changed_in(self) -> Int { @channel_revision else @tuning_stamp.revision }
+
+pub fn AccessPoint.width_changed_in(self) -> Int { @width_revision else @tuning_stamp.revision }
 
 // The last revision in which an edit or a repair changed any of its settings.
 pub fn AccessPoint.last_edited_in(self) -> Int {

@@ -16,18 +16,33 @@ pub Edit is Json
 pub type EditOutcome = applied | unchanged | conflict | not_in_table | unknown_access_point
 pub EditOutcome is Json
 
+// Whether the edit names just one of channel and width, and the other changed between the two
+// revisions of `upload`.
+pub spec fn misses_other_half(was: AccessPoint, change: Edit, upload: Stamp) -> Bool {
+  other_changed_in = match (change.channel, change.width) {
+    (some(_), none) => was.width_changed_in()
+    (none, some(_)) => was.channel_changed_in()
+    else => return false
+  }
+
+  other_changed_in > upload.base_revision and other_changed_in != upload.revision
+}
+
 // Whether `now` is `was` after some edits from `upload`. Each setting is as it was, or else has the
 // upload's stamp in place of one that its author knew of.
 pub spec fn is_edited_by(was: AccessPoint, now: AccessPoint, upload: Stamp) -> Bool {
-  same_tuning = now.radio.channel == was.radio.channel
-    and now.radio.width == was.radio.width
-    and now.tuning_stamp == was.tuning_stamp
-
+  same_channel =
+    now.radio.channel == was.radio.channel and now.channel_changed_in() == was.channel_changed_in()
+  same_width =
+    now.radio.width == was.radio.width and now.width_changed_in() == was.width_changed_in()
+  same_tuning = same_channel and same_width and now.tuning_stamp == was.tuning_stamp
   same_power = now.radio.power == was.radio.power and now.power_stamp == was.power_stamp
   now.revision == upload.revision
     and now.location == was.location
     and now.is_pinned == was.is_pinned
     and now.radio.band == was.radio.band
+    and (same_channel or now.channel_changed_in() == upload.revision)
+    and (same_width or now.width_changed_in() == upload.revision)
     and (same_tuning or (now.tuning_stamp == upload and upload.knew_of(was.tuning_stamp)))
     and (same_power or (now.power_stamp == upload and upload.knew_of(was.power_stamp)))
 }
@@ -51,6 +66,7 @@ pub spec fn takes_alone(
   is_fair = wanted != was.radio
     and was.tuning_stamp.revision <= upload.base_revision
     and was.power_stamp.revision <= upload.base_revision
+    and not misses_other_half(was, change, upload)
     and channels.are_distinct(rows)
     and channels.allow(rows, wanted.band, wanted.channel, wanted.width, wanted.power)
 
@@ -81,13 +97,27 @@ pub fn merge(edit point: AccessPoint, change: Edit, upload: Stamp, rows: [Channe
     point.radio.power == (old point).radio.power
   }
 
-  // There's no conflict unless a setting that the edit would change was saved after the download.
+  // Half a tuning is never taken with another half that its author hadn't seen.
   spec was = old point
+  claim if misses_other_half(was, change, upload) { result is :conflict }
+
+  // A half counts as changed just when its value does.
+  claim point.channel_changed_in()
+    == if point.radio.channel == was.radio.channel {
+      was.channel_changed_in()
+    } else {
+      upload.revision
+    }
+
+  claim point.width_changed_in()
+    == if point.radio.width == was.radio.width { was.width_changed_in() } else { upload.revision }
+
+  // There's no other conflict, unless a setting that it would change was saved after the download.
   spec retunes = (change.channel is some(channel) and channel != was.radio.channel)
     or (change.width is some(width) and width != was.radio.width)
 
   spec repowers = change.power is some(power) and power != was.radio.power
-  claim if result is :conflict {
+  claim if result is :conflict and not misses_other_half(was, change, upload) {
     (retunes and was.tuning_stamp.revision > upload.base_revision)
       or (repowers and was.power_stamp.revision > upload.base_revision)
   }
@@ -104,6 +134,15 @@ pub fn merge(edit point: AccessPoint, change: Edit, upload: Stamp, rows: [Channe
     )
   }
 
+  // Its author meant the half that they left out to stay as they had downloaded it.
+  match (change.channel, change.width) {
+    (some(_), none) => if not upload.knew_of_revision(point.width_changed_in()) { return :conflict }
+    (none, some(_)) => if not upload.knew_of_revision(point.channel_changed_in()) {
+      return :conflict
+    }
+    else => {}
+  }
+
   wanted = Radio {
     band: point.radio.band,
     channel: change.channel else point.radio.channel,
@@ -113,7 +152,9 @@ pub fn merge(edit point: AccessPoint, change: Edit, upload: Stamp, rows: [Channe
 
   if wanted == point.radio { return :unchanged }
 
-  changes_tuning = wanted.channel != point.radio.channel or wanted.width != point.radio.width
+  changes_channel = wanted.channel != point.radio.channel
+  changes_width = wanted.width != point.radio.width
+  changes_tuning = changes_channel or changes_width
   changes_power = wanted.power != point.radio.power
   if changes_tuning and not upload.knew_of(point.tuning_stamp) { return :conflict }
   if changes_power and not upload.knew_of(point.power_stamp) { return :conflict }
@@ -121,7 +162,17 @@ pub fn merge(edit point: AccessPoint, change: Edit, upload: Stamp, rows: [Channe
 
   point.radio = wanted
   point.revision = upload.revision
-  if changes_tuning { point.tuning_stamp = upload }
+  if changes_tuning {
+    point.channel_revision = if changes_channel {
+      upload.revision
+    } else {
+      point.channel_changed_in()
+    }
+
+    point.width_revision = if changes_width { upload.revision } else { point.width_changed_in() }
+    point.tuning_stamp = upload
+  }
+
   if changes_power { point.power_stamp = upload }
   :applied
 }

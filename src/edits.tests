@@ -1,5 +1,5 @@
 import ./plan { Plan }
-import ./samples { plan_with, radio_on }
+import ./samples { plan_with, radio_on, room, sample_channels }
 
 fn Plan.radio(self) -> Radio? { @points.get("a")?.radio }
 
@@ -31,6 +31,30 @@ test "a width conflicts with someone else's channel" {
   base = district.revision
   _ = district.merge_edits([Edit { access_point: "a", channel: 3 }], base, "ann")
   expect district.merge_edits([Edit { access_point: "a", width: 40 }], base, "bo") == [:conflict]
+}
+
+test "a channel and a width that an earlier release saved both count as changed then" {
+  saved = Stamp { revision: 5, base_revision: 4, author: "ann" }
+  var point = AccessPoint {
+    location: room("a"),
+    radio: radio_on(3),
+    is_pinned: false,
+    tuning_stamp: saved,
+    power_stamp: saved,
+    revision: 5,
+  }
+
+  (base_revision, outcome) = each((4, EditOutcome.conflict), (5, EditOutcome.unchanged))
+  late = Stamp { revision: 7, base_revision, author: "bo" }
+  (channel, width) = (Edit { access_point: "a", channel: 3 }, Edit { access_point: "a", width: 20 })
+  for half in [channel, width] {
+    expect merge(edit point, half, late, sample_channels) == outcome
+  }
+
+  // A new width doesn't make the channel any newer.
+  wider = Stamp { revision: 6, base_revision: 5, author: "cy" }
+  expect merge(edit point, Edit { ..width, width: 40 }, wider, sample_channels) == :applied
+  expect merge(edit point, Edit { ..width, width: 40 }, late, sample_channels) == outcome
 }
 
 test "two people who make the same edit don't conflict" {

@@ -147,6 +147,18 @@ test "a stamp can't be backdated, run ahead or claim to have seen the future" {
   }) == "a changed setting gets a new stamp"
 }
 
+test "a change of the channel or the width can't be backdated or run ahead" {
+  (is_of_width, drift) = (each(true, false), each(-1, 1))
+  expect rule_against(it => {
+    change = Edit { access_point: "a", channel: 3, width: 40 }
+    _ = it.plan.merge_edits([change], it.plan.revision, "ann")
+    revision = it.plan.revision + drift
+    _ = it.plan.points.update("a", point => {
+      if is_of_width { point.width_revision = revision } else { point.channel_revision = revision }
+    })
+  }) == "a changed setting gets a new stamp"
+}
+
 test "an accepted repair has to be the lead's, current, clear of pins and as good as it said" {
   expect rule_against(it => accept_as(edit it, 6)) is none
   expect broken_rule(_ => {}, it => accept_as(edit it, 6), role: 0)

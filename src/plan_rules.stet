@@ -26,7 +26,9 @@ pub spec fn has_no_part_ahead(district: Plan) -> Bool {
   0 <= district.channels_revision <= district.revision
     and every id: Text {
       if district.points.row(id) is some(point) {
-        point.tuning_stamp.revision <= point.revision
+        point.channel_changed_in() <= point.tuning_stamp.revision
+          and point.width_changed_in() <= point.tuning_stamp.revision
+          and point.tuning_stamp.revision <= point.revision
           and point.power_stamp.revision <= point.revision
           and point.revision <= district.revision
       }
@@ -157,7 +159,17 @@ pub fn stamps_settings(before: Plan, after: Plan) -> Bool {
       and now.radio.power == was.radio.power
       and now.power_stamp == was.power_stamp
 
+    same_channel = old_row is some(was)
+      and now.radio.channel == was.radio.channel
+      and now.channel_changed_in() == was.channel_changed_in()
+
+    same_width = old_row is some(was)
+      and now.radio.width == was.radio.width
+      and now.width_changed_in() == was.width_changed_in()
+
     (same_tuning or is_new_stamp(now.tuning_stamp, before, after))
+      and (same_channel or is_new(now.channel_changed_in(), before, after))
+      and (same_width or is_new(now.width_changed_in(), before, after))
       and (same_power or is_new_stamp(now.power_stamp, before, after))
   })
 }
