@@ -16,16 +16,19 @@ pub Edit is Json
 pub type EditOutcome = applied | unchanged | conflict | not_in_table | unknown_access_point
 pub EditOutcome is Json
 
-// Whether the edit names just one of channel and width, and the other changed between the two
-// revisions of `upload`.
-pub spec fn misses_other_half(was: AccessPoint, change: Edit, upload: Stamp) -> Bool {
-  other_changed_in = match (change.channel, change.width) {
-    (some(_), none) => was.width_changed_in()
-    (none, some(_)) => was.channel_changed_in()
-    else => return false
+// For an edit that names just one of channel and width, the revision that last changed the other.
+pub spec fn other_half_changed_in(point: AccessPoint, change: Edit) -> Int? {
+  match (change.channel, change.width) {
+    (some(_), none) => point.width_changed_in()
+    (none, some(_)) => point.channel_changed_in()
+    else => none
   }
+}
 
-  other_changed_in > upload.base_revision and other_changed_in != upload.revision
+// Whether that came after the edit's download, and not from its own upload.
+spec fn misses_other_half(point: AccessPoint, change: Edit, upload: Stamp) -> Bool {
+  revision = other_half_changed_in(point, change) else return false
+  revision > upload.base_revision and revision != upload.revision
 }
 
 // Whether `now` is `was` after some edits from `upload`. Each setting is as it was, or else has the
@@ -102,15 +105,17 @@ pub fn merge(edit point: AccessPoint, change: Edit, upload: Stamp, rows: [Channe
   claim if misses_other_half(was, change, upload) { result is :conflict }
 
   // A half counts as changed just when its value does.
-  claim point.channel_changed_in()
-    == if point.radio.channel == was.radio.channel {
-      was.channel_changed_in()
-    } else {
-      upload.revision
-    }
+  claim if point.radio.channel == was.radio.channel {
+    point.channel_changed_in() == was.channel_changed_in()
+  } else {
+    point.channel_changed_in() == upload.revision
+  }
 
-  claim point.width_changed_in()
-    == if point.radio.width == was.radio.width { was.width_changed_in() } else { upload.revision }
+  claim if point.radio.width == was.radio.width {
+    point.width_changed_in() == was.width_changed_in()
+  } else {
+    point.width_changed_in() == upload.revision
+  }
 
   // There's no other conflict, unless a setting that it would change was saved after the download.
   spec retunes = (change.channel is some(channel) and channel != was.radio.channel)
@@ -135,13 +140,13 @@ pub fn merge(edit point: AccessPoint, change: Edit, upload: Stamp, rows: [Channe
   }
 
   // Its author meant the half that they left out to stay as they had downloaded it.
-  match (change.channel, change.width) {
-    (some(_), none) => if not upload.knew_of_revision(point.width_changed_in()) { return :conflict }
-    (none, some(_)) => if not upload.knew_of_revision(point.channel_changed_in()) {
-      return :conflict
-    }
-    else => {}
+  knew_of_the_rest = match (change.channel, change.width) {
+    (some(_), none) => upload.knew_of_revision(point.width_changed_in())
+    (none, some(_)) => upload.knew_of_revision(point.channel_changed_in())
+    else => true
   }
+
+  if not knew_of_the_rest { return :conflict }
 
   wanted = Radio {
     band: point.radio.band,
@@ -163,13 +168,9 @@ pub fn merge(edit point: AccessPoint, change: Edit, upload: Stamp, rows: [Channe
   point.radio = wanted
   point.revision = upload.revision
   if changes_tuning {
-    point.channel_revision = if changes_channel {
-      upload.revision
-    } else {
-      point.channel_changed_in()
-    }
-
-    point.width_revision = if changes_width { upload.revision } else { point.width_changed_in() }
+    (channel_revision, width_revision) = (point.channel_changed_in(), point.width_changed_in())
+    point.channel_revision = if changes_channel { upload.revision } else { channel_revision }
+    point.width_revision = if changes_width { upload.revision } else { width_revision }
     point.tuning_stamp = upload
   }
 

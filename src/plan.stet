@@ -144,6 +144,11 @@ pub fn Plan.remove_point(edit self, id: Str) {
   @points.remove(id)
 }
 
+spec fn Plan.has_newer_half(self, change: Edit, base_revision: Int) -> Bool {
+  point = @points.row(change.access_point) else return false
+  edits.other_half_changed_in(point, change) is some(revision) and revision > base_revision
+}
+
 // Merges, in order, the edits that `author` made to their copy of the plan at `base_revision`.
 pub fn Plan.merge_edits(
   edit self,
@@ -151,6 +156,13 @@ pub fn Plan.merge_edits(
   base_revision: Int,
   author: Str,
 ) -> List<EditOutcome> {
+  // Whatever else is in the upload, half a tuning conflicts if the other half has changed unseen.
+  claim if succeeds and plan_rules.has_no_part_ahead(old self) {
+    result.size == changes.size and every at, change in changes {
+      if (old self).has_newer_half(change, base_revision) { result[at] is :conflict }
+    }
+  }
+
   if not 0 <= base_revision <= @revision {
     fail error.bad_request("the plan has had no such revision", code: "unknown_revision")
   }
@@ -162,6 +174,12 @@ pub fn Plan.merge_edits(
     invariant every id: Text {
       identical(@points.row(id), (old @points).row(id))
         or any earlier in changes[..done] { earlier.access_point == id }
+    }
+
+    invariant if plan_rules.has_no_part_ahead(old self) {
+      every at in 0..done {
+        if (old self).has_newer_half(changes[at], base_revision) { outcomes[at] is :conflict }
+      }
     }
 
     // This is for repairs, which edit no access point twice.
