@@ -1,10 +1,14 @@
 // The pairs of access points that interfere, and which of those are clashes between edits.
+part proofs/clashes
+
 import ./access_point { AccessPoint, Stamp }
 import ./audit
 import ./channels
+import ./formula
 import ./network { Link, Move, Network, Node }
-import ./plan { KeptClashes, Plan }
-import ./repair { Step }
+import ./plan { KeptClashes, Pair, Plan }
+import ./plan_rules
+import ./repair { Repair, Step }
 
 // `score` is what the two nodes add to the plan's score, in both directions.
 pub data Interference { first: Size, second: Size, score: Int, is_clash: Bool }
@@ -140,19 +144,34 @@ fn is_kept(a: Node, b: Node) -> Bool {
 // Returns the neighbors that `id` would still clash with after `steps`. A clash that's already kept
 // counts even if it doesn't interfere at the moment.
 pub fn left_after(district: Plan, steps: [Step], id: Str) -> List<Text> {
-  own = Node.of(district, id)
-  neighbors =
-    Set.of(district.pairs_with(id).map(pair => if pair.0 == id { pair.1 } else { pair.0 }))
-  neighbors.keys().filter(neighbor => {
-    other = Node.of(district, neighbor)
-    is_clash = is_kept(own, other)
-      or (were_edited_apart(own.point, other.point) and interfere(district, id, neighbor, []))
+  claim are_all_left(result, district, steps, id)
+  claim every other in result { may_keep(district, id, other, steps) }
 
-    is_clash and interfere(district, id, neighbor, steps)
-  })
+  own = Node.of(district, id)
+  pairs = district.pairs_with(id)
+  var left = List<Text>()
+  for done, pair in pairs {
+    invariant every found in left { may_keep(district, id, found, steps) }
+    invariant every other: Text {
+      if outlast(district, id, other, steps)
+          and (pairs[..done].has((id, other)) or pairs[..done].has((other, id))) {
+        left.has(other)
+      }
+    }
+
+    other = Node.of(district, if pair.0 == id { pair.1 } else { pair.0 })
+    is_clash = is_kept(own, other)
+      or (were_edited_apart(own.point, other.point) and interfere(district, id, other.id, []))
+
+    if is_clash and interfere(district, id, other.id, steps) { left.push_unique(other.id) }
+  }
+
+  left
 }
 
 fn interfere(district: Plan, a: Str, b: Str, steps: [Step]) -> Bool {
+  claim result == add_to_score(district, a, b, steps)
+
   audit.cost(district, (a, b), steps) > 0 or audit.cost(district, (b, a), steps) > 0
 }
 

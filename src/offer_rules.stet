@@ -117,3 +117,12 @@ pub fn hides_no_clash(accepted: Repair, before: Plan, after: Plan) -> Bool {
     pair.is_clash or not others.has(graph.nodes[pair.second].id)
   })
 }
+
+// What `hides_no_clash` tests, but of every pair in the plan, by the formula.
+pub spec fn hides_no_clash_anywhere(before: State, after: State) -> Bool {
+  every id: Text {
+    if before.offers.row(id)?.status != :accepted and after.offers.row(id)?.status == :accepted {
+      clashes.none_are_hidden(before.plan, after.plan)
+    }
+  }
+}

@@ -185,6 +185,7 @@ pub fn Repair.apply(self, edit district: Plan, author: Str) {
     succeeds
       and @leads_from(old district, district)
       and formula.score(district) == formula.score(old district) - @gain
+      and clashes.none_are_hidden(old district, district)
   }
 
   if not @is_current(district) { fail stale_error() }
@@ -206,9 +207,28 @@ pub fn Repair.apply(self, edit district: Plan, author: Str) {
     panic("a current repair's steps all apply")
   }
 
-  for at, step in @steps { district.keep_clashes(step.access_point, left[at]) }
+  for done, step in @steps {
+    invariant if is_sure {
+      every at in 0..done {
+        district.kept_clashes.row(@steps[at].access_point) is some(kept)
+          and kept.revision == district.revision
+          and identical(kept.others, left[at])
+      }
+    }
+
+    invariant every id: Text {
+      identical(district.kept_clashes.row(id), (old district).kept_clashes.row(id))
+        or (district.kept_clashes.row(id)?.revision == district.revision
+          and any moved in @steps { moved.access_point == id })
+    }
+
+    district.keep_clashes(step.access_point, left[done])
+  }
 
   proof {
-    if is_sure { gains_as_foreseen(self, old district, district) }
+    if is_sure {
+      gains_as_foreseen(self, old district, district)
+      clashes.stay_listed(self, old district, district)
+    }
   }
 }

@@ -111,8 +111,9 @@ pub State is saved_state.Stored {
       proved require if before.is_valid() { unpinned }
       proved require if before.is_valid() { as_shown }
 
-      // This is the gain again, but of the whole plan's score, by the formula.
+      // These are the gain and the clashes again, but of the whole plan, by the formula.
       proved require if before.is_valid() { offer_rules.lowers_whole_score(before, after) }
+      proved require if before.is_valid() { offer_rules.hides_no_clash_anywhere(before, after) }
     }
   }
 }
