@@ -72,6 +72,23 @@ def score(server):
     return server.call("GET", "/interference?limit=200")["score"]
 
 
+def count_clashes(server):
+    return server.call("GET", "/interference?clashes_only=true&limit=1")["count"]
+
+
+def repair_without_parting(server, rows):
+    """Every channel now overlaps every other, so a hub's repair ends none of its clashes."""
+    crowded = [{**row, "low_mhz": 5935 if row["channel"] == 2 else 5925} for row in rows]
+    server.call("PUT", "/channels", {"channels": crowded}, 204)
+    before = count_clashes(server)
+    offer = server.call("POST", "/repairs", {"access_point": name(HUBS // 2)})
+    assert len(offer["changes"]) == 3
+    timed("accept and keep", lambda: server.call("POST", f"/repairs/{offer['id']}/accept"))
+    assert count_clashes(server) == before
+    server.kill_and_restart()
+    assert count_clashes(server) == before
+
+
 with Server() as server:
     timed("set up", lambda: set_up(server))
     timed("survey", lambda: survey(server))
@@ -93,3 +110,4 @@ with Server() as server:
     timed("accept", lambda: server.call("POST", f"/repairs/{offer['id']}/accept"))
     assert score(server) == before - offer["lowers_score_by"] < before
     timed("remove", lambda: server.call("DELETE", f"/access-points/{name(0)}", status=204))
+    repair_without_parting(server, plan["channels"])
