@@ -1,21 +1,7 @@
 # Notes
 
 ## Open questions
-- **Does a pin also stop technicians?** The spec only keeps repairs off a pinned access point, so
-  a technician may still edit one.
-- **When were two access points "separately edited"?** Here, when neither editor had downloaded the
-  other's edit. Other interference counts in the score and is listed, but a repair for it is only
-  sought when the lead asks.
-- **Should dismissing a repair bring up the next best?** Here, no. Pinning what it would move does.
-- **What had an accepted repair "seen"?** Here, the plan that it was calculated from, though the lead
-  may have looked at a later one before accepting it.
-- **How is interference scored?** The spec gives no formula. README.md has the one that we chose.
-- **Who wins when two people change the same setting?** The first to upload. The second is told,
-  and can download the plan and make the edit again.
-- **Does an id that's removed and added again keep its past?** Here, no, so a late upload can record a
-  measurement that was taken at its old location. Those from before the removal could be refused.
-- **Should a loud measurement push out a faint one?** Here, no. An access point that's in 200 gets
-  `too_many` for a new neighbor, even if all 200 are retired, until it or a neighbor is removed.
+None.
 
 ## Rules that must always hold
 1. A repair never changes a pinned access point, whether it's only proposed or accepted.
@@ -34,9 +20,18 @@
     changed without its author seeing.
 
 ## Other rules
-- Of two measurements taken in the same microsecond, the one with more interference is kept.
+- A pin stops only repairs. A technician may still edit a pinned access point.
+- Two access points were edited "separately" if neither editor had downloaded the other's edit. Other
+  interference counts in the score and is listed, but a repair for it is only sought when the lead asks.
+- The score is by README.md's formula.
+- When two people change the same setting, the first upload wins. The second is told, and can
+  download the plan and make the edit again.
+- Times are compared to the microsecond. Of two measurements taken in the same one, the one with more
+  interference is kept.
 - A measurement dated over five minutes ahead of the server's clock is refused.
 - Measurements don't expire. To retire one, upload a newer one with a signal of -120.
+- A loud measurement doesn't push out a faint one. An access point that's in 200 gets `too_many` for a
+  new neighbor, even if all 200 are retired, until it or a neighbor is removed.
 - Two uploads from the same download count as separate, even from one person, so they can conflict
   or clash.
 - Adding an access point counts as an edit of it, so an offline edit of a neighbor can clash with it.
@@ -44,21 +39,24 @@
   release saved both count as changed when they were saved.
 - An edit of just the channel, or just the width, that's sent twice is `unchanged` the second time. If
   one upload changes both, in an edit each, then sending it again gets `conflict` for both.
-- An accepted repair counts as one edit by the lead, made from the revision that it was calculated
-  at. So it can clash with an edit that was saved between then and its acceptance, once a measurement
-  links the two. It also conflicts or clashes with offline edits, as any other edit does.
+- An accepted repair counts as one edit by the lead, who had seen the plan that it was calculated
+  from, and no later one. So it can clash with an edit that was saved between then and its acceptance,
+  once a measurement links the two. It also conflicts or clashes with offline edits, as any other does.
 - A repair only keeps the clashes of what it moves. The rest are still judged by who had seen what.
 - If a new channel table has parted a kept clash, and a repair brings the two together again, it's
   still a clash. A clash that a repair hid under an earlier release isn't found again.
 - An upload with a malformed or out-of-range field, or a `base_revision` that the plan never had,
   gets 400 and saves nothing.
-- Removing an access point removes its measurements. To change its band or location, remove it and
-  add it again.
+- Removing an access point removes its measurements. To change its band or correct its location,
+  remove it and add it again.
+- An id that's added again accepts measurements from before its removal, since that's how a survey is
+  reloaded after a mistyped room.
 - A channel table is refused if it lists a band, channel and width twice, or forbids settings in use.
 - A pin, an edit that's later undone, or a newer measurement with the same signal also makes a repair
   stale. A stale repair stays stale, even if what made it so is removed.
 - A clash gets no new offer while an open or dismissed one, with nothing changed under it, would ease
   it, by having its two ends share fewer MHz. The lead can still ask for one.
+- Dismissing a repair doesn't bring up the next best. Pinning what it would move does.
 - Of the best chains from a clash's two ends, one that eases it comes first. One that only lowers the
   score elsewhere is offered if no other offer would move either end.
 - A stale offer is deleted after a week, or sooner if it's the oldest of 1,000 and another goes stale.

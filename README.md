@@ -79,6 +79,8 @@ another upload or a repair has changed the other since your download, even if it
 
 **Measurements.** The latest by `measured_at` is kept for each listener and source. An outcome is
 `recorded`, `superseded`, `in_future`, `unknown_access_point`, `same_access_point` or `too_many`.
+An id that's removed and added again accepts measurements from before its removal, so you can reload
+a survey after correcting a mistyped room. A unit that has really moved needs a new id.
 
 **The score** adds this up over all measurements, where a channel covers `width` MHz from `low_mhz`:
 
