@@ -121,10 +121,11 @@ rules on repairs, such as sparing pins.
   decision is final.
 - Only a lead accepts a repair. That makes its steps, changes no other setting, pin or measurement,
   and lowers the score by its gain.
+- A pair that's a clash just before a repair is accepted, and interferes just after, is still a clash.
 - A measurement is never replaced by an older one. It's removed when one of its access points is,
   and only then.
 - The plan's revision never falls, and no part's is ahead of it. Whatever changes gets a new one, and
-  a setting that changes gets a new stamp.
+  a setting that changes gets a new stamp. A channel and a width each record their own last change.
 - A setting is never overwritten by an edit whose `base_revision` is from before it was saved.
 - The channel table allows every access point's settings.
 
@@ -132,9 +133,14 @@ rules on repairs, such as sparing pins.
 - The graph on which the report and the search work has just the plan's measurements, and the
   formula's score. What the search finds in it has one to three steps, and is right for that plan.
 - Each pair that interferes in a graph is listed once, with its score. It's marked as a clash exactly
-  when two of its stamps are from different uploads, and each was saved after the other's download.
-- An edit of an access point that exists is only refused for a setting that changed after its
-  download, or by the channel table. One that's refused changes nothing.
+  when two of its stamps are from different uploads, and each was saved after the other's download,
+  or when a repair kept it and neither end has a later stamp.
+- The clashes that are worked out for a repair to keep were clashes, or kept ones, just before it, and
+  still interfere after it.
+- An edit of just the channel, or just the width, is a `conflict` if the other changed after its
+  download and before its upload.
+- An edit of an access point that exists is only refused for that, for a setting that it would change
+  having changed after its download, or by the channel table. One that's refused changes nothing.
 - A newer measurement replaces the one that's kept, unless it's over five minutes ahead.
 - Every step of an offer that's still open can be applied.
 
@@ -146,6 +152,7 @@ background search's revision is never ahead of the plan's, and that stale offers
 - That stamps and revisions capture who had seen what, and that an offer goes stale no sooner than it
   should. src/history.tests draws histories of downloads, uploads, measurements and accepted repairs,
   and compares them with a plain version that has no revisions.
+- That a kept clash outlasts pins, measurements and channel tables, and ends when it should.
 - That a pair's first measurement is recorded while there's room for it.
 - That the routes pass on what was sent and show what's stored, including the order of the pairs and
   an upload's `clashes_with`.
