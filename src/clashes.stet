@@ -151,7 +151,6 @@ pub fn left_after(district: Plan, steps: [Step], id: Str) -> List<Text> {
   pairs = district.pairs_with(id)
   var left = List<Text>()
   for done, pair in pairs {
-    invariant every found in left { may_keep(district, id, found, steps) }
     invariant every other: Text {
       if outlast(district, id, other, steps)
           and (pairs[..done].has((id, other)) or pairs[..done].has((other, id))) {

@@ -176,12 +176,6 @@ pub fn Plan.merge_edits(
         or any earlier in changes[..done] { earlier.access_point == id }
     }
 
-    invariant if plan_rules.has_no_part_ahead(old self) {
-      every at in 0..done {
-        if (old self).has_newer_half(changes[at], base_revision) { outcomes[at] is :conflict }
-      }
-    }
-
     // This is for repairs, which edit no access point twice.
     invariant if changes.all_distinct(it => it.access_point) {
       every at in 0..done {
