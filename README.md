@@ -125,7 +125,7 @@ rules on repairs, such as sparing pins.
 - A measurement is never replaced by an older one. It's removed when one of its access points is,
   and only then.
 - The plan's revision never falls, and no part's is ahead of it. Whatever changes gets a new one, and
-  a setting that changes gets a new stamp. A channel and a width each record their own last change.
+  a setting that changes gets a new stamp. A channel or a width that changes is dated by itself too.
 - A setting is never overwritten by an edit whose `base_revision` is from before it was saved.
 - The channel table allows every access point's settings.
 
