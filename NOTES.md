@@ -18,6 +18,10 @@ None.
 11. Accepting a repair never takes a pair off the list of clashes while it still interferes.
 12. An edit of just the channel, or just the width, is never `applied` or `unchanged` if the other
     changed without its author seeing.
+13. A building's repair never moves an access point that's pinned or outside its scope, nor more than
+    `max_changes` of them.
+14. Accepting a building's repair makes all of its changes and lowers the score by just what it said,
+    or, if anything that it relied on has changed, makes none.
 
 ## Other rules
 - A pin stops only repairs. A technician may still edit a pinned access point.
@@ -54,11 +58,20 @@ None.
 - A channel table is refused if it lists a band, channel and width twice, or forbids settings in use.
 - A pin, an edit that's later undone, or a newer measurement with the same signal also makes a repair
   stale. A stale repair stays stale, even if what made it so is removed.
-- A clash gets no new offer while an open or dismissed one, with nothing changed under it, would ease
-  it, by having its two ends share fewer MHz. The lead can still ask for one.
+- A clash gets no new offer while an open or dismissed small one, with nothing changed under it, would
+  ease it, by having its two ends share fewer MHz. The lead can still ask for one.
 - Dismissing a repair doesn't bring up the next best. Pinning what it would move does.
 - Of the best chains from a clash's two ends, one that eases it comes first. One that only lowers the
-  score elsewhere is offered if no other offer would move either end.
+  score elsewhere is offered if no other small offer would move either end.
+- A building's offer is only made when the lead asks, and never holds back a clash's small offer.
+- A building's repair has no idle change, leaves only leftovers that wouldn't fit `max_changes`, and
+  gains at least as much as any one change or small repair in its scope that would.
+- Asking for a building again gets an open offer back only if its `scope`, changes, `score_before`
+  and `complete` are all as a new one's would be. So another `max_changes` is another offer.
+- A building's `score_before` and `complete` describe the plan at `calculated_at_revision`. A later
+  change in the scope that the repair didn't rely on alters neither, and leaves the offer open.
+- If an upload changes what a repair relies on while it's being sought, asking gets 409 `stale_repair`.
+- In `POST /repairs`, a null counts as left out, so an offer's `scope` can be sent back as it is.
 - A stale offer is deleted after a week, or sooner if it's the oldest of 1,000 and another goes stale.
   Accepting it then gets 404. Accepted and dismissed ones are kept, and can't be decided again.
 - A removed technician's edits and measurements stay.
