@@ -143,6 +143,12 @@ fn Network.add_node(edit self, district: Plan, id: Str) -> Size {
   position
 }
 
+// This is for a search's own copy of the graph. It leaves the stamps and the revision alone.
+pub fn Network.make(edit self, move: Move) {
+  @nodes[move.node].channel = move.to
+  @nodes[move.node].point.radio.channel = move.to.number
+}
+
 // Returns none for an access point that's in no measurement.
 pub fn Network.find(self, id: Str) -> Size? { @positions.get(id) }
 

@@ -11,15 +11,26 @@ import ./formula
 import ./network { Network }
 import ./plan { Pair, Plan }
 import ./plan_rules
+import ./scope { Scope, max_unpinned }
 import ./search { Chain }
+import ./sweep
 
 pub data Step { access_point: PointId, from_channel: ChannelNumber, to_channel: ChannelNumber }
 pub Step is Json
 
+// What a building's repair says of its scope. It's complete if it would leave no single move or
+// small repair to make there.
+pub data Coverage { scope: Scope, score_before: Int, is_complete: Bool }
+
 // It was calculated from the plan at `revision`, and lowers the score by `gain`. `relied_on` has
 // the access points that it moves, and all that hear one of those or are heard by one.
-pub data Repair { steps: List<Step>, gain: Int, revision: Int, relied_on: List<Text> }
-  where gain > 0, steps.size > 0
+pub data Repair {
+  steps: List<Step>,
+  gain: Int,
+  revision: Int,
+  relied_on: List<Text>,
+  coverage: Coverage? = none,  // A small repair has none.
+} where gain > 0, steps.size > 0
 
 // All that the lead is promised about a repair, in terms of the stored plan.
 pub spec fn Repair.is_right_for(self, district: Plan) -> Bool {
@@ -115,6 +126,22 @@ pub fn find(district: Plan, id: Str) -> Repair? {
   }
 
   found
+}
+
+pub type Finding = found(Repair) | empty_scope | too_large | no_repair
+
+// Looks for one repair of all that's in `scope`. Its steps are in order of id.
+pub fn find_in(district: Plan, scope: Scope) -> Finding {
+  covered = district.points.all().to_list().filter(((_, point)) => scope.covers(point))
+  if covered.is_empty() { return :empty_scope }
+  unpinned = covered.filter(((_, point)) => not point.is_pinned)
+  if unpinned.size > max_unpinned { return :too_large }
+
+  graph = Network.of(district)
+  movable = unpinned.filter_map(((id, _)) => graph.find(id))
+  swept = sweep.find(graph, movable, scope.max_changes) else return :no_repair
+  coverage = Coverage { scope, score_before: scope.score_in(graph), is_complete: swept.is_complete }
+  :found(Repair { ..Repair.of(graph, swept.chain), coverage })
 }
 
 pub fn Repair.start(self) -> Str { @steps[0].access_point }

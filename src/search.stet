@@ -51,6 +51,13 @@ pub fn best_chain(graph: Network, start: Size) -> Chain? {
   if best.gain > 0 { best } else { none }
 }
 
+// Returns the change of just this node's channel that lowers the score most.
+pub fn best_move(graph: Network, node: Size) -> Chain? {
+  chains = extensions(graph, Chain {}, node)
+  best = try chains.max_by(chain => chain.gain)
+  if best.gain > 0 { best } else { none }
+}
+
 fn longer_chains(graph: Network, chains: [Chain]) -> List<Chain> {
   proved require every chain in chains { chain.is_sound(graph) }
   claim every found in result {
