@@ -17,6 +17,7 @@ pub fn passes(found: Repair, district: Plan) -> Bool {
     and Set.of(moved).size == moved.size
     and found.steps.all(step => is_allowed(step, district))
     and found.steps.all(step => lists_neighbors(found.relied_on, district, step.access_point))
+    and found.keeps_to_scope(district)
     and gain_of(found.steps, district) == found.gain
 }
 

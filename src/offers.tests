@@ -1,5 +1,6 @@
 import server/saved_state
 import ./samples { heard, noon, plan_with }
+import ./scope { Scope }
 
 // Returns a state with a and b on one channel, and a repair that moves a to channel 6.
 fn two_rooms() -> (State, Repair) {
@@ -39,6 +40,12 @@ test "a new offer has to be clear of pins, and right about its revision, steps, 
   expect not passes_audit(it => it.steps[0].from_channel = 3)
   expect not passes_audit(it => it.steps[0].to_channel = each(3, 36))
   expect not passes_audit(it => it.steps = it.steps + it.steps)
+}
+
+test "a building's new offer has to keep to its scope" {
+  (building, is_fair) = each(("Lincoln", true), ("Grant", false))
+  coverage = repair.Coverage { scope: Scope(building), score_before: 700, is_complete: true }
+  expect passes_audit(it => it.coverage = coverage) == is_fair
 }
 
 // An earlier version had no limit.

@@ -4,6 +4,7 @@ import server/saved_state
 import ./offers { Offer, Status }
 import ./repair
 import ./samples { heard, noon, plan_with }
+import ./scope { Scope }
 import ./state { State }
 
 // Returns the rule that `damage` breaks. It starts with a and b on one channel, and an offer to
@@ -191,6 +192,31 @@ test "an accepted repair makes the changes that it listed, and no others" {
       else => _ = it.plan.record("b", "a", heard(-60), noon)
     }
   }) == rule
+}
+
+// The offer moves a and b away from the pinned one, and says that it was asked for `scope`.
+fn offer_for(edit saved: State, scope: Scope) {
+  for id in ["a", "b"] { _ = saved.plan.record(id, "pinned", heard(-60), noon) }
+  :found(found) = repair.find_in(saved.plan, Scope("Lincoln")) else panic("both can move")
+  coverage = repair.Coverage { scope, score_before: found.gain, is_complete: true }
+  _ = saved.offers.update("offer", offer => offer.repair = repair.Repair { ..found, coverage })
+}
+
+test "an accepted building's repair keeps to its building, floor, band and limit" {
+  (scope, is_fair) = each(
+    (Scope("Lincoln", 1, :ghz_2_4, 2), true),
+    (Scope("Grant"), false),
+    (Scope("Lincoln", floor: 2), false),
+    (Scope("Lincoln", band: :ghz_5), false),
+    (Scope("Lincoln", max_changes: 1), false),
+  )
+
+  broken = broken_rule(
+    it => offer_for(edit it, scope),
+    it => offers.accept(edit it, "offer", "lead", noon),
+  )
+  expect broken
+    == if is_fair { none } else { some("a building's repair keeps to its scope and its limit") }
 }
 
 // a and b clash, and the offer moves a to channel 1, which still overlaps b's channel 3.

@@ -38,6 +38,25 @@ pub spec fn Repair.is_right_for(self, district: Plan) -> Bool {
     and every step in @steps { step.is_allowed_in(district) }
     and every step in @steps { has_neighbors(@relied_on, district, step.access_point) }
     and formula.gain(district, @steps) == @gain
+    and @is_within_scope(district)
+}
+
+pub spec fn Repair.is_within_scope(self, district: Plan) -> Bool {
+  asked = @coverage?.scope else return true
+  @steps.size <= asked.max_changes and every step in @steps {
+    district.points.row(step.access_point) is some(point)
+      and point.location.building == asked.building
+      and if asked.floor is some(floor) { point.location.floor == floor }
+      and if asked.band is some(band) { point.radio.band == band }
+  }
+}
+
+pub fn Repair.keeps_to_scope(self, district: Plan) -> Bool {
+  claim result == @is_within_scope(district)
+
+  asked = @coverage?.scope else return true
+  @steps.size <= asked.max_changes
+    and @steps.all(step => district.points.get(step.access_point) is some(it) and asked.covers(it))
 }
 
 pub spec fn Step.is_allowed_in(self, district: Plan) -> Bool {

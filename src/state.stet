@@ -81,6 +81,9 @@ pub State is saved_state.Stored {
 
     tx.guard_rule("a repair changes nothing that's pinned", unpinned)
 
+    scoped = all_accepted(before, after, accepted => accepted.keeps_to_scope(before.plan))
+    tx.guard_rule("a building's repair keeps to its scope and its limit", scoped)
+
     gains = all_accepted(before, after, accepted => {
       offer_rules.has_its_gain(accepted, before.plan, after.plan)
     })
@@ -109,6 +112,7 @@ pub State is saved_state.Stored {
       // So the guards above never refuse a change for these.
       proved require if before.is_valid() { unseen }
       proved require if before.is_valid() { unpinned }
+      proved require if before.is_valid() { scoped }
       proved require if before.is_valid() { as_shown }
 
       // These are the gain and the clashes again, but of the whole plan, by the formula.
