@@ -1,7 +1,9 @@
 // These find each route by themselves, including any that's added later.
+import json
 import server/access_test { Customer }
 import server/request_search
 import server/scenarios
+import ./channels { Channel }
 import ./samples { sample_channels }
 import ./scenes {
   hire, log_in, measure, post_point, put_channels, retune, revision_seen, seek_repair, with_server,
@@ -18,17 +20,28 @@ fn set_up_team(name: Str) -> Customer {
   removed = spare.with_login(changed)
   _ = lead.delete("/technicians/{changed.text_at("id")}")
 
-  _ = put_channels(lead, sample_channels)
+  second_at_6 = Channel { band: :ghz_6, number: 5, width: 20, low_mhz: 5965, max_power: 18 }
+  _ = put_channels(lead, sample_channels + [second_at_6])
   (a, b) = ("{name}-a", "{name}-b")
   for id in [a, b] { _ = post_point(lead, id, 1) }
-  _ = post_point(lead, "{name}-5", 36, band: "5")
-  _ = post_point(lead, "{name}-6", 1, band: "6")
   _ = measure(technician, a, b, -60)
   _ = lead.post("/repairs/{seek_repair(lead, a).text_at("id")}/dismiss", "")
   _ = lead.post("/repairs/{seek_repair(lead, a).text_at("id")}/accept", "")
   _ = retune(technician, revision_seen(technician), b, 6)
   _ = lead.put("/access-points/{a}/pin", `{"pinned":true}`)
   _ = seek_repair(lead, b)
+
+  // No two open offers share an access point. If accepting one made another stale, the access test
+  // would blame the background task's change on whoever called next.
+  for (band, channel) in [("2.4", 1), ("5", 36), ("6", 1)] {
+    pair = ["c", "d"].map(end => "{name}-{end}{band[..1]}")
+    for id in pair {
+      _ = post_point(lead, id, channel, band: band, building: name)
+    }
+
+    _ = measure(technician, pair[0], pair[1], -60)
+    _ = lead.post("/repairs", json.object().put("building", name).put("band", band).finish())
+  }
 
   field_work = "/plan /edits /measurements /access-points/:id/measurements /interference"
   lead_only = "/* except {field_work} /login /logout /password /healthz"

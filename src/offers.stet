@@ -43,13 +43,14 @@ pub fn stale_count(state: State) -> Int {
   state.offers.count_by(it => it.status, Status.stale.name)
 }
 
-// Returns the offer's id, which is an earlier one's if that's open and has the same steps. Returns
-// none if the repair has gone stale since the search began.
+// Returns the offer's id, which is an earlier one's if that's open and has the same steps and
+// coverage. Returns none if the repair has gone stale since the search began.
 pub fn make(edit state: State, edit tx: Tx, found: Repair) -> Text? {
   if not found.is_current(state.plan) { return none }
   for row in state.offers.all_with_key(it => it.open_from, found.start()) {
     earlier = row.value().repair
-    if earlier.steps == found.steps and earlier.is_current(state.plan) { return row.key() }
+    is_same = earlier.steps == found.steps and earlier.coverage == found.coverage
+    if is_same and earlier.is_current(state.plan) { return row.key() }
   }
 
   // A proof can't know that the search's snapshot was an earlier version of this plan.

@@ -1,6 +1,7 @@
 // Helpers for the tests that run the real server on a simulated network, disk and clock.
 import json
 import server/scenarios { Reply, TestClient, anonymous, as_user }
+import ./access_point { Location }
 import ./channels { Channel }
 import ./edits { Edit }
 import ./main
@@ -35,10 +36,12 @@ pub fn post_point(
   channel: Int,
   power: Int = 15,
   band: Str = "2.4",
+  building: Str = "Lincoln",
+  floor: Int = 1,
 ) -> Reply {
   body = json.object()
     .put("id", id)
-    .put("location", room(id))
+    .put("location", Location { ..room(id), building, floor })
     .put("band", band)
     .put("channel", channel)
     .put("width", 20)
@@ -89,4 +92,10 @@ pub fn score(client: TestClient) -> Int { client.get("/interference").int_at("sc
 
 pub fn seek_repair(client: TestClient, id: Str) -> Reply {
   client.post("/repairs", json.object().put("access_point", id).finish())
+}
+
+// `options` is the rest of the request's fields, as JSON.
+pub fn seek_lincoln(client: TestClient, options: Str = "") -> Reply {
+  comma = if options.is_empty() { "" } else { "," }
+  client.post("/repairs", `{"building":"Lincoln"` + comma + options + "}")
 }

@@ -3,11 +3,14 @@ import error
 import json { Json }
 import server/http { Request, Response, Staff }
 import server/jobs
+import server/saved_state { Tx }
 import server/verbs { Verbs }
-import ../access_point { PointId }
+import ../access_point { Floor, Label, PointId }
+import ../channels { Band }
 import ../offers { Offer, Status }
 import ../plan { Plan }
-import ../repair { Step }
+import ../repair { Repair, Step }
+import ../scope { ChangeLimit, Scope, max_unpinned }
 import ../scout
 import ../state { State, database }
 import ./accounts
@@ -25,7 +28,7 @@ pub fn add_routes(edit router: http.Router<Text>) {
   })
 }
 
-data OfferView is Json {
+data OfferView {
   id: Text,
   status: Status,
   changes: List<Step>,
@@ -33,7 +36,12 @@ data OfferView is Json {
   calculated_at_revision: Int,
   relied_on: List<Text>,
   updated_at: Moment,
+  scope: Scope?,
+  score_before: Int?,
+  complete: Bool?,
 }
+
+OfferView is Json { writes_null = true }
 
 fn OfferView.new(id: Str, offer: Offer, district: Plan) -> OfferView {
   OfferView {
@@ -44,6 +52,9 @@ fn OfferView.new(id: Str, offer: Offer, district: Plan) -> OfferView {
     calculated_at_revision: offer.repair.revision,
     relied_on: offer.repair.relied_on,
     updated_at: offer.updated_at,
+    scope: offer.repair.coverage?.scope,
+    score_before: offer.repair.coverage?.score_before,
+    complete: offer.repair.coverage?.is_complete,
   }
 }
 
@@ -70,18 +81,57 @@ fn list(_: Staff<Text>, request: Request, wanted: Wanted) -> OfferPage {
   })
 }
 
-data Start is Json { access_point: PointId }
+data Asked is Json {
+  access_point: PointId?,
+  building: Label?,
+  floor: Floor?,
+  band: Band?,
+  max_changes: ChangeLimit?,
+}
 
-// The search comes before the change, so that it doesn't hold up other writers. Its refusals come
+// Each search comes before its change, so that it doesn't hold up other writers. Its refusals come
 // inside, so that a repeat of an idempotency key gets its first response.
-fn seek(lead: Staff<Text>, request: Request, sent: Start) -> Response {
-  best = database.read(request, state => repair.find(state.plan, sent.access_point))
+fn seek(lead: Staff<Text>, request: Request, sent: Asked) -> Response {
+  match (sent.access_point, sent.building) {
+    (some(id), none) => {
+      if (sent.floor, sent.band, sent.max_changes) is not (none, none, none) {
+        fail error.bad_request("floor, band and max_changes only go with building")
+      }
+
+      seek_from(lead, request, id)
+    }
+    (none, some(building)) => {
+      seek_in(lead, request, Scope(building, sent.floor, sent.band, sent.max_changes))
+    }
+    else => fail error.bad_request("name either an access_point or a building")
+  }
+}
+
+fn seek_from(lead: Staff<Text>, request: Request, id: Str) -> Response {
+  best = database.read(request, state => repair.find(state.plan, id))
   database.write(request, lead, (state, tx) => {
-    if not state.plan.points.has(sent.access_point) { fail error.not_found() }
+    if not state.plan.points.has(id) { fail error.not_found() }
     found = best else fail error.conflict("no repair was found from there", code: "no_repair")
-    id = offers.make(edit state, edit tx, found) else fail repair.stale_error()
-    http.json_of(200, view(state, id))
+    make_offer(edit state, edit tx, found)
   })
+}
+
+fn seek_in(lead: Staff<Text>, request: Request, scope: Scope) -> Response {
+  finding = database.read(request, state => repair.find_in(state.plan, scope))
+  database.write(request, lead, (state, tx) => match finding {
+    :found(found) => make_offer(edit state, edit tx, found)
+    :empty_scope => fail error.not_found()
+    :too_large => fail error.conflict(
+      "a scope has at most {max_unpinned} unpinned access points",
+      code: "too_large",
+    )
+    :no_repair => fail error.conflict("no repair was found in that scope", code: "no_repair")
+  })
+}
+
+fn make_offer(edit state: State, edit tx: Tx, found: Repair) -> Response {
+  id = offers.make(edit state, edit tx, found) else fail repair.stale_error()
+  http.json_of(200, view(state, id))
 }
 
 fn accept(lead: Staff<Text>, request: Request, id: Str) -> Response {

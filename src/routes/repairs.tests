@@ -15,6 +15,7 @@ test "the lead asks for a repair, and accepting it lowers the score" {
     expect offered.json_at("changes") == `[{"access_point":"a","from_channel":1,"to_channel":6}]`
     expect offered.int_at("lowers_score_by") == 700 and score(lead) == 700
     expect seek_repair(lead, "a").text_at("id") == id
+    for field in ["scope", "score_before", "complete"] { expect offered.json_at(field) == "null" }
 
     expect hire(lead, "ann").post("/repairs/{id}/accept", "").status() == 403
     expect lead.post("/repairs/{id}/accept", "").text_at("status") == "accepted"

@@ -1,0 +1,184 @@
+// Buildings' repairs, through the real server. sweep.tests judges the search itself.
+import server/scenarios { Reply, TestClient, kill, start }
+import ./edits { Edit }
+import ./samples { few_channels }
+import ./scenes {
+  hire, log_in, measure, post_edits, post_point, put_channels, refusal, revision_seen, score,
+  seek_lincoln, seek_repair, with_server,
+}
+
+with scenarios
+
+fn pin(lead: TestClient, id: Str) {
+  expect lead.put("/access-points/{id}/pin", `{"pinned":true}`).status() == 204
+}
+
+// The table has channels 1 and 6, and 36 and 44.
+fn set_up_lincoln(points: [(Str, Int)]) -> TestClient {
+  lead = log_in("lead")
+  _ = put_channels(lead, few_channels.filter(row => row.width == 20 and row.number != 3))
+  for (id, channel) in points { expect post_point(lead, id, channel).status() == 201 }
+  lead
+}
+
+fn set_up_district() -> TestClient {
+  lead = set_up_lincoln([("a", 1), ("b", 1), ("h", 1)])
+  for id in ["c", "d"] { _ = post_point(lead, id, 1, floor: 2) }
+  for id in ["e", "f"] { _ = post_point(lead, id, 36, band: "5", floor: 2) }
+  for id in ["g", "x", "y"] { _ = post_point(lead, id, 1, building: "Grant") }
+  for id in ["a", "c", "e"] { pin(lead, id) }
+  survey = [("a", "b", -50), ("c", "d", -60), ("e", "f", -70), ("g", "h", -80), ("x", "y", -85)]
+  for (listener, source, signal) in survey { _ = measure(lead, listener, source, signal) }
+  expect score(lead) == 2_600
+  lead
+}
+
+// Returns the offer's moves, and what it gains.
+fn proposal(offer: Reply) -> (Text, Int) {
+  moves = List.filled_by(offer.int_at("changes.size"), i => {
+    "{offer.text_at("changes.{i}.access_point")}>{offer.int_at("changes.{i}.to_channel")}"
+  })
+
+  (moves.join(" "), offer.int_at("lowers_score_by"))
+}
+
+fn path_of(offer: Reply) -> Text { "/repairs/{offer.text_at("id")}" }
+
+fn turn_down(lead: TestClient, id: Str) {
+  reply = post_edits(lead, revision_seen(lead), [Edit { access_point: id, power: 10 }])
+  expect reply.text_at("results.0.outcome") == "applied"
+}
+
+test "a building gets one offer, which outlasts a restart and is accepted as one edit" {
+  with_server(() => {
+    lead = set_up_district()
+    offer = seek_lincoln(lead)
+    expect proposal(offer) == ("b>6 d>6 f>44 h>6", 2_400)
+    expect offer.int_at("score_before") == 2_400 and offer.json_at("complete") == "true"
+    expect offer.json_at("relied_on") == `["a","b","c","d","e","f","g","h"]`
+    expect offer.json_at("scope")
+      == `{"building":"Lincoln","floor":null,"band":null,"max_changes":500}`
+    expect seek_lincoln(lead).body == offer.body
+
+    kill()
+    start([])
+    expect seek_lincoln(lead).body == offer.body
+    expect lead.post("/repairs", offer.json_at("scope")).body == offer.body
+    expect lead.get("/repairs").json_at("repairs") == "[{offer.body}]"
+
+    revision = revision_seen(lead)
+    accepted = lead.post("{path_of(offer)}/accept", "")
+    expect accepted.text_at("status") == "accepted" and accepted.int_at("score_before") == 2_400
+    expect revision_seen(lead) == revision + 1 and score(lead) == 200
+    expect refusal(seek_lincoln(lead)) == (409, "no_repair")
+  })
+}
+
+test "a floor, a band and a limit each narrow a building's repair" {
+  with_server(() => {
+    lead = set_up_district()
+    for (options, moves, gain, score_before, complete) in [
+      (`"floor":2`, "d>6 f>44", 1_200, 1_200, "true"),
+      (`"floor":2,"band":"5"`, "f>44", 500, 500, "true"),
+      (`"max_changes":2`, "b>6 d>6", 1_600, 2_400, "false"),
+      (`"max_changes":4`, "b>6 d>6 f>44 h>6", 2_400, 2_400, "true"),
+      (`"max_changes":500`, "b>6 d>6 f>44 h>6", 2_400, 2_400, "true"),
+    ] {
+      offer = seek_lincoln(lead, options)
+      expect proposal(offer) == (moves, gain) and offer.json_at("scope").contains(options)
+      expect offer.int_at("score_before") == score_before and offer.json_at("complete") == complete
+    }
+  })
+}
+
+test "a building's repair goes stale by a neighbor in another building, but by nothing further off" {
+  with_server(() => {
+    lead = set_up_district()
+    offer = seek_lincoln(lead)
+    turn_down(lead, "x")
+    expect lead.get(path_of(offer)).text_at("status") == "open"
+
+    turn_down(lead, "g")
+    before = lead.get("/plan").body
+    expect refusal(lead.post("{path_of(offer)}/accept", "")) == (409, "stale_repair")
+    expect lead.get("/plan").body == before
+  })
+}
+
+test "a change elsewhere in the scope leaves an offer as it was, and asking again tells of it" {
+  with_server(() => {
+    lead = set_up_district()
+    first = seek_lincoln(lead, `"max_changes":2`)
+    turn_down(lead, "f")
+    second = seek_lincoln(lead, `"max_changes":2`)
+    expect proposal(second) == proposal(first) and second.int_at("score_before") == 2_300
+    expect lead.get(path_of(first)).body == first.body
+  })
+}
+
+fn set_up_swap(building_of_r: Str) -> TestClient {
+  lead = set_up_lincoln([("p", 1), ("q", 1)])
+  _ = post_point(lead, "r", 6, building: building_of_r)
+  pin(lead, "p")
+  _ = measure(lead, "p", "q", -80)
+  _ = measure(lead, "q", "r", -50)
+  lead
+}
+
+test "a building's repair takes a chain where no single move helps, if the limit allows" {
+  with_server(() => {
+    lead = set_up_swap("Lincoln")
+    expect refusal(seek_lincoln(lead, `"max_changes":1`)) == (409, "no_repair")
+    offer = seek_lincoln(lead)
+    expect proposal(offer) == ("q>6 r>1", 300)
+
+    small = seek_repair(lead, "q")
+    expect small.json_at("changes") == offer.json_at("changes") and path_of(small) != path_of(offer)
+  })
+}
+
+test "a building's repair takes no chain that leaves the building" {
+  with_server(() => {
+    lead = set_up_swap("Grant")
+    expect refusal(seek_lincoln(lead)) == (409, "no_repair")
+    expect proposal(seek_repair(lead, "q")) == ("q>6 r>1", 300)
+  })
+}
+
+test "a request for a building has to be well formed, match something and come from the lead" {
+  with_server(() => {
+    lead = set_up_district()
+    expect lead.post("/repairs", `{"building":"lincoln"}`).status() == 404
+    expect seek_lincoln(lead, `"floor":3`).status() == 404
+    for options in [
+      `"max_changes":0`,
+      `"max_changes":501`,
+      `"band":"7"`,
+      `"floor":201`,
+      `"access_point":"b"`,
+    ] {
+      expect seek_lincoln(lead, options).status() == 400
+    }
+
+    for body in [`{}`, `{"building":""}`, `{"floor":1}`] {
+      expect lead.post("/repairs", body).status() == 400
+    }
+
+    for option in [`"floor":1`, `"band":"2.4"`, `"max_changes":500`] {
+      expect lead.post("/repairs", `{"access_point":"b",` + option + "}").status() == 400
+    }
+
+    expect seek_lincoln(hire(lead, "ann")).status() == 403
+  })
+}
+
+test "a scope has at most 500 unpinned access points" {
+  set_time_limit(2m)
+  with_server(() => {
+    lead = set_up_lincoln([])
+    for i in 0..501 { _ = post_point(lead, "r{i}", 1) }
+    expect refusal(seek_lincoln(lead)) == (409, "too_large")
+    pin(lead, "r0")
+    expect refusal(seek_lincoln(lead)) == (409, "no_repair")
+  })
+}
