@@ -1,10 +1,11 @@
 // Buildings' repairs, through the real server. sweep.tests judges the search itself.
-import server/scenarios { Reply, TestClient, kill, start }
+import tasks
+import server/scenarios { Reply, TestClient, becomes_true, kill, start }
 import ./edits { Edit }
 import ./samples { few_channels }
 import ./scenes {
-  hire, log_in, measure, post_edits, post_point, put_channels, refusal, revision_seen, score,
-  seek_lincoln, seek_repair, with_server,
+  hire, log_in, measure, post_edits, post_point, put_channels, refusal, retune, revision_seen,
+  score, seek_lincoln, seek_repair, with_server,
 }
 
 with scenarios
@@ -142,6 +143,108 @@ test "a building's repair takes no chain that leaves the building" {
     lead = set_up_swap("Grant")
     expect refusal(seek_lincoln(lead)) == (409, "no_repair")
     expect proposal(seek_repair(lead, "q")) == ("q>6 r>1", 300)
+  })
+}
+
+// Waits for the background search to end, and lists the open offers.
+fn settled_offers(lead: TestClient) -> Reply {
+  expect becomes_true(2m, () => lead.get("/repairs").json_at("searching") == "false")
+  lead.get("/repairs")
+}
+
+test "a building's offer, open or dismissed, doesn't hold back a clash's own" {
+  is_dismissed = each(true, false)
+  with_server(() => {
+    lead = set_up_lincoln([("m", 6), ("n", 6)])
+    pin(lead, "m")
+    _ = measure(lead, "m", "n", -60)
+    base = revision_seen(lead)
+    for id in ["m", "n"] { _ = retune(lead, base, id, 1) }
+    first = seek_lincoln(lead)
+    if is_dismissed {
+      expect lead.post("{path_of(first)}/dismiss", "").status() == 200
+    }
+
+    listed = settled_offers(lead)
+    last = if is_dismissed { 0 } else { 1 }
+    expect listed.int_at("repairs.size") == last + 1
+    small = lead.get("/repairs/{listed.text_at("repairs.{last}.id")}")
+    expect path_of(small) != path_of(first) and small.json_at("scope") == "null"
+    expect proposal(small) == ("n>6", 700)
+
+    again = seek_lincoln(lead)
+    expect proposal(again) == ("n>6", 700) and path_of(again) != path_of(small)
+    expect (path_of(again) != path_of(first)) == is_dismissed
+  })
+}
+
+test "a building's stale offer is listed as one, and isn't replaced unasked" {
+  with_server(() => {
+    lead = set_up_district()
+    offer = seek_lincoln(lead)
+    turn_down(lead, "g")
+    expect settled_offers(lead).int_at("repairs.size") == 0
+    expect lead.get("/repairs?status=stale").json_at("repairs.0.scope") == offer.json_at("scope")
+  })
+}
+
+test "a building's repair keeps a clash that it doesn't end, and conflicts with an offline edit" {
+  with_server(() => {
+    lead = set_up_lincoln([("u", 6), ("v", 6), ("w", 1)])
+    pin(lead, "w")
+    for id in ["u", "v"] { _ = measure(lead, "w", id, -50) }
+    _ = measure(lead, "u", "v", -90)
+    base = revision_seen(lead)
+    for id in ["u", "v"] { _ = retune(lead, base, id, 1) }
+    ann = hire(lead, "ann")
+    downloaded = revision_seen(ann)
+
+    offer = seek_lincoln(lead)
+    expect proposal(offer) == ("u>6 v>6", 1_800)
+    expect lead.post("{path_of(offer)}/accept", "").status() == 200
+    report = lead.get("/interference")
+    expect report.int_at("count") == 1 and report.int_at("pairs.0.score") == 100
+    expect (report.text_at("pairs.0.first.id"), report.text_at("pairs.0.second.id")) == ("u", "v")
+    expect report.json_at("pairs.0.clash") == "true"
+    expect retune(ann, downloaded, "u", 1).text_at("results.0.outcome") == "conflict"
+  })
+}
+
+test "two requests for a building at the same time get one offer" {
+  with_server(() => {
+    lead = set_up_district()
+    paths = simulate(only: [], () => tasks.map_index(2, _ => path_of(seek_lincoln(lead))))
+    expect paths[0] == paths[1]
+  })
+}
+
+// Together they'd put g and h on channel 6.
+test "a building's repair that's accepted during a neighbor's edit is made whole or not at all" {
+  with_server(() => {
+    lead = set_up_district()
+    (base, offer) = (revision_seen(lead), seek_lincoln(lead))
+    (edited, accepted) = simulate(
+      only: [],
+      () => tasks.all(
+        () => retune(lead, base, "g", 6),
+        () => lead.post("{path_of(offer)}/accept", ""),
+      ),
+    )
+
+    was_edited_first = edited.int_at("results.0.current.channel_edit.revision") == base + 1
+    expect (accepted.status(), score(lead))
+      == if was_edited_first { (409, 2_300) } else { (200, 500) }
+  })
+}
+
+test "whatever fails, a building's repair is made whole or not at all" {
+  set_time_limit(5m)
+  with_server(() => {
+    lead = set_up_district()
+    path = path_of(seek_lincoln(lead))
+    reply = simulate(() => lead.post("{path}/accept", ""))
+    if reply.end is :status(200) { expect score(lead) == 200 }
+    expect score(lead) == if lead.get(path).text_at("status") == "accepted" { 200 } else { 2_600 }
   })
 }
 

@@ -27,8 +27,8 @@ pub fn run() {
   }
 }
 
-// The moves of each current offer, under each node that it would move. That includes a dismissed
-// offer, so that the lead isn't asked again until something has changed.
+// The moves of each current small offer, under each node that it would move. That includes a
+// dismissed one, so that the lead isn't asked again until something has changed.
 data Offered { by_node: Map<Size, List<List<Move>>> = Map() }
 
 fn Offered.add(edit self, moves: List<Move>) {
@@ -54,10 +54,10 @@ fn Round.of(saved: State) -> Round {
   graph = Network.of(saved.plan)
   var offered = Offered {}, stale_ids = List<Text>()
   for (id, offer) in offers.saved_as(saved, :open) + offers.saved_as(saved, :dismissed) {
-    if offer.repair.is_current(saved.plan) {
+    if not offer.repair.is_current(saved.plan) {
+      if offer.status is :open { stale_ids.push(id) }
+    } else if offer.repair.coverage is none {
       offered.add(offer.repair.steps.map(step => move_of(step, graph)))
-    } else if offer.status is :open {
-      stale_ids.push(id)
     }
   }
 
