@@ -1,7 +1,7 @@
 // A second look at a repair as it's offered. The search works from a snapshot, through a graph.
 // This reads the plan as it is now, and only the rows around the repair.
 import ./access_point { Radio }
-import ./channels { Channel }
+import ./channels { Channel, Power }
 import ./formula
 import ./plan { Pair, Plan }
 import ./repair { Repair, Step }
@@ -16,9 +16,8 @@ pub fn passes(found: Repair, district: Plan) -> Bool {
   found.revision <= district.revision
     and Set.of(moved).size == moved.size
     and found.steps.all(step => is_allowed(step, district))
-    and found.steps.all(step => lists_neighbors(found.relied_on, district, step.access_point))
     and found.keeps_to_scope(district)
-    and gain_of(found.steps, district) == found.gain
+    and has_neighbors_and_gain(found, district)
 }
 
 fn is_allowed(step: Step, district: Plan) -> Bool {
@@ -31,20 +30,48 @@ fn is_allowed(step: Step, district: Plan) -> Bool {
     and Radio { ..point.radio, channel: step.to_channel }.is_allowed_by(district.channels)
 }
 
-fn lists_neighbors(ids: [Text], district: Plan, id: Text) -> Bool {
-  claim result == repair.has_neighbors(ids, district, id)
+fn has_neighbors_and_gain(found: Repair, district: Plan) -> Bool {
+  claim result
+    == (formula.gain(district, found.steps) == found.gain and every step in found.steps {
+      repair.has_neighbors(found.relied_on, district, step.access_point)
+    })
 
-  ids.has(id) and district.pairs_with(id).all(pair => ids.has(pair.0) and ids.has(pair.1))
+  // Other writers wait for this, so each access point is looked up only once.
+  ends = Map.of(found.relied_on, id => (id, End.of(district, id, found.steps)))
+  if not found.steps.all(step => ends.has(step.access_point)) { return false }
+
+  pairs = Set.of(found.steps.flat_map(step => district.pairs_with(step.access_point))).keys()
+  var gain = 0
+  for pair in pairs {
+    (some(listener), some(source)) = (ends.get(pair.0), ends.get(pair.1)) else return false
+    gain += saving(district, pair, listener, source)
+  }
+
+  proof formula.gain_is_local(district, found.steps, pairs)
+  gain == found.gain
 }
 
-fn gain_of(steps: [Step], district: Plan) -> Int {
-  claim result == formula.gain(district, steps)
+// An access point's power, and its channel before and after a repair.
+data End { power: Power, before: Channel?, after: Channel? }
 
-  var pairs = Set<Pair>()
-  for step in steps { pairs.extend(district.pairs_with(step.access_point)) }
-  keys = pairs.keys()
-  proof formula.gain_is_local(district, steps, keys)
-  keys.sum(pair => cost(district, pair, []) - cost(district, pair, steps))
+fn End.of(district: Plan, id: Str, steps: [Step]) -> End? {
+  radio = (try district.points.get(id)).radio
+  End {
+    power: radio.power,
+    before: channel_after(district, id, radio, []),
+    after: channel_after(district, id, radio, steps),
+  }
+}
+
+fn saving(district: Plan, pair: Pair, listener: End?, source: End?) -> Int {
+  reading = district.readings.get(pair) else return 0
+  (some(hearing), some(sending)) = (listener, source) else return 0
+  network.strength_at(sending.power, reading.measurement)
+    * (shared_mhz(hearing.before, sending.before) - shared_mhz(hearing.after, sending.after))
+}
+
+fn shared_mhz(a: Channel?, b: Channel?) -> Int {
+  channels.overlap(a else return 0, b else return 0)
 }
 
 // What the pair's measurement would add to the score after `steps`.

@@ -86,10 +86,10 @@ pub fn Repair.of(graph: Network, chain: Chain) -> Repair {
     Step { access_point: node.id, from_channel: node.channel.number, to_channel: move.to.number }
   })
 
-  var relied_on = List<Text>()
+  var relied_on = Set<Text>()
   for move in chain.moves { add_neighborhood(edit relied_on, graph, move.node) }
 
-  Repair { steps, gain: chain.gain, revision: graph.revision, relied_on: relied_on.sorted() }
+  Repair { steps, gain: chain.gain, revision: graph.revision, relied_on: relied_on.keys().sorted() }
 }
 
 spec fn Repair.is_copy_of(self, graph: Network, chain: Chain) -> Bool {
@@ -116,14 +116,14 @@ spec fn has_neighborhood(ids: [Text], graph: Network, node: Size) -> Bool {
   }
 }
 
-fn add_neighborhood(edit ids: List<Text>, graph: Network, node: Size) {
-  claim has_neighborhood(ids, graph, node)
+fn add_neighborhood(edit ids: Set<Text>, graph: Network, node: Size) {
+  claim has_neighborhood(ids.keys(), graph, node)
   claim every id in old ids { ids.has(id) }
 
-  ids.push_unique(graph.nodes[node].id)
+  ids.add(graph.nodes[node].id)
   for link in graph.links_at[node] {
-    ids.push_unique(graph.nodes[link.listener].id)
-    ids.push_unique(graph.nodes[link.source].id)
+    ids.add(graph.nodes[link.listener].id)
+    ids.add(graph.nodes[link.source].id)
   }
 }
 

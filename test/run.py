@@ -3,21 +3,11 @@
 import random
 import time
 
+from support.district import MEASUREMENTS, POINTS, count_clashes, name, retune, score, timed, upload_measurements
 from support.server import Server
 
-POINTS, MEASUREMENTS, HUBS = 10_000, 300_000, 500
+HUBS = 500
 rng = random.Random(1)
-
-
-def name(i):
-    return f"{i:064}"
-
-
-def timed(label, work):
-    started = time.monotonic()
-    result = work()
-    print(f"{label}: {time.monotonic() - started:.2f} s", flush=True)
-    return result
 
 
 def set_up(server):
@@ -35,28 +25,14 @@ def set_up(server):
     server.call("PUT", "/channels", {"channels": rows[::-1]}, 204)
 
 
-def upload_measurements(server, pairs):
-    taken = {"source_power": 15, "measured_at": "2020-01-01T00:00:00Z"}
-    batch = [
-        {"listener": name(a), "source": name(b), "signal": rng.randint(-90, -40), **taken}
-        for a, b in pairs
-    ]
-    return set(server.call("POST", "/measurements", {"measurements": batch})["outcomes"])
-
-
 def survey(server):
     """Each hub is in 200 measurements, and the other access points share the rest."""
     pairs = [(i, (i + step) % HUBS) for i in range(HUBS) for step in range(1, 101)]
     pairs += [(i, i + step) for step in range(1, 28) for i in range(HUBS, POINTS - step)]
     for at in range(0, MEASUREMENTS, 5_000):
-        assert upload_measurements(server, pairs[at : at + 5_000]) == {"recorded"}
+        assert upload_measurements(server, pairs[at : at + 5_000], rng) == {"recorded"}
 
-    assert upload_measurements(server, [pairs[MEASUREMENTS]]) == {"too_many"}
-
-
-def retune(server, base_revision, points):
-    edits = [{"access_point": name(i), "channel": 1} for i in points]
-    return server.call("POST", "/edits", {"base_revision": base_revision, "edits": edits})["results"]
+    assert upload_measurements(server, [pairs[MEASUREMENTS]], rng) == {"too_many"}
 
 
 def await_offers(server):
@@ -66,14 +42,6 @@ def await_offers(server):
         time.sleep(0.2)
 
     return server.call("GET", "/repairs?limit=200")["repairs"]
-
-
-def score(server):
-    return server.call("GET", "/interference?limit=200")["score"]
-
-
-def count_clashes(server):
-    return server.call("GET", "/interference?clashes_only=true&limit=1")["count"]
 
 
 def repair_without_parting(server, rows):

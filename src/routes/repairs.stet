@@ -19,9 +19,14 @@ import ./views { PageSize }
 pub fn add_routes(edit router: http.Router<Text>) {
   router.read("GET /repairs", list)
   router.read("GET /repairs/:id", show)
-  router.write("POST /repairs", seek)
-  router.write("POST /repairs/:id/accept", accept)
   router.write("POST /repairs/:id/dismiss", dismiss)
+
+  // A time limit takes the place of the usual limits on CPU time, which a large building can pass.
+  router.with(http.Options { time_limit: 10m }, group => {
+    group.write("POST /repairs", seek)
+    group.write("POST /repairs/:id/accept", accept)
+  })
+
   router.background(() => scout.run())
   router.background(() => {
     jobs.when_due(database, state => state.offers.times(it => it.forgotten), offers.forget)

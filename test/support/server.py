@@ -1,4 +1,5 @@
 """Starts the built server that PROGRAM names, and calls it as the network lead."""
+import copy
 import http.client
 import json
 import os
@@ -23,7 +24,15 @@ class Server:
         settings = dict(os.environ, LEAD_NAME=LEAD["name"], LEAD_PASSWORD=LEAD["password"])
         self.process = subprocess.Popen([os.environ["PROGRAM"]], env=settings, stdout=subprocess.PIPE)
         assert self.process.stdout.readline(), "the server didn't start"
+        self.connect()
+
+    def connect(self):
         self.connection = http.client.HTTPConnection("127.0.0.1", int(os.environ["PORT"]), timeout=60)
+
+    def another_client(self):
+        client = copy.copy(self)
+        client.connect()
+        return client
 
     def kill_and_restart(self):
         self.connection.close()

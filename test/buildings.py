@@ -1,0 +1,98 @@
+#!/usr/bin/env python3
+"""Has the built server repair the largest buildings, in the largest plan, while uploads go on."""
+import itertools
+import random
+import time
+from concurrent.futures import ThreadPoolExecutor
+
+from support.district import MEASUREMENTS, POINTS, count_clashes, name, retune, score, timed, upload_measurements
+from support.server import Server
+
+# Each of Lincoln's access points is in 60 measurements, with others there, which makes for a long
+# search. Each of Grant's is in 200, all over the district, which makes for the largest offer.
+LINCOLN, GRANT, OTHERS = range(500), range(500, 1_000), range(1_000, POINTS)
+rng = random.Random(1)
+powers = itertools.cycle([10, 11])
+
+
+def set_up(server):
+    """The nine channels in use come last in a full table."""
+    rows = [
+        {"band": "6", "channel": n, "width": width, "low_mhz": 5925 + spacing * n, "max_power": 30}
+        for width, count, spacing in [(80, 241, 4), (40, 250, 4), (20, 9, 20)]
+        for n in range(1, count + 1)
+    ]
+    server.call("PUT", "/channels", {"channels": rows}, 204)
+    for i in range(POINTS):
+        building = "Lincoln" if i in LINCOLN else "Grant" if i in GRANT else f"{i // 100:0100}"
+        location = {"building": building, "floor": i % 3, "room": f"{i:0100}"}
+        radio = {"band": "6", "channel": 9, "width": 20, "power": 15}
+        server.call("POST", "/access-points", {"id": name(i), "location": location, **radio}, 201)
+
+    pairs = [(i, (i + step) % len(LINCOLN)) for i in LINCOLN for step in range(1, 31)]
+    pairs += [(i, other) for i in GRANT for other in rng.sample(OTHERS[:-1], 200)]
+    pairs += [(i, i + step) for step in range(1, 22) for i in OTHERS[:-step]]
+    for at in range(0, MEASUREMENTS, 5_000):
+        assert upload_measurements(server, pairs[at : at + 5_000], rng) == {"recorded"}
+
+    return rows
+
+
+def ask_during_uploads(server, building):
+    """The uploads edit an access point that has no neighbor in either building."""
+    revision, waits = server.call("GET", "/plan")["revision"], []
+    with ThreadPoolExecutor() as pool:
+        asking = pool.submit(server.another_client().call, "POST", "/repairs", {"building": building})
+        while not asking.done():
+            edit = {"access_point": name(OTHERS[-1]), "power": next(powers)}
+            started = time.monotonic()
+            [result] = server.call("POST", "/edits", {"base_revision": revision, "edits": [edit]})["results"]
+            waits.append(time.monotonic() - started)
+            assert result["outcome"] == "applied"
+            revision += 1
+            time.sleep(0.01)
+
+    print(f"the slowest of {len(waits)} uploads: {max(waits):.2f} s")
+    assert len(waits) > 5 and max(waits) < 2
+    return asking.result()
+
+
+def accept(server, offer):
+    before = score(server)
+    timed("accept", lambda: server.call("POST", f"/repairs/{offer['id']}/accept"))
+    assert score(server) == before - offer["lowers_score_by"]
+
+
+def repair_lincoln(server):
+    started = time.monotonic()
+    offer = timed("ask for Lincoln", lambda: ask_during_uploads(server, "Lincoln"))
+    assert time.monotonic() - started < 10
+    assert offer["complete"] and len(offer["changes"]) > 400
+    accept(server, offer)
+    assert server.call("POST", "/repairs", {"building": "Lincoln"}, 409)["error"] == "no_repair"
+
+
+def repair_grant(server, rows):
+    """All of Grant clashes with its neighbors, and the channels overlap, so each clash is kept."""
+    crowded = [{**row, "low_mhz": 5925 + row["channel"]} for row in rows]
+    server.call("PUT", "/channels", {"channels": crowded}, 204)
+    for i in OTHERS:
+        server.call("PUT", f"/access-points/{name(i)}/pin", {"pinned": True}, 204)
+
+    revision = server.call("GET", "/plan")["revision"]
+    for first in range(GRANT[0], POINTS, 500):
+        retune(server, revision, range(first, first + 500))
+
+    clashes = count_clashes(server)
+    offer = timed("ask for Grant", lambda: ask_during_uploads(server, "Grant"))
+    assert len(offer["changes"]) == len(GRANT) and len(offer["relied_on"]) > 9_400
+    server.kill_and_restart()
+    assert timed("ask again", lambda: server.call("POST", "/repairs", {"building": "Grant"})) == offer
+    accept(server, offer)
+    assert count_clashes(server) == clashes >= 100_000
+
+
+with Server() as server:
+    rows = timed("set up", lambda: set_up(server))
+    repair_lincoln(server)
+    repair_grant(server, rows)
