@@ -198,6 +198,19 @@ pub fn Network.cost_at(self, node: Size, moves: [Move]) -> Int {
   @links_at[node].sum(link => @cost(link, moves))
 }
 
+// The other end of a link. Gathering these once makes it quicker to try many channels at a node.
+pub data Neighbor { channel: Channel, strength: Strength }
+
+pub fn Network.neighbors_after(self, node: Size, moves: [Move]) -> List<Neighbor> {
+  @links_at[node].map(link => {
+    Neighbor { channel: @channel_after(link.other_end(node), moves), strength: link.strength }
+  })
+}
+
+pub fn cost_among(neighbors: [Neighbor], channel: Channel) -> Int {
+  neighbors.sum(neighbor => neighbor.strength * channels.overlap(neighbor.channel, channel))
+}
+
 // A move changes the whole score by just as much as it changes the cost at its own node.
 pub proof fn a_move_is_local(graph: Network, moves: [Move], move: Move) {
   require move.node < graph.nodes.size

@@ -82,12 +82,13 @@ fn extensions(graph: Network, chain: Chain, node: Size) -> List<Chain> {
   if not chain.may_move(graph, node) { return [] }
 
   var longer = List<Chain>()
-  cost_before = graph.cost_at(node, chain.moves)
+  neighbors = graph.neighbors_after(node, chain.moves)
+  cost_before = network.cost_among(neighbors, graph.nodes[node].channel)
   for to in graph.channels {
     if not can_take(graph.nodes[node], to) { continue }
     moves = chain.moves + [Move { node, to }]
     proof network.a_move_is_local(graph, chain.moves, Move { node, to })
-    longer.push(Chain { moves, gain: chain.gain + cost_before - graph.cost_at(node, moves) })
+    longer.push(Chain { moves, gain: chain.gain + cost_before - network.cost_among(neighbors, to) })
   }
 
   longer
