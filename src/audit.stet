@@ -36,13 +36,17 @@ fn has_neighbors_and_gain(found: Repair, district: Plan) -> Bool {
       repair.has_neighbors(found.relied_on, district, step.access_point)
     })
 
-  // Other writers wait for this, so each access point is looked up only once.
-  ends = Map.of(found.relied_on, id => (id, End.of(district, id, found.steps)))
+  ends = ends_of(found, district)
   if not found.steps.all(step => ends.has(step.access_point)) { return false }
 
   pairs = Set.of(found.steps.flat_map(step => district.pairs_with(step.access_point))).keys()
   var gain = 0
-  for pair in pairs {
+  for done, pair in pairs {
+    invariant every earlier in pairs[..done] { ends.has(earlier.0) and ends.has(earlier.1) }
+    invariant gain == pairs[..done].sum(it => {
+      formula.cost(district, it, []) - formula.cost(district, it, found.steps)
+    })
+
     (some(listener), some(source)) = (ends.get(pair.0), ends.get(pair.1)) else return false
     gain += saving(district, pair, listener, source)
   }
@@ -54,7 +58,24 @@ fn has_neighbors_and_gain(found: Repair, district: Plan) -> Bool {
 // An access point's power, and its channel before and after a repair.
 data End { power: Power, before: Channel?, after: Channel? }
 
+spec fn is_end(end: End?, district: Plan, id: Text, steps: [Step]) -> Bool {
+  known = end else return district.points.row(id) is none
+  district.points.row(id)?.radio.power == known.power
+    and known.before == formula.channel_of(district, id, [])
+    and known.after == formula.channel_of(district, id, steps)
+}
+
+// Other writers wait for the audit, so each access point is looked up only once.
+fn ends_of(found: Repair, district: Plan) -> Map<Text, End?> {
+  claim every id: Text { result.has(id) == found.relied_on.has(id) }
+  claim every id, end in result { is_end(end, district, id, found.steps) }
+
+  Map.of(found.relied_on, id => (id, End.of(district, id, found.steps)))
+}
+
 fn End.of(district: Plan, id: Str, steps: [Step]) -> End? {
+  claim is_end(result, district, id, steps)
+
   radio = (try district.points.get(id)).radio
   End {
     power: radio.power,

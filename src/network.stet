@@ -202,12 +202,16 @@ pub fn Network.cost_at(self, node: Size, moves: [Move]) -> Int {
 pub data Neighbor { channel: Channel, strength: Strength }
 
 pub fn Network.neighbors_after(self, node: Size, moves: [Move]) -> List<Neighbor> {
+  claim @has_neighbors(node, moves, result)
+
   @links_at[node].map(link => {
     Neighbor { channel: @channel_after(link.other_end(node), moves), strength: link.strength }
   })
 }
 
 pub fn cost_among(neighbors: [Neighbor], channel: Channel) -> Int {
+  claim result == exact_cost_among(neighbors, channel)
+
   neighbors.sum(neighbor => neighbor.strength * channels.overlap(neighbor.channel, channel))
 }
 

@@ -87,7 +87,13 @@ pub fn Repair.of(graph: Network, chain: Chain) -> Repair {
   })
 
   var relied_on = Set<Text>()
-  for move in chain.moves { add_neighborhood(edit relied_on, graph, move.node) }
+  for done, move in chain.moves {
+    invariant every earlier in chain.moves[..done] {
+      has_neighborhood(relied_on.keys(), graph, earlier.node)
+    }
+
+    add_neighborhood(edit relied_on, graph, move.node)
+  }
 
   Repair { steps, gain: chain.gain, revision: graph.revision, relied_on: relied_on.keys().sorted() }
 }
@@ -95,6 +101,7 @@ pub fn Repair.of(graph: Network, chain: Chain) -> Repair {
 spec fn Repair.is_copy_of(self, graph: Network, chain: Chain) -> Bool {
   @gain == chain.gain
     and @revision == graph.revision
+    and @coverage is none
     and @steps.size == chain.moves.size
     and every at, move in chain.moves {
       graph.nodes.get(move.node) is some(node)
@@ -118,7 +125,7 @@ spec fn has_neighborhood(ids: [Text], graph: Network, node: Size) -> Bool {
 
 fn add_neighborhood(edit ids: Set<Text>, graph: Network, node: Size) {
   claim has_neighborhood(ids.keys(), graph, node)
-  claim every id in old ids { ids.has(id) }
+  claim every id in (old ids).keys() { ids.keys().has(id) }
 
   ids.add(graph.nodes[node].id)
   for link in graph.links_at[node] {

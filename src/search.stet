@@ -88,6 +88,7 @@ fn extensions(graph: Network, chain: Chain, node: Size) -> List<Chain> {
     if not can_take(graph.nodes[node], to) { continue }
     moves = chain.moves + [Move { node, to }]
     proof network.a_move_is_local(graph, chain.moves, Move { node, to })
+    proof network.neighbors_give_cost(graph, chain.moves, Move { node, to }, neighbors)
     longer.push(Chain { moves, gain: chain.gain + cost_before - network.cost_among(neighbors, to) })
   }
 

@@ -1,4 +1,5 @@
-// The proof that a graph has the score that the formula gives its plan.
+// The proofs that a graph has the score that the formula gives its plan, and that a node's cost can
+// be worked out from its gathered neighbors.
 part of network
 
 // Whether `steps` say of the plan what `moves` say of the graph.
@@ -43,4 +44,51 @@ proof fn costs_agree(graph: Network, district: Plan, moves: [Move], steps: [Step
 proof fn channels_agree(graph: Network, district: Plan, moves: [Move], steps: [Step], node: Size) {
   require graph.is_part_of(district), graph.has_steps(moves, steps), node < graph.nodes.size
   claim graph.channel_of(node, moves) == formula.channel_of(district, graph.nodes[node].id, steps)
+}
+
+pub spec fn Network.has_neighbors(self, node: Size, moves: [Move], neighbors: [Neighbor]) -> Bool {
+  links = @links_at.get(node) else return false
+  neighbors.size == links.size and every at, link in links {
+    neighbors[at].strength == link.strength
+      and @channel_of(link.other_end(node), moves) == neighbors[at].channel
+  }
+}
+
+pub spec fn exact_cost_among(neighbors: [Neighbor], channel: Channel) -> Int {
+  neighbors.sum(neighbor => neighbor.strength * channels.overlap(neighbor.channel, channel))
+}
+
+// Neighbors that were gathered before a node's move give its cost both before and after it.
+pub proof fn neighbors_give_cost(graph: Network, moves: [Move], move: Move, neighbors: [Neighbor]) {
+  require move.node < graph.nodes.size, graph.has_neighbors(move.node, moves, neighbors)
+  require every earlier in moves { earlier.node != move.node }
+
+  spec links = graph.links_at[move.node]
+  spec from = graph.nodes[move.node].channel
+  claim exact_cost_among(neighbors, from) == graph.total(links, moves)
+  claim exact_cost_among(neighbors, move.to) == graph.total(links, moves + [move])
+
+  prove every link in links {
+    link.touches(move.node) and link.other_end(move.node) != move.node
+  }
+
+  costs_add_up(graph, move.node, moves, neighbors, from)
+  costs_add_up(graph, move.node, moves + [move], neighbors, move.to)
+}
+
+proof fn costs_add_up(
+  graph: Network,
+  node: Size,
+  moves: [Move],
+  neighbors: [Neighbor],
+  own: Channel,
+) {
+  require node < graph.nodes.size, graph.has_neighbors(node, moves, neighbors)
+  require graph.channel_of(node, moves) == own
+  claim exact_cost_among(neighbors, own) == graph.total(graph.links_at[node], moves)
+
+  prove every at, link in graph.links_at[node] {
+    graph.exact_cost(link, moves)
+      == neighbors[at].strength * channels.overlap(neighbors[at].channel, own)
+  }
 }
