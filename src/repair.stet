@@ -158,6 +158,14 @@ pub type Finding = found(Repair) | empty_scope | too_large | no_repair
 
 // Looks for one repair of all that's in `scope`. Its steps are in order of id.
 pub fn find_in(district: Plan, scope: Scope) -> Finding {
+  claim if result is :found(found) {
+    found.revision == district.revision and found.coverage?.scope == scope
+  }
+
+  claim if result is :found(found) and plan_rules.is_scorable(district) {
+    found.is_right_for(district)
+  }
+
   covered = district.points.all().to_list().filter(((_, point)) => scope.covers(point))
   if covered.is_empty() { return :empty_scope }
   unpinned = covered.filter(((_, point)) => not point.is_pinned)
@@ -167,7 +175,21 @@ pub fn find_in(district: Plan, scope: Scope) -> Finding {
   movable = unpinned.filter_map(((id, _)) => graph.find(id))
   swept = sweep.find(graph, movable, scope.max_changes) else return :no_repair
   coverage = Coverage { scope, score_before: scope.score_in(graph), is_complete: swept.is_complete }
-  :found(Repair { ..Repair.of(graph, swept.chain), coverage })
+  found = Repair.of(graph, swept.chain)
+  proof {
+    if plan_rules.is_scorable(district) {
+      prove every node in movable {
+        node < graph.nodes.size
+          and scope.covers(graph.nodes[node].point)
+          and not graph.nodes[node].point.is_pinned
+      }
+
+      prove sweep.can_sweep(graph, movable)
+      copy_is_right(found, graph, swept.chain, district)
+    }
+  }
+
+  :found(Repair { ..found, coverage })
 }
 
 pub fn Repair.start(self) -> Str { @steps[0].access_point }

@@ -53,6 +53,8 @@ pub fn best_chain(graph: Network, start: Size) -> Chain? {
 
 // Returns the change of just this node's channel that lowers the score most.
 pub fn best_move(graph: Network, node: Size) -> Chain? {
+  claim if result is some(chain) { chain.is_sound(graph) }
+
   chains = extensions(graph, Chain {}, node)
   best = try chains.max_by(chain => chain.gain)
   if best.gain > 0 { best } else { none }
@@ -100,7 +102,7 @@ fn Chain.may_move(self, graph: Network, node: Size) -> Bool {
 }
 
 // A repair changes only the channel, since a narrower or quieter radio would serve its room worse.
-fn can_take(node: Node, to: Channel) -> Bool {
+pub fn can_take(node: Node, to: Channel) -> Bool {
   radio = node.point.radio
   to.band == radio.band
     and to.width == radio.width

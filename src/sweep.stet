@@ -2,6 +2,8 @@
 //
 // It does on a copy of the graph what the lead would do by hand: it takes single moves and small
 // repairs, those that gain most for each change first, until no more fit.
+part proofs/sweep
+
 import ./channels { Channel }
 import ./network { Move, Network }
 import ./search { Chain }
@@ -11,8 +13,22 @@ pub data Sweep { chain: Chain, is_complete: Bool }
 
 // Moves at most `max_changes` of the `movable` nodes, and lists the moves in their order.
 pub fn find(graph: Network, movable: [Size], max_changes: Size) -> Sweep? {
+  claim if result is some(swept) and can_sweep(graph, movable) {
+    swept.chain.is_sound(graph)
+      and swept.chain.moves.size <= max_changes
+      and every move in swept.chain.moves { movable.has(move.node) }
+  }
+
   homes = Map.of(movable, node => (node, graph.nodes[node].channel))
-  untouched = Draft { graph, homes, max_changes }
+  untouched = Draft {
+    graph,
+    homes,
+    max_changes,
+    first_score: graph.score(),
+    origin: proof_only(graph),
+  }
+
+  prove if can_sweep(graph, movable) { untouched.is_fair() }
   openings = untouched.improvements().filter(chain => untouched.has_room_for(chain))
   largest = try openings.max_by(chain => chain.gain)
 
@@ -25,24 +41,53 @@ pub fn find(graph: Network, movable: [Size], max_changes: Size) -> Sweep? {
   draft.finish()
 }
 
-// `graph` has the moves so far, and `homes` has the channel that each movable node began on.
-type Draft { graph: Network, homes: Map<Size, Channel>, max_changes: Size, gain: Int = 0 }
+// `graph` is `origin` with the moves so far. `homes` has the channel that each movable node began
+// on.
+type Draft {
+  graph: Network,
+  homes: Map<Size, Channel>,
+  max_changes: Size,
+  first_score: Int,
+  origin: ProofOnly<Network>,
+}
 
-fn Draft.moves(self) -> List<Move> {
-  @homes.filter_map((node, home) => {
-    to = @graph.nodes[node].channel
-    if to == home { none } else { some(Move { node, to }) }
-  })
+fn Draft.has_moved(self, node: Size) -> Bool {
+  claim result == @is_away(node)
+
+  @graph.nodes[node].channel != @homes[node]
+}
+
+fn Draft.moved_nodes(self) -> List<Size> {
+  claim result.size == @count_away(@homes.keys()) and result.all_distinct(node => node)
+  claim every node: Size { result.has(node) == (@homes.has(node) and @is_away(node)) }
+
+  @homes.keys().filter(node => @has_moved(node))
+}
+
+fn Draft.as_chain(self) -> Chain {
+  claim if @is_fair() { @sums_up_to(result) }
+
+  moves = @moved_nodes().map(node => Move { node, to: @graph.nodes[node].channel })
+  prove moves.all_distinct(move => move.node)
+  proof {
+    if @is_fair() { moves_lead_here(self, moves) }
+  }
+
+  Chain { moves, gain: @first_score - @graph.score() }
 }
 
 // How many more nodes would be on a new channel after `chain`. It's below zero if some go home.
 fn Draft.changes_added_by(self, chain: Chain) -> Int {
+  claim result == @count_added(chain.moves)
+
   chain.moves.count(move => move.to != @homes[move.node])
-    - chain.moves.count(move => @graph.nodes[move.node].channel != @homes[move.node])
+    - chain.moves.count(move => @has_moved(move.node))
 }
 
 fn Draft.has_room_for(self, chain: Chain) -> Bool {
-  @moves().size + @changes_added_by(chain) <= @max_changes
+  claim result == @fits(chain)
+
+  @moved_nodes().size + @changes_added_by(chain) <= @max_changes
 }
 
 fn Draft.gain_per_change(self, chain: Chain) -> Int {
@@ -50,14 +95,28 @@ fn Draft.gain_per_change(self, chain: Chain) -> Int {
 }
 
 fn Draft.make(edit self, chain: Chain) {
-  for move in chain.moves { @graph.make(move) }
-  @gain += chain.gain
+  spec is_sure = (old self).is_fair() and (old self).allows(chain) and (old self).fits(chain)
+  claim if is_sure { @is_fair() }
+
+  for done, move in chain.moves {
+    invariant if is_sure { follows_from(@graph, old @graph, chain.moves[..done]) }
+
+    @graph.make(move)
+  }
+
+  proof {
+    if is_sure { stays_fair(old self, self, chain) }
+  }
 }
 
 // Each of these lowers the score, or keeps it with one change fewer, so taking them comes to an
 // end. The small repair is sought with no regard to `homes`, since it has to be the one that the
 // lead would get by asking.
 fn Draft.improvements_from(self, node: Size) -> List<Chain> {
+  claim if @is_fair() {
+    every chain in result { @allows(chain) }
+  }
+
   [@way_home(node), search.best_move(@graph, node), search.best_chain(@graph, node)]
     .filter_map(chain => chain)
     .filter(chain => chain.moves.all(move => @homes.has(move.node)))
@@ -65,23 +124,34 @@ fn Draft.improvements_from(self, node: Size) -> List<Chain> {
 
 // Returns the move that undoes this node's change, if that's idle.
 fn Draft.way_home(self, node: Size) -> Chain? {
-  if @graph.nodes[node].channel == @homes[node] { return none }
+  claim if @is_fair() and result is some(chain) { chain.is_sound(@graph) }
+
+  if not @has_moved(node) { return none }
+  proof network.a_move_is_local(@graph, [], Move { node, to: @homes[node] })
   moves: List<Move> = [Move { node, to: @homes[node] }]
   gain = @graph.cost_at(node, []) - @graph.cost_at(node, moves)
   if gain >= 0 { Chain { moves, gain } } else { none }
 }
 
 fn Draft.improvements(self) -> List<Chain> {
+  claim if @is_fair() {
+    every chain in result { @allows(chain) }
+  }
+
   @homes.keys().flat_map(node => @improvements_from(node))
 }
 
 // It only ends after a look from every node in which nothing moved.
 fn Draft.finish(take self) -> Sweep {
+  claim if (old self).is_fair() { (old self).sums_up_to(result.chain) }
+
   loop {
+    invariant if (old self).is_fair() { @is_fair() }
+
     left = @improvements()
     fitting = left.filter(chain => @has_room_for(chain))
     if fitting.is_empty() {
-      return Sweep { chain: Chain { moves: @moves(), gain: @gain }, is_complete: left.is_empty() }
+      return Sweep { chain: @as_chain(), is_complete: left.is_empty() }
     }
 
     var queue = Queue {}
@@ -92,6 +162,8 @@ fn Draft.finish(take self) -> Sweep {
 
 // Other moves may have lowered what this node can gain since it was queued. It then waits again.
 fn Draft.improve_from(edit self, node: Size, edit queue: Queue) {
+  claim if (old self).is_fair() { @is_fair() }
+
   fitting = @improvements_from(node).filter(chain => @has_room_for(chain))
   best = fitting.max_by(chain => @gain_per_change(chain)) else return
   if queue.has_better_than(@gain_per_change(best)) {
