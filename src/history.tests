@@ -9,8 +9,9 @@ import ./edits { Edit, EditOutcome }
 import ./measurements { Measurement }
 import ./network { Network }
 import ./offers
-import ./repair
+import ./repair { Repair }
 import ./samples { noon, plan_with, radio_on, room, sample_channels }
+import ./scope { Scope }
 import ./state { State, lead_role }
 
 // There are few of everything, so that events often meet.
@@ -29,6 +30,7 @@ type Event =
   | pin_or_unpin(Name)
   | swap_table
   | seek(Name)
+  | seek_building(Small)
   | accept(Small)
 
 // The edit that a setting came from, and the edits that its author knew of, including that one.
@@ -252,8 +254,7 @@ fn History.swap_table(edit self) {
 }
 
 // The plain version has no search, so it takes the real one's moves, and judges them below.
-fn History.seek(edit self, start: Str, edit tx: saved_state.Tx) {
-  found = repair.find(@saved.plan, start) else return
+fn History.offer(edit self, found: Repair, edit tx: saved_state.Tx) {
   id = offers.make(edit @saved, edit tx, found)
     else panic("a repair that was just found is current")
   if @plain.offers.any(offer => offer.id == id) { return }
@@ -311,7 +312,11 @@ fn History.undergo(edit self, event: Event) {
     :add_or_remove(name) => @add_or_remove(name.name)
     :pin_or_unpin(name) => @pin_or_unpin(name.name)
     :swap_table => @swap_table()
-    :seek(name) => @seek(name.name, edit tx)
+    :seek(name) => if repair.find(@saved.plan, name.name) is some(found) { @offer(found, edit tx) }
+    :seek_building(extra) => {
+      finding = repair.find_in(@saved.plan, Scope("Lincoln", max_changes: 1 + extra))
+      if finding is :found(found) { @offer(found, edit tx) }
+    }
     :accept(age) => @accept(@plain.offers.size - 1 - age)
   }
 
@@ -370,7 +375,7 @@ test "conflicts, clashes and offers agree with the plain version" (events: [Even
 // All four hear each other and were edited apart, and there are too few channels to part them.
 test "the clashes that repairs leave agree with the plain version" (
   rows: [Row; 4],
-  rounds: [(Name, Event, Event); 6],
+  rounds: [(Name?, Event, Event); 6],
 ) {
   var history = History()
   for listener in Name.all {
@@ -379,7 +384,8 @@ test "the clashes that repairs leave agree with the plain version" (
   }
 
   for (start, first, second) in rounds {
-    for event in [Event.seek(start), :accept(0), first, second] { history.undergo(event) }
+    seek = if start is some(name) { Event.seek(name) } else { Event.seek_building(2) }
+    for event in [seek, :accept(0), first, second] { history.undergo(event) }
   }
 }
 
