@@ -177,11 +177,11 @@ test "a few changes are spent on single moves or on a chain, whichever gains mor
 
 test "a change that a later one makes idle is taken back" {
   // Moving the hub gains most at first. Then a and b leave its old channel, for their own reasons.
-  var district = plan_with([("hub", 1), ("a", 1), ("b", 1), ("p", 1)])
-  district.set_pinned("p", true)
+  var district = plan_with([("hub", 1), ("a", 1), ("b", 1), ("p", 1), ("q", each(6, 11))])
+  for id in ["p", "q"] { district.set_pinned(id, true) }
   for id in ["a", "b"] {
     _ = district.record(id, "hub", heard(-50), noon)
-    _ = district.record(id, "p", heard(-90), noon)
+    for pinned in ["p", "q"] { _ = district.record(id, pinned, heard(-90), noon) }
   }
 
   expect moved_within(500, district) == "a b"
