@@ -2,7 +2,8 @@
 
 An HTTP service that keeps a school district's one wireless channel plan. Technicians download it,
 walk their buildings offline, and upload their edits and measurements. The service merges those,
-spots edits that interfere with each other, and offers small repairs to the network lead.
+spots edits that interfere with each other, and offers small repairs to the network lead, who can
+also ask for one repair of a whole building.
 
 ## Running it
 
@@ -66,6 +67,7 @@ Bodies are JSON. Widths are in MHz, and powers and signals in dBm. A refusal is
 | `PUT /access-points/:id/pin` | `{"pinned": true}` keeps repairs off it |
 | `GET /repairs`, `GET /repairs/:id` | The offers. Takes `status` (`open`, which is the default, `accepted`, `dismissed` or `stale`), `limit`, and a page's `next` as `from`. `searching` is true while more may come |
 | `POST /repairs` | `{access_point}` seeks a repair from there, clash or not. 409 `no_repair` if it finds none |
+| `POST /repairs` | Or `{building}` seeks one for a building, with an optional `floor`, `band` and `max_changes` (1 to 500, and 500 by default). 404 if nothing matches, 409 `too_large` if over 500 unpinned access points do, and 409 `no_repair` if it finds none |
 | `POST /repairs/:id/accept`, `POST /repairs/:id/dismiss` | Accepting gets 409 `stale_repair` if it's too late |
 
 ## How it decides
@@ -95,12 +97,32 @@ worse. It's kept until an edit of either end is `applied`, a repair that moves e
 two not interfering, or either is removed. Pins, measurements and a new channel table don't end it,
 though it's only listed while the pair interferes.
 
-**A repair** moves an access point to another channel, then perhaps a neighbor that it disturbs, up
+**A small repair** moves an access point to another channel, then perhaps a neighbor that it disturbs, up
 to three in all. Bands, widths and powers stay as they are. About a second after the plan changes,
 the service searches from both ends of each clash. It extends only the 16 best chains of each
 length, by 4 neighbors each, so it can miss a repair. A repair relies on the access points that it
 moves, all their measured neighbors, their measurements and the channel table. Once any of those
 changes it's stale for good, and if the clash remains, another is sought.
+
+**A building's repair** changes the channels of up to `max_changes` unpinned access points in its
+*scope*: those that match the building exactly, and the floor and band if given. It's judged by the
+whole plan's score, and goes stale and is accepted as a small one is. It's made of single moves and
+small repairs, taking first those that gain most for each change. That may not be the best possible,
+but it gains at least as much as any one of them that fits, and leaving out any change would give a
+higher score. A *leftover* is a single move or a small repair, all within the scope, that would still
+lower the score afterward. There's only one if it wouldn't fit `max_changes`. The offer lists its
+changes by id, and has three fields that are null in a small one:
+
+| Field | As of `calculated_at_revision` |
+|-|-|
+| `scope` | The `building`, `floor`, `band` and `max_changes` that were used |
+| `score_before` | The score of the pairs that have at least one end in the scope |
+| `complete` | Whether there's no leftover |
+
+In the largest plan, 500 access points, each in 60 measurements, on nine channels, take between one
+and two seconds. With 200 measurements each and 255 channels, it's over a minute. A request is given
+up after ten minutes. Uploads go on during a search, and wait only while its offer is saved or
+accepted. For the largest offer, those take a quarter of a second and two seconds.
 
 ## What's proved, and what isn't
 
@@ -115,10 +137,12 @@ rules on repairs, such as sparing pins.
   would lower the whole score, by the formula above, by exactly its gain, which is above zero. This
   rests on an audit that runs as each offer is saved, since the search works from a snapshot. The
   audit is proved to pass just the right repairs, and later changes to keep one right or make it stale.
+- A building's open offer also moves only what's in the scope that it shows, and no more than its
+  `max_changes`. That rests on the same audit.
 - A change to an access point that a repair relied on, to a measurement of what it moves or to the
   channel table makes it stale. It then stays stale, and can't be accepted.
-- An offer's steps, gain, revision and neighbors never change. Only a stale one is deleted, and a
-  decision is final.
+- An offer's steps, gain, revision, neighbors, `scope`, `score_before` and `complete` never change.
+  Only a stale one is deleted, and a decision is final.
 - Only a lead accepts a repair. That makes its steps, changes no other setting, pin or measurement,
   and lowers the score by its gain.
 - A pair that's a clash just before a repair is accepted, and interferes just after, is still a clash.
@@ -131,7 +155,9 @@ rules on repairs, such as sparing pins.
 
 **Proved of the functions that the routes call:**
 - The graph on which the report and the search work has just the plan's measurements, and the
-  formula's score. What the search finds in it has one to three steps, and is right for that plan.
+  formula's score. A small repair that's found in it has one to three steps, and is right for that plan.
+- A building's repair that's found is right for that plan too, and keeps to the scope and the limit
+  that it was sought with.
 - Each pair that interferes in a graph is listed once, with its score. It's marked as a clash exactly
   when two of its stamps are from different uploads, and each was saved after the other's download,
   or when a repair kept it and neither end has a later stamp.
@@ -158,7 +184,11 @@ background search's revision is never ahead of the plan's, and that stale offers
   an upload's `clashes_with`.
 - That the search finds repairs, and that the background task offers one that eases each clash for
   which it finds one.
-- Who may call the other routes, simultaneous requests, crashes and disk faults, and the largest plan
-  (test/run.py).
+- That a building's search ends, lists its changes in order, has none that's idle, leaves only the
+  leftovers that it may, gains as much as promised, and is right about `score_before` and `complete`.
+  src/sweep.tests tries every single move and small repair on drawn plans.
+- When asking again gets the same offer, and that a building's offer holds back no small one.
+- Who may call the other routes, simultaneous requests, crashes and disk faults, the largest plan
+  (test/run.py) and the largest buildings (test/buildings.py, and by hand slow/widest_search.py).
 
 NOTES.md has the limits and the smaller rules.
