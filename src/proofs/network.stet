@@ -68,10 +68,6 @@ pub proof fn neighbors_give_cost(graph: Network, moves: [Move], move: Move, neig
   claim exact_cost_among(neighbors, from) == graph.total(links, moves)
   claim exact_cost_among(neighbors, move.to) == graph.total(links, moves + [move])
 
-  prove every link in links {
-    link.touches(move.node) and link.other_end(move.node) != move.node
-  }
-
   costs_add_up(graph, move.node, moves, neighbors, from)
   costs_add_up(graph, move.node, moves + [move], neighbors, move.to)
 }
@@ -86,9 +82,4 @@ proof fn costs_add_up(
   require node < graph.nodes.size, graph.has_neighbors(node, moves, neighbors)
   require graph.channel_of(node, moves) == own
   claim exact_cost_among(neighbors, own) == graph.total(graph.links_at[node], moves)
-
-  prove every at, link in graph.links_at[node] {
-    graph.exact_cost(link, moves)
-      == neighbors[at].strength * channels.overlap(neighbors[at].channel, own)
-  }
 }
