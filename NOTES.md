@@ -82,4 +82,4 @@ None.
   power -10 to 40, and a signal -120 to 0.
 - A plan holds 500 table rows, 10,000 access points and 300,000 measurements, and one access point is
   in at most 200 of those. An upload holds 500 edits or 5,000 measurements, in 2 MB. A page has 50
-  items, or up to 200 by `limit`.
+  items, or up to 200 by `limit`. A page of very large offers ends sooner, and has a `next`.

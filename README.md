@@ -189,6 +189,6 @@ background search's revision is never ahead of the plan's, and that stale offers
   src/sweep.tests tries every single move and small repair on drawn plans.
 - When asking again gets the same offer, and that a building's offer holds back no small one.
 - Who may call the other routes, simultaneous requests, crashes and disk faults, the largest plan
-  (test/run.py) and the largest buildings (test/buildings.py, and by hand slow/widest_search.py).
+  (test/run.py) and the largest buildings (test/buildings.py, and by hand the scripts in slow/).
 
 NOTES.md has the limits and the smaller rules.

@@ -16,7 +16,7 @@ import ./state { State, database }
 // This lets one round cover a burst of uploads.
 const settling_time = 1s
 
-const offers_per_change = 200
+const small_offers_per_change = 200
 
 pub fn run() {
   while tasks.may_wait() {
@@ -41,7 +41,12 @@ fn Offered.eases(self, graph: Network, clash: Interference) -> Bool {
   })
 }
 
-data Round { graph: Network, clashes: List<Interference>, offered: Offered, stale_ids: List<Text> }
+data Round {
+  graph: Network,
+  clashes: List<Interference>,
+  offered: Offered,
+  stale_batches: List<List<Text>>,
+}
 
 // Returns none if there's nothing new, or the server is stopping.
 fn next_round() -> Frozen<Round>? {
@@ -52,17 +57,24 @@ fn next_round() -> Frozen<Round>? {
 
 fn Round.of(saved: State) -> Round {
   graph = Network.of(saved.plan)
-  var offered = Offered {}, stale_ids = List<Text>()
+  var offered = Offered {}, stale_small = List<Text>(), stale_large = List<Text>()
   for (id, offer) in offers.saved_as(saved, :open) + offers.saved_as(saved, :dismissed) {
-    if not offer.repair.is_current(saved.plan) {
-      if offer.status is :open { stale_ids.push(id) }
-    } else if offer.repair.coverage is none {
-      offered.add(offer.repair.steps.map(step => move_of(step, graph)))
+    is_small = offer.repair.coverage is none
+    if offer.repair.is_current(saved.plan) {
+      if is_small {
+        offered.add(offer.repair.steps.map(step => move_of(step, graph)))
+      }
+    } else if offer.status is :open {
+      if is_small { stale_small.push(id) } else { stale_large.push(id) }
     }
   }
 
+  // A batch of buildings' offers could be more than one change may write.
+  stale_batches = stale_small.chunks(small_offers_per_change).map(ids => copy ids)
+    + stale_large.chunks(1).map(ids => copy ids)
+
   clashing = clashes.interfering_pairs(graph).filter(pair => pair.is_clash)
-  Round { graph, clashes: clashing, offered, stale_ids }
+  Round { graph, clashes: clashing, offered, stale_batches }
 }
 
 fn move_of(step: Step, graph: Network) -> Move {
@@ -75,7 +87,7 @@ fn move_of(step: Step, graph: Network) -> Move {
 }
 
 fn Round.carry_out(self) {
-  for ids in @stale_ids.chunks(offers_per_change) {
+  for ids in @stale_batches {
     database.change(rules.no_caller(), (state, tx) => offers.mark_stale(edit state, ids, tx.now))
   }
 

@@ -6,6 +6,7 @@ import ./scenes {
   measure, post_edits, post_point, put_channels, refusal, retune, revision_seen, score, seek_repair,
   set_up, with_server,
 }
+import ./scope { Scope }
 
 with scenarios
 
@@ -110,6 +111,20 @@ test "however often a neighbor is edited, only the latest 1,000 stale offers are
       expect refusal(lead.post("/repairs/{id}/accept", "")) == (409, "stale_repair")
     }
   })
+}
+
+// slow/many_buildings.py has offers that are large enough to need this.
+test "each building's offer is marked stale in a change of its own" {
+  var saved = State { plan: samples.plan_with([("a", 1), ("b", 1)]) }
+  _ = saved.plan.record("a", "b", samples.heard(-60), noon)
+  :found(large) = repair.find_in(saved.plan, Scope("Lincoln")) else panic("a can move")
+  small = Repair { ..large, coverage: none }
+  for at, found in [large, small, large, small] {
+    saved.offers.insert("{at}", offers.Offer { repair: found, status: :open, updated_at: noon })
+  }
+
+  saved.plan.set_pinned("b", true)
+  expect Round.of(saved).stale_batches.map(ids => ids.join(" ")) == ["1 3", "0", "2"]
 }
 
 test "a dismissed repair isn't offered again until a neighbor changes" {

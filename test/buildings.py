@@ -92,7 +92,8 @@ def repair_grant(server, rows):
     assert count_clashes(server) == clashes >= 100_000
 
 
-with Server() as server:
-    rows = timed("set up", lambda: set_up(server))
-    repair_lincoln(server)
-    repair_grant(server, rows)
+if __name__ == "__main__":
+    with Server() as server:
+        rows = timed("set up", lambda: set_up(server))
+        repair_lincoln(server)
+        repair_grant(server, rows)
