@@ -1,7 +1,10 @@
 # Notes
 
 ## Open questions
-None.
+- What should the lead get if the changes that remain of an offer wouldn't lower the score? Leaving
+  out half of a swap can put two neighbors on one channel. The ticket "Leave a room out of an offer"
+  lists no refusal for that, but SPEC.md and rule 2 say that a repair always lowers the score. So for
+  now it gets 409 `no_repair`, whether the score would rise or stay the same, and nothing is saved.
 
 ## Rules that must always hold
 1. A repair never changes a pinned access point, whether it's only proposed or accepted.
@@ -22,6 +25,9 @@ None.
     `max_changes` of them.
 14. Accepting a building's repair makes all of its changes and lowers the score by just what it said,
     or, if anything that it relied on has changed, makes none.
+15. A shorter offer never moves an access point that was left out, and makes no change that the first
+    offer didn't list.
+16. Shortening an offer changes neither that offer nor the plan.
 
 ## Other rules
 - A pin stops only repairs. A technician may still edit a pinned access point.
@@ -65,13 +71,21 @@ None.
   score elsewhere is offered if no other small offer would move either end.
 - A building's offer is only made when the lead asks, and never holds back a clash's small offer.
 - A building's repair has no idle change, leaves only leftovers that wouldn't fit `max_changes`, and
-  gains at least as much as any one change or small repair in its scope that would.
+  gains at least as much as any one change or small repair in its scope that would. None of that is
+  promised once it's shortened, and its `complete` is then false even if there's no leftover.
 - Asking for a building again gets an open offer back only if its `scope`, changes, `score_before`
   and `complete` are all as a new one's would be. So another `max_changes` is another offer.
 - A building's `score_before` and `complete` describe the plan at `calculated_at_revision`. A later
   change in the scope that the repair didn't rely on alters neither, and leaves the offer open.
 - If an upload changes what a repair relies on while it's being sought, asking gets 409 `stale_repair`.
 - In `POST /repairs`, a null counts as left out, so an offer's `scope` can be sent back as it is.
+- Shortening checks the offer before the names, so an unknown, decided or stale offer gets its 404 or
+  409 even if the list is empty or wrong. Only a malformed body or access point id gets its 400 first.
+- Shortening only gives back an open offer whose changes are in the same order. That one keeps its own
+  `calculated_at_revision`. Asking for a repair can likewise give back a shorter offer that matches.
+- A shorter offer goes stale only by what it relies on itself, so it can outlast the first. A small
+  one holds back a clash's offer as any small one does.
+- Leaving an access point out doesn't pin it, so another offer may still move it.
 - A stale offer is deleted after a week, or sooner if it's the oldest of 1,000 and another goes stale.
   Accepting it then gets 404. Accepted and dismissed ones are kept, and can't be decided again.
 - A removed technician's edits and measurements stay.
