@@ -1,11 +1,11 @@
 // Helpers for the tests that run the real server on a simulated network, disk and clock.
 import json
-import server/scenarios { Reply, TestClient, anonymous, as_user }
+import server/scenarios { Reply, TestClient, anonymous, as_user, becomes_true }
 import ./access_point { Location }
 import ./channels { Channel }
 import ./edits { Edit }
 import ./main
-import ./samples { noon, room, sample_channels }
+import ./samples { few_channels, noon, room, sample_channels }
 
 pub fn with_server(scene: fn()) {
   scenarios.run(main.main, settings: ["LEAD_NAME=lead", "LEAD_PASSWORD=lead password"], scene)
@@ -98,4 +98,59 @@ pub fn seek_repair(client: TestClient, id: Str) -> Reply {
 pub fn seek_lincoln(client: TestClient, options: Str = "") -> Reply {
   comma = if options.is_empty() { "" } else { "," }
   client.post("/repairs", `{"building":"Lincoln"` + comma + options + "}")
+}
+
+pub fn pin(lead: TestClient, id: Str) {
+  expect lead.put("/access-points/{id}/pin", `{"pinned":true}`).status() == 204
+}
+
+// The table has channels 1 and 6, and 36 and 44.
+pub fn set_up_lincoln(points: [(Str, Int)]) -> TestClient {
+  lead = log_in("lead")
+  _ = put_channels(lead, few_channels.filter(row => row.width == 20 and row.number != 3))
+  for (id, channel) in points { expect post_point(lead, id, channel).status() == 201 }
+  lead
+}
+
+pub fn set_up_district() -> TestClient {
+  lead = set_up_lincoln([("a", 1), ("b", 1), ("h", 1)])
+  for id in ["c", "d"] { _ = post_point(lead, id, 1, floor: 2) }
+  for id in ["e", "f"] { _ = post_point(lead, id, 36, band: "5", floor: 2) }
+  for id in ["g", "x", "y"] { _ = post_point(lead, id, 1, building: "Grant") }
+  for id in ["a", "c", "e"] { pin(lead, id) }
+  survey = [("a", "b", -50), ("c", "d", -60), ("e", "f", -70), ("g", "h", -80), ("x", "y", -85)]
+  for (listener, source, signal) in survey { _ = measure(lead, listener, source, signal) }
+  expect score(lead) == 2_600
+  lead
+}
+
+pub fn set_up_swap(building_of_r: Str) -> TestClient {
+  lead = set_up_lincoln([("p", 1), ("q", 1)])
+  _ = post_point(lead, "r", 6, building: building_of_r)
+  pin(lead, "p")
+  _ = measure(lead, "p", "q", -80)
+  _ = measure(lead, "q", "r", -50)
+  lead
+}
+
+// Returns the offer's moves, and what it gains.
+pub fn proposal(offer: Reply) -> (Text, Int) {
+  moves = List.filled_by(offer.int_at("changes.size"), i => {
+    "{offer.text_at("changes.{i}.access_point")}>{offer.int_at("changes.{i}.to_channel")}"
+  })
+
+  (moves.join(" "), offer.int_at("lowers_score_by"))
+}
+
+pub fn path_of(offer: Reply) -> Text { "/repairs/{offer.text_at("id")}" }
+
+pub fn turn_down(lead: TestClient, id: Str) {
+  reply = post_edits(lead, revision_seen(lead), [Edit { access_point: id, power: 10 }])
+  expect reply.text_at("results.0.outcome") == "applied"
+}
+
+// Waits for the background search to end, and lists the open offers.
+pub fn settled_offers(lead: TestClient) -> Reply {
+  expect becomes_true(2m, () => lead.get("/repairs").json_at("searching") == "false")
+  lead.get("/repairs")
 }

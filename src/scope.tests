@@ -1,54 +1,13 @@
 // Buildings' repairs, through the real server. sweep.tests judges the search itself.
 import tasks
-import server/scenarios { Reply, TestClient, becomes_true, kill, start }
-import ./edits { Edit }
-import ./samples { few_channels }
+import server/scenarios { kill, start }
 import ./scenes {
-  hire, log_in, measure, post_edits, post_point, put_channels, refusal, retune, revision_seen,
-  score, seek_lincoln, seek_repair, with_server,
+  hire, measure, path_of, pin, post_point, proposal, refusal, retune, revision_seen, score,
+  seek_lincoln, seek_repair, set_up_district, set_up_lincoln, set_up_swap, settled_offers,
+  turn_down, with_server,
 }
 
 with scenarios
-
-fn pin(lead: TestClient, id: Str) {
-  expect lead.put("/access-points/{id}/pin", `{"pinned":true}`).status() == 204
-}
-
-// The table has channels 1 and 6, and 36 and 44.
-fn set_up_lincoln(points: [(Str, Int)]) -> TestClient {
-  lead = log_in("lead")
-  _ = put_channels(lead, few_channels.filter(row => row.width == 20 and row.number != 3))
-  for (id, channel) in points { expect post_point(lead, id, channel).status() == 201 }
-  lead
-}
-
-fn set_up_district() -> TestClient {
-  lead = set_up_lincoln([("a", 1), ("b", 1), ("h", 1)])
-  for id in ["c", "d"] { _ = post_point(lead, id, 1, floor: 2) }
-  for id in ["e", "f"] { _ = post_point(lead, id, 36, band: "5", floor: 2) }
-  for id in ["g", "x", "y"] { _ = post_point(lead, id, 1, building: "Grant") }
-  for id in ["a", "c", "e"] { pin(lead, id) }
-  survey = [("a", "b", -50), ("c", "d", -60), ("e", "f", -70), ("g", "h", -80), ("x", "y", -85)]
-  for (listener, source, signal) in survey { _ = measure(lead, listener, source, signal) }
-  expect score(lead) == 2_600
-  lead
-}
-
-// Returns the offer's moves, and what it gains.
-fn proposal(offer: Reply) -> (Text, Int) {
-  moves = List.filled_by(offer.int_at("changes.size"), i => {
-    "{offer.text_at("changes.{i}.access_point")}>{offer.int_at("changes.{i}.to_channel")}"
-  })
-
-  (moves.join(" "), offer.int_at("lowers_score_by"))
-}
-
-fn path_of(offer: Reply) -> Text { "/repairs/{offer.text_at("id")}" }
-
-fn turn_down(lead: TestClient, id: Str) {
-  reply = post_edits(lead, revision_seen(lead), [Edit { access_point: id, power: 10 }])
-  expect reply.text_at("results.0.outcome") == "applied"
-}
 
 test "a building gets one offer, which outlasts a restart and is accepted as one edit" {
   with_server(() => {
@@ -117,15 +76,6 @@ test "a change elsewhere in the scope leaves an offer as it was, and asking agai
   })
 }
 
-fn set_up_swap(building_of_r: Str) -> TestClient {
-  lead = set_up_lincoln([("p", 1), ("q", 1)])
-  _ = post_point(lead, "r", 6, building: building_of_r)
-  pin(lead, "p")
-  _ = measure(lead, "p", "q", -80)
-  _ = measure(lead, "q", "r", -50)
-  lead
-}
-
 test "a building's repair takes a chain where no single move helps, if the limit allows" {
   with_server(() => {
     lead = set_up_swap("Lincoln")
@@ -144,12 +94,6 @@ test "a building's repair takes no chain that leaves the building" {
     expect refusal(seek_lincoln(lead)) == (409, "no_repair")
     expect proposal(seek_repair(lead, "q")) == ("q>6 r>1", 300)
   })
-}
-
-// Waits for the background search to end, and lists the open offers.
-fn settled_offers(lead: TestClient) -> Reply {
-  expect becomes_true(2m, () => lead.get("/repairs").json_at("searching") == "false")
-  lead.get("/repairs")
 }
 
 test "a building's offer, open or dismissed, doesn't hold back a clash's own" {
