@@ -17,7 +17,7 @@ pub fn passes(found: Repair, district: Plan) -> Bool {
     and Set.of(moved).size == moved.size
     and found.steps.all(step => is_allowed(step, district))
     and found.keeps_to_scope(district)
-    and has_neighbors_and_gain(found, district)
+    and gain_among(found.relied_on, district, found.steps) == found.gain
 }
 
 fn is_allowed(step: Step, district: Plan) -> Bool {
@@ -30,29 +30,28 @@ fn is_allowed(step: Step, district: Plan) -> Bool {
     and Radio { ..point.radio, channel: step.to_channel }.is_allowed_by(district.channels)
 }
 
-fn has_neighbors_and_gain(found: Repair, district: Plan) -> Bool {
-  claim result
-    == (formula.gain(district, found.steps) == found.gain and every step in found.steps {
-      repair.has_neighbors(found.relied_on, district, step.access_point)
-    })
+// How much `steps` would lower the score. It's none unless `ids` has all that they rely on.
+pub fn gain_among(ids: [Text], district: Plan, steps: [Step]) -> Int? {
+  claim (result is not none)
+    == every step in steps { repair.has_neighbors(ids, district, step.access_point) }
+  claim if result is some(found) { found == formula.gain(district, steps) }
 
-  ends = ends_of(found, district)
-  if not found.steps.all(step => ends.has(step.access_point)) { return false }
+  ends = ends_of(ids, district, steps)
+  if not steps.all(step => ends.has(step.access_point)) { return none }
 
-  pairs = Set.of(found.steps.flat_map(step => district.pairs_with(step.access_point))).keys()
+  pairs = Set.of(steps.flat_map(step => district.pairs_with(step.access_point))).keys()
   var gain = 0
   for done, pair in pairs {
     invariant every earlier in pairs[..done] { ends.has(earlier.0) and ends.has(earlier.1) }
     invariant gain == pairs[..done].sum(it => {
-      formula.cost(district, it, []) - formula.cost(district, it, found.steps)
+      formula.cost(district, it, []) - formula.cost(district, it, steps)
     })
 
-    (some(listener), some(source)) = (ends.get(pair.0), ends.get(pair.1)) else return false
-    gain += saving(district, pair, listener, source)
+    gain += saving(district, pair, try ends.get(pair.0), try ends.get(pair.1))
   }
 
-  proof formula.gain_is_local(district, found.steps, pairs)
-  gain == found.gain
+  proof formula.gain_is_local(district, steps, pairs)
+  gain
 }
 
 // An access point's power, and its channel before and after a repair.
@@ -66,11 +65,11 @@ spec fn is_end(end: End?, district: Plan, id: Text, steps: [Step]) -> Bool {
 }
 
 // Other writers wait for the audit, so each access point is looked up only once.
-fn ends_of(found: Repair, district: Plan) -> Map<Text, End?> {
-  claim every id: Text { result.has(id) == found.relied_on.has(id) }
-  claim every id, end in result { is_end(end, district, id, found.steps) }
+fn ends_of(ids: [Text], district: Plan, steps: [Step]) -> Map<Text, End?> {
+  claim every id: Text { result.has(id) == ids.has(id) }
+  claim every id, end in result { is_end(end, district, id, steps) }
 
-  Map.of(found.relied_on, id => (id, End.of(district, id, found.steps)))
+  Map.of(ids, id => (id, End.of(district, id, steps)))
 }
 
 fn End.of(district: Plan, id: Str, steps: [Step]) -> End? {

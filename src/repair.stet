@@ -4,6 +4,7 @@ part proofs/repair
 import error
 import json { Json }
 import ./access_point { PointId, Radio }
+import ./audit
 import ./channels { ChannelNumber }
 import ./clashes
 import ./edits { Edit }
@@ -19,7 +20,7 @@ pub data Step { access_point: PointId, from_channel: ChannelNumber, to_channel: 
 pub Step is Json
 
 // What a building's repair says of its scope. It's complete if it would leave no single move or
-// small repair to make there.
+// small repair to make there. One that's been shortened never counts as complete.
 pub data Coverage { scope: Scope, score_before: Int, is_complete: Bool }
 
 // It was calculated from the plan at `revision`, and lowers the score by `gain`. `relied_on` has
@@ -190,6 +191,31 @@ pub fn find_in(district: Plan, scope: Scope) -> Finding {
   }
 
   :found(Repair { ..found, coverage })
+}
+
+// The rest of a repair that's current in `district`. It's none if that wouldn't lower the score,
+// as when a step only helps because one that's left out makes way for it.
+pub fn Repair.without(self, left_out: Set<Text>, district: Plan) -> Repair? {
+  steps = @steps.filter(step => not left_out.has(step.access_point))
+  relied_on = relied_on_by(steps, district)
+  gain = audit.gain_among(relied_on, district, steps) else panic("every neighbor is listed")
+  if gain <= 0 { return none }
+
+  coverage = @coverage.map(it => Coverage { ..it, is_complete: false })
+  Repair { steps, gain, revision: @revision, relied_on, coverage }
+}
+
+fn relied_on_by(steps: [Step], district: Plan) -> List<Text> {
+  var ids = Set<Text>()
+  for step in steps {
+    ids.add(step.access_point)
+    for (listener, source) in district.pairs_with(step.access_point) {
+      ids.add(listener)
+      ids.add(source)
+    }
+  }
+
+  ids.keys().sorted()
 }
 
 pub fn Repair.start(self) -> Str { @steps[0].access_point }
