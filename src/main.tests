@@ -6,7 +6,8 @@ import server/scenarios
 import ./channels { Channel }
 import ./samples { sample_channels }
 import ./scenes {
-  hire, log_in, measure, post_point, put_channels, retune, revision_seen, seek_repair, with_server,
+  hire, leave_out, log_in, measure, path_of, post_point, put_channels, retune, revision_seen,
+  seek_repair, with_server,
 }
 
 with scenarios
@@ -42,6 +43,15 @@ fn set_up_team(name: Str) -> Customer {
     _ = measure(technician, pair[0], pair[1], -60)
     _ = lead.post("/repairs", json.object().put("building", name).put("band", band).finish())
   }
+
+  // This offer has two changes, so one can be left out.
+  annex = "{name}-annex"
+  rooms = ["e", "f", "g", "h"].map(room => "{name}-{room}")
+  for id in rooms { _ = post_point(lead, id, 1, building: annex) }
+  for pair in rooms.chunks(2) { _ = measure(technician, pair[0], pair[1], -60) }
+  whole = lead.post("/repairs", json.object().put("building", annex).finish())
+  shorter = leave_out(lead, whole, [whole.text_at("changes.0.access_point")])
+  _ = lead.post("{path_of(shorter)}/dismiss", "")
 
   field_work = "/plan /edits /measurements /access-points/:id/measurements /interference"
   lead_only = "/* except {field_work} /login /logout /password /healthz"

@@ -82,6 +82,26 @@ pub fn dismiss(edit state: State, id: Str, now: Moment) {
   state.offers.put(id, Offer { ..offer, status: :dismissed, updated_at: now })
 }
 
+// Returns the id of an open offer that has this one's steps, apart from those of `left_out`.
+pub fn shorten(edit state: State, edit tx: Tx, id: Str, left_out: Set<Text>) -> Text {
+  first = undecided(state, id)
+  if first.status_in(state.plan) is :stale { fail repair.stale_error() }
+
+  moved = Set.of(first.repair.moved())
+  if not moved.has_all(left_out) {
+    fail error.bad_request("only what this repair moves can be left out")
+  }
+
+  if left_out.is_empty() or left_out.has_all(moved) {
+    fail error.bad_request("leave out some of what this repair moves, but not all")
+  }
+
+  rest = first.repair.without(left_out, state.plan)
+    else fail error.conflict("the other changes wouldn't lower the score", code: "no_repair")
+
+  make(edit state, edit tx, rest) else panic("the rest of a current repair is current")
+}
+
 // A stale repair never becomes current again, so `ids` may come from an earlier snapshot.
 pub fn mark_stale(edit state: State, ids: [Text], now: Moment) {
   make_room_for_stale(edit state, ids.size)

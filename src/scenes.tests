@@ -144,6 +144,10 @@ pub fn proposal(offer: Reply) -> (Text, Int) {
 
 pub fn path_of(offer: Reply) -> Text { "/repairs/{offer.text_at("id")}" }
 
+pub fn leave_out(client: TestClient, offer: Reply, ids: List<Text>) -> Reply {
+  client.post("{path_of(offer)}/without", json.object().put("access_points", ids).finish())
+}
+
 pub fn turn_down(lead: TestClient, id: Str) {
   reply = post_edits(lead, revision_seen(lead), [Edit { access_point: id, power: 10 }])
   expect reply.text_at("results.0.outcome") == "applied"

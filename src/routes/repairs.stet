@@ -1,4 +1,4 @@
-// The routes by which the network lead asks for repairs, and decides on them.
+// The routes by which the network lead asks for repairs, shortens them and decides on them.
 import error
 import json { Json }
 import server/http { Request, Response, Staff }
@@ -24,6 +24,7 @@ pub fn add_routes(edit router: http.Router<Text>) {
   // A time limit takes the place of the usual limits on CPU time, which a large building can pass.
   router.with(http.Options { time_limit: 10m }, group => {
     group.write("POST /repairs", seek)
+    group.write("POST /repairs/:id/without", shorten)
     group.write("POST /repairs/:id/accept", accept)
   })
 
@@ -137,6 +138,16 @@ fn seek_in(lead: Staff<Text>, request: Request, scope: Scope) -> Response {
 fn make_offer(edit state: State, edit tx: Tx, found: Repair) -> Response {
   id = offers.make(edit state, edit tx, found) else fail repair.stale_error()
   http.json_of(200, view(state, id))
+}
+
+data LeftOut is Json { access_points: List<PointId> }
+
+fn shorten(lead: Staff<Text>, request: Request, id: Str, sent: LeftOut) -> Response {
+  left_out = Set<Text>.of(sent.access_points)
+  database.write(request, lead, (state, tx) => {
+    shorter = offers.shorten(edit state, edit tx, id, left_out)
+    http.json_of(200, view(state, shorter))
+  })
 }
 
 fn accept(lead: Staff<Text>, request: Request, id: Str) -> Response {
