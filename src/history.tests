@@ -9,7 +9,7 @@ import ./edits { Edit, EditOutcome }
 import ./measurements { Measurement }
 import ./network { Network }
 import ./offers
-import ./repair { Repair }
+import ./repair { Coverage, Repair }
 import ./samples { noon, plan_with, radio_on, room, sample_channels }
 import ./scope { Scope }
 import ./state { State, lead_role }
@@ -31,6 +31,7 @@ type Event =
   | swap_table
   | seek(Name)
   | seek_building(Small)
+  | shorten(Small, Name, Name?)
   | accept(Small)
 
 // The edit that a setting came from, and the edits that its author knew of, including that one.
@@ -53,6 +54,7 @@ data PlainOffer {
   gain: Int,
   known: Set<Int>,
   relied_on: Set<Text>,
+  coverage: Coverage?,
   status: offers.Status = :open,
 }
 
@@ -259,12 +261,51 @@ fn History.offer(edit self, found: Repair, edit tx: saved_state.Tx) {
     else panic("a repair that was just found is current")
   if @plain.offers.any(offer => offer.id == id) { return }
 
-  moved = found.moved()
-  pairs = @plain.measurements.keys().filter(pair => moved.has(pair.0) or moved.has(pair.1))
-  relied_on = Set.of(pairs.map(pair => pair.0) + pairs.map(pair => pair.1))
-  expect found.relied_on == relied_on.keys().sorted()
+  relied_on = @plain.neighborhood(found.moved())
   moves = found.steps.map(step => (step.access_point, step.to_channel))
-  @plain.offers.push(PlainOffer { id, moves, gain: found.gain, known: @plain.edits, relied_on })
+  (gain, coverage) = (found.gain, found.coverage)
+  @plain.offers.push(PlainOffer { id, moves, gain, known: @plain.edits, relied_on, coverage })
+}
+
+fn PlainPlan.neighborhood(self, moved: [Text]) -> Set<Text> {
+  pairs = @measurements.keys().filter(pair => moved.has(pair.0) or moved.has(pair.1))
+  Set.of(pairs.map(pair => pair.0) + pairs.map(pair => pair.1))
+}
+
+// Returns none if it's refused. The result still has the first offer's id.
+fn PlainPlan.shortened(self, first: PlainOffer, left_out: [Text]) -> PlainOffer? {
+  if first.status is not :open { return none }
+  if not left_out.all(id => first.moves.any(move => move.0 == id)) { return none }
+
+  moves = first.moves.filter(move => not left_out.has(move.0))
+  var trial = copy self
+  for (id, channel) in moves { trial.points[id].radio.channel = channel }
+  if trial.score() >= @score() { return none }
+
+  PlainOffer {
+    ..first,
+    moves,
+    gain: @score() - trial.score(),
+    relied_on: @neighborhood(moves.map(move => move.0)),
+    coverage: first.coverage.map(it => Coverage { ..it, is_complete: false }),
+  }
+}
+
+fn History.shorten(edit self, at: Int, left_out: [Text], edit tx: saved_state.Tx) {
+  first = @plain.offers.get(at) else return
+  expected = @plain.shortened(first, left_out)
+  id = offers.shorten(edit @saved, edit tx, first.id, Set.of(left_out)) catch _ {
+    expect expected is none
+    return
+  }
+
+  shorter = expected else panic("this should have been refused")
+  match @plain.offers.first_where(it => {
+    it.status is :open and it.moves == shorter.moves and it.coverage == shorter.coverage
+  }) {
+    some(earlier) => expect id == earlier.id
+    none => @plain.offers.push(PlainOffer { ..shorter, id })
+  }
 }
 
 // A repair is an edit by someone who downloaded the plan when it was calculated.
@@ -317,6 +358,9 @@ fn History.undergo(edit self, event: Event) {
       finding = repair.find_in(@saved.plan, Scope("Lincoln", max_changes: 1 + extra))
       if finding is :found(found) { @offer(found, edit tx) }
     }
+    :shorten(age, one, other) => {
+      @shorten(@plain.offers.size - 1 - age, [one.name, (other else one).name], edit tx)
+    }
     :accept(age) => @accept(@plain.offers.size - 1 - age)
   }
 
@@ -346,7 +390,12 @@ fn History.expect_agreement(self) {
       == own.map(pair => if pair.0 == id { pair.1 } else { pair.0 })
   }
 
+  expect @saved.offers.size() == @plain.offers.size
   for offer in @plain.offers {
+    expect @saved.offers.get(offer.id) is some(real)
+      and real.repair.steps.map(step => (step.access_point, step.to_channel)) == offer.moves
+      and (real.repair.gain, real.repair.coverage) == (offer.gain, offer.coverage)
+      and real.repair.relied_on == offer.relied_on.keys().sorted()
     expect @saved.offers.get(offer.id).map(it => it.status_in(district)) == offer.status
     if offer.status is :open {
       var trial = copy @plain
@@ -373,19 +422,38 @@ test "conflicts, clashes and offers agree with the plain version" (events: [Even
 }
 
 // All four hear each other and were edited apart, and there are too few channels to part them.
-test "the clashes that repairs leave agree with the plain version" (
-  rows: [Row; 4],
-  rounds: [(Name?, Event, Event); 6],
-) {
+fn History.crowded(rows: [Row; 4]) -> History {
   var history = History()
   for listener in Name.all {
     history.undergo(:upload(0, to_row(listener, rows[Int(listener)]), none))
     for source in Name.all[..Int(listener)] { history.undergo(:measure(listener, source, 1, 1)) }
   }
 
+  history
+}
+
+test "the clashes that repairs leave agree with the plain version" (
+  rows: [Row; 4],
+  rounds: [(Name?, Event, Event); 6],
+) {
+  var history = History.crowded(rows)
   for (start, first, second) in rounds {
     seek = if start is some(name) { Event.seek(name) } else { Event.seek_building(2) }
     for event in [seek, :accept(0), first, second] { history.undergo(event) }
+  }
+}
+
+test "shorter offers agree with the plain version" (
+  rows: [Row; 4]?,
+  rounds: [(Name?, Event, [(Small, Name); 3], Event, Small); 4],
+) {
+  var history = if rows is some(drawn) { History.crowded(drawn) } else { History() }
+  for (start, before, requests, after, accepted) in rounds {
+    history.undergo(if start is some(name) { :seek(name) } else { :seek_building(2) })
+    history.undergo(before)
+    for (age, name) in requests { history.undergo(:shorten(age, name, none)) }
+    history.undergo(after)
+    history.undergo(:accept(accepted))
   }
 }
 

@@ -3,8 +3,8 @@ import server/scenarios { Reply, TestClient, becomes_true, day, kill, move_clock
 import ./edits { Edit }
 import ./samples { few_channels, noon, sample_channels }
 import ./scenes {
-  measure, post_edits, post_point, put_channels, refusal, retune, revision_seen, score, seek_repair,
-  set_up, with_server,
+  leave_out, measure, path_of, pin, post_edits, post_point, put_channels, refusal, retune,
+  revision_seen, score, seek_lincoln, seek_repair, set_up, set_up_lincoln, with_server,
 }
 import ./scope { Scope }
 
@@ -380,5 +380,27 @@ test "whatever fails, an acknowledged edit is kept and its clash gets one offer"
     expect retune(lead, base, "b", 6).json_at("results.0.clashes_with") == `["a"]`
     expect lead.post("/repairs/{only_offer(lead)}/accept", "").status() == 200
     expect score(lead) == 0
+  })
+}
+
+test "a shorter offer holds back a clash's own only if it's a small one" {
+  is_small = each(true, false)
+  with_server(() => {
+    lead = set_up_lincoln([("p", 6), ("q", 6), ("r", 6), ("far", 6)])
+    pin(lead, "p")
+    for (listener, source, signal) in [("p", "q", -50), ("q", "r", -80), ("r", "far", -120)] {
+      _ = measure(lead, listener, source, signal)
+    }
+
+    base = revision_seen(lead)
+    for id in ["p", "q"] { _ = retune(lead, base, id, 1) }
+    first = if is_small { seek_repair(lead, "q") } else { seek_lincoln(lead) }
+    shorter = leave_out(lead, first, ["r"])
+
+    // Only an offer that moves r relies on this one.
+    pin(lead, "far")
+    ids = offered(lead)
+    expect lead.get(path_of(first)).text_at("status") == "stale"
+    expect ids.has(shorter.text_at("id")) and ids.size == if is_small { 1 } else { 2 }
   })
 }
