@@ -38,11 +38,11 @@ def set_up(server):
     return rows
 
 
-def ask_during_uploads(server, building):
+def post_during_uploads(server, path, body):
     """The uploads edit an access point that has no neighbor in either building."""
     revision, waits = server.call("GET", "/plan")["revision"], []
     with ThreadPoolExecutor() as pool:
-        asking = pool.submit(server.another_client().call, "POST", "/repairs", {"building": building})
+        asking = pool.submit(server.another_client().call, "POST", path, body)
         while not asking.done():
             edit = {"access_point": name(OTHERS[-1]), "power": next(powers)}
             started = time.monotonic()
@@ -53,8 +53,23 @@ def ask_during_uploads(server, building):
             time.sleep(0.01)
 
     print(f"the slowest of {len(waits)} uploads: {max(waits):.2f} s")
+    return asking.result(), waits
+
+
+def ask_during_uploads(server, building):
+    offer, waits = post_during_uploads(server, "/repairs", {"building": building})
     assert len(waits) > 5 and max(waits) < 2
-    return asking.result()
+    return offer
+
+
+def shorten(server, offer):
+    """Leaves out the first change, and names it as often as a body has room for."""
+    first, *rest = offer["changes"]
+    path, body = f"/repairs/{offer['id']}/without", {"access_points": [first["access_point"]] * 29_000}
+    shorter, waits = timed("shorten", lambda: post_during_uploads(server, path, body))
+    assert max(waits) < 5
+    assert shorter["changes"] == rest and server.call("GET", f"/repairs/{offer['id']}") == offer
+    return shorter
 
 
 def accept(server, offer):
@@ -86,7 +101,9 @@ def repair_grant(server, rows):
     clashes = count_clashes(server)
     offer = timed("ask for Grant", lambda: ask_during_uploads(server, "Grant"))
     assert len(offer["changes"]) == len(GRANT) and len(offer["relied_on"]) > 9_400
+    shorter = shorten(server, offer)
     server.kill_and_restart()
+    assert shorten(server, offer) == shorter
     assert timed("ask again", lambda: server.call("POST", "/repairs", {"building": "Grant"})) == offer
     accept(server, offer)
     assert count_clashes(server) == clashes >= 100_000
