@@ -4,6 +4,7 @@ import json { Json }
 import server/saved_state { Tx }
 import server/store
 import ./audit
+import ./formula
 import ./plan { Plan }
 import ./repair { Repair }
 import ./state { State }
@@ -84,6 +85,34 @@ pub fn dismiss(edit state: State, id: Str, now: Moment) {
 
 // Returns the id of an open offer that has this one's steps, apart from those of `left_out`.
 pub fn shorten(edit state: State, edit tx: Tx, id: Str, left_out: Set<Text>) -> Text {
+  claim if succeeds {
+    (old state).offers.row(id) is some(longer)
+      and longer.status_in(state.plan) is :open
+      and state.offers.row(result) is some(shorter)
+      and shorter.status_in(state.plan) is :open
+      and shorter.repair.is_rest_of(longer.repair, left_out)
+      and every step in shorter.repair.steps {
+        not left_out.has(step.access_point) and longer.repair.steps.has(step)
+      }
+  }
+
+  // A request is only refused for one of the reasons that README.md gives.
+  claim succeeds
+    == ((old state).offers.row(id) is some(longer)
+      and longer.status_in((old state).plan) is :open
+      and not left_out.is_empty()
+      and every name in left_out {
+        any step in longer.repair.steps { step.access_point == name }
+      }
+      and formula.gain((old state).plan, longer.repair.steps_without(left_out)) > 0)
+
+  // It may add the offer that it returns, and changes nothing else.
+  claim identical(state.plan, (old state).plan)
+  claim every key: Text {
+    identical(state.offers.row(key), (old state).offers.row(key))
+      or (succeeds and key == result and (old state).offers.row(key) is none)
+  }
+
   first = undecided(state, id)
   if first.status_in(state.plan) is :stale { fail repair.stale_error() }
 

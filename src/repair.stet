@@ -196,6 +196,20 @@ pub fn find_in(district: Plan, scope: Scope) -> Finding {
 // The rest of a repair that's current in `district`. It's none if that wouldn't lower the score,
 // as when a step only helps because one that's left out makes way for it.
 pub fn Repair.without(self, left_out: Set<Text>, district: Plan) -> Repair? {
+  claim (result is none) == (formula.gain(district, @steps_without(left_out)) <= 0)
+  claim if result is some(rest) {
+    rest.is_rest_of(self, left_out) and rest.revision == @revision
+  }
+
+  claim if result is some(rest) {
+    every id in rest.relied_on { relies_on(rest.steps, district, id) }
+  }
+
+  // So it can be offered, and passes the audit.
+  claim if result is some(rest) and @is_valid_in(district) and @nothing_changed_in(district) {
+    rest.nothing_changed_in(district) and rest.is_right_for(district)
+  }
+
   steps = @steps.filter(step => not left_out.has(step.access_point))
   relied_on = relied_on_by(steps, district)
   gain = audit.gain_among(relied_on, district, steps) else panic("every neighbor is listed")
@@ -205,17 +219,55 @@ pub fn Repair.without(self, left_out: Set<Text>, district: Plan) -> Repair? {
   Repair { steps, gain, revision: @revision, relied_on, coverage }
 }
 
+pub spec fn Repair.steps_without(self, left_out: Set<Text>) -> [Step] {
+  @steps.filter(step => not left_out.has(step.access_point))
+}
+
+pub spec fn Repair.is_rest_of(self, first: Repair, left_out: Set<Text>) -> Bool {
+  @steps == first.steps_without(left_out)
+    and @coverage?.scope == first.coverage?.scope
+    and @coverage?.score_before == first.coverage?.score_before
+    and @coverage?.is_complete != true
+}
+
+spec fn relies_on(steps: [Step], district: Plan, id: Text) -> Bool {
+  any step in steps { is_near(district, step.access_point, id) }
+}
+
+spec fn is_near(district: Plan, one: Text, other: Text) -> Bool {
+  one == other
+    or district.readings.row((one, other)) is not none
+    or district.readings.row((other, one)) is not none
+}
+
 fn relied_on_by(steps: [Step], district: Plan) -> List<Text> {
+  claim every step in steps { has_neighbors(result, district, step.access_point) }
+  claim every id in result { relies_on(steps, district, id) }
+
   var ids = Set<Text>()
-  for step in steps {
-    ids.add(step.access_point)
-    for (listener, source) in district.pairs_with(step.access_point) {
-      ids.add(listener)
-      ids.add(source)
+  for done, step in steps {
+    invariant every earlier in steps[..done] {
+      has_neighbors(ids.keys(), district, earlier.access_point)
     }
+
+    invariant every id in ids.keys() { relies_on(steps, district, id) }
+
+    add_neighbors(edit ids, district, step.access_point)
   }
 
   ids.keys().sorted()
+}
+
+fn add_neighbors(edit ids: Set<Text>, district: Plan, moved: Text) {
+  claim has_neighbors(ids.keys(), district, moved)
+  claim every id in (old ids).keys() { ids.keys().has(id) }
+  claim every id in ids.keys() { (old ids).keys().has(id) or is_near(district, moved, id) }
+
+  ids.add(moved)
+  for pair in district.pairs_with(moved) {
+    ids.add(pair.0)
+    ids.add(pair.1)
+  }
 }
 
 pub fn Repair.start(self) -> Str { @steps[0].access_point }
