@@ -47,6 +47,19 @@ pub fn stale_count(state: State) -> Int {
 // Returns the offer's id, which is an earlier one's if that's open and has the same steps and
 // coverage. Returns none if the repair has gone stale since the search began.
 pub fn make(edit state: State, edit tx: Tx, found: Repair) -> Text? {
+  claim if result is some(key) {
+    state.offers.row(key) is some(offer)
+      and offer.status is :open
+      and offer.repair.nothing_changed_in(state.plan)
+      and offer.repair.steps == found.steps
+      and offer.repair.coverage == found.coverage
+  }
+
+  claim every key: Text {
+    identical(state.offers.row(key), (old state).offers.row(key))
+      or (result == key and (old state).offers.row(key) is none)
+  }
+
   if not found.is_current(state.plan) { return none }
   for row in state.offers.all_with_key(it => it.open_from, found.start()) {
     earlier = row.value().repair
