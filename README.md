@@ -3,7 +3,7 @@
 An HTTP service that keeps a school district's one wireless channel plan. Technicians download it,
 walk their buildings offline, and upload their edits and measurements. The service merges those,
 spots edits that interfere with each other, and offers small repairs to the network lead, who can
-also ask for one repair of a whole building.
+also ask for one repair of a whole building, and leave rooms out of any offer.
 
 ## Running it
 
@@ -68,6 +68,7 @@ Bodies are JSON. Widths are in MHz, and powers and signals in dBm. A refusal is
 | `GET /repairs`, `GET /repairs/:id` | The offers. Takes `status` (`open`, which is the default, `accepted`, `dismissed` or `stale`), `limit`, and a page's `next` as `from`. `searching` is true while more may come |
 | `POST /repairs` | `{access_point}` seeks a repair from there, clash or not. 409 `no_repair` if it finds none |
 | `POST /repairs` | Or `{building}` seeks one for a building, with an optional `floor`, `band` and `max_changes` (1 to 500, and 500 by default). 404 if nothing matches, 409 `too_large` if over 500 unpinned access points do, and 409 `no_repair` if it finds none |
+| `POST /repairs/:id/without` | `{"access_points": ["d"]}` gets a shorter offer. 404 if the offer is unknown, and 409 `already_decided` or `stale_repair` if it isn't open. 400 for naming none, all that it moves, or one that it doesn't. 409 `no_repair` if the other changes wouldn't lower the score |
 | `POST /repairs/:id/accept`, `POST /repairs/:id/dismiss` | Accepting gets 409 `stale_repair` if it's too late |
 
 ## How it decides
@@ -124,6 +125,15 @@ and two seconds. With 200 measurements each and 255 channels, it's over a minute
 up after ten minutes. Uploads go on during a search, and wait only while its offer is saved or
 accepted. For the largest offer, those take a quarter of a second and two seconds.
 
+**A shorter offer** has another offer's changes, in the same order, apart from those that the lead
+left out. Nothing is searched for, and the first offer and the plan stay as they are. Its
+`lowers_score_by` and `relied_on` are those of the changes that remain, and its
+`calculated_at_revision`, `scope` and `score_before` are the first offer's. A building's is never
+`complete`, and may have idle changes and leftovers. If an open offer already has the same changes,
+`scope`, `score_before` and `complete`, that one is given back as it is. A shorter offer is treated like
+any other of its kind, and can be shortened again. Like any repair it has to lower the score, so
+leaving out half of a swap may be refused. Uploads wait while it's made, for up to about a second.
+
 ## What's proved, and what isn't
 
 The proofs take the store and sign-in libraries on trust. They follow the data from an empty plan,
@@ -158,6 +168,13 @@ rules on repairs, such as sparing pins.
   formula's score. A small repair that's found in it has one to three steps, and is right for that plan.
 - A building's repair that's found is right for that plan too, and keeps to the scope and the limit
   that it was sought with.
+- Shortening gives an open offer with just the first one's other changes, in order, and its `scope` and
+  `score_before`. It's never `complete`. The plan and every earlier offer stay as they were, and a
+  refusal adds no offer.
+- Shortening is refused exactly when the offer isn't open, nothing is named, something that it doesn't
+  move is named, or the changes that remain, if any, wouldn't lower the score.
+- What remains of an open offer is right for the plan, has that offer's revision, and relies on just
+  what it still moves and their measured neighbors.
 - Each pair that interferes in a graph is listed once, with its score. It's marked as a clash exactly
   when two of its stamps are from different uploads, and each was saved after the other's download,
   or when a repair kept it and neither end has a later stamp.
@@ -176,8 +193,8 @@ background search's revision is never ahead of the plan's, and that stale offers
 
 **Only tested:**
 - That stamps and revisions capture who had seen what, and that an offer goes stale no sooner than it
-  should. src/history.tests draws histories of downloads, uploads, measurements and accepted repairs,
-  and compares them with a plain version that has no revisions.
+  should. src/history.tests draws histories of downloads, uploads, measurements, shorter offers and
+  accepted repairs, and compares them with a plain version that has no revisions.
 - That a kept clash outlasts pins, measurements and channel tables, and ends when it should.
 - That a pair's first measurement is recorded while there's room for it.
 - That the routes pass on what was sent and show what's stored, including the order of the pairs and
@@ -187,7 +204,8 @@ background search's revision is never ahead of the plan's, and that stale offers
 - That a building's search ends, lists its changes in order, has none that's idle, leaves only the
   leftovers that it may, gains as much as promised, and is right about `score_before` and `complete`.
   src/sweep.tests tries every single move and small repair on drawn plans.
-- When asking again gets the same offer, and that a building's offer holds back no small one.
+- When asking or shortening again gets the same offer, which status and code a refusal has, and that
+  a building's offer holds back no small one.
 - Who may call the other routes, simultaneous requests, crashes and disk faults, the largest plan
   (test/run.py) and the largest buildings (test/buildings.py, and by hand the scripts in slow/).
 
