@@ -129,10 +129,11 @@ accepted. For the largest offer, those take a quarter of a second and two second
 left out. Nothing is searched for, and the first offer and the plan stay as they are. Its
 `lowers_score_by` and `relied_on` are those of the changes that remain, and its
 `calculated_at_revision`, `scope` and `score_before` are the first offer's. A building's is never
-`complete`, and may have idle changes and leftovers. If an open offer already has the same changes,
-`scope`, `score_before` and `complete`, that one is given back as it is. A shorter offer is treated like
-any other of its kind, and can be shortened again. Like any repair it has to lower the score, so
-leaving out half of a swap may be refused. Uploads wait while it's made, for up to about a second.
+`complete`, and the search's promises about gain, idle changes and leftovers don't cover it. If an
+open offer already has the same changes, `scope`, `score_before` and `complete`, that one is given
+back as it is. A shorter offer is treated like any other of its kind, and can be shortened again.
+Like any repair it has to lower the score, so leaving out half of a swap may be refused. Uploads
+wait while it's made, for up to about a second.
 
 ## What's proved, and what isn't
 
