@@ -137,76 +137,79 @@ wait while it's made, for up to about a second.
 
 ## What's proved, and what isn't
 
-The proofs take the store and sign-in libraries on trust. They follow the data from an empty plan,
-so they assume that whatever an earlier release saved kept these rules too. They know a repair by its
-offer being accepted, so new code that made a chain's moves as plain edits wouldn't be held to the
-rules on repairs, such as sparing pins.
+All the proofs have these limits:
+- They take the store and sign-in libraries on trust, and assume that whatever an earlier release saved
+  kept these rules too.
+- They don't rule out a request failing on an internal check or a time limit.
+- The rules on repairs, such as sparing pins, apply to offers. New code that made the same moves as
+  plain edits wouldn't be held to them.
 
 **Proved for every route and background task,** including any that's added later:
-- An offer that's still open is right for the stored plan. It moves nothing that's pinned, starts from
-  the channels in use, ends on ones that the table allows, and lists every measured neighbor. It
-  would lower the whole score, by the formula above, by exactly its gain, which is above zero. This
-  rests on an audit that runs as each offer is saved, since the search works from a snapshot. The
-  audit is proved to pass just the right repairs, and later changes to keep one right or make it stale.
-- A building's open offer also moves only what's in the scope that it shows, and no more than its
-  `max_changes`. That rests on the same audit.
-- A change to an access point that a repair relied on, to a measurement of what it moves or to the
-  channel table makes it stale. It then stays stale, and can't be accepted.
-- An offer's steps, gain, revision, neighbors, `scope`, `score_before` and `complete` never change.
-  Only a stale one is deleted, and a decision is final.
-- Only a lead accepts a repair. That makes its steps, changes no other setting, pin or measurement,
-  and lowers the score by its gain.
+- An open offer is *right* for the plan. That's checked each time an offer is made, and one that fails
+  isn't saved. What's proved is that the check is exact, and that the offer stays right until it's
+  stale. A right offer:
+  - moves nothing that's pinned, and goes from the channels in use to ones that the table allows
+  - relies on all that it moves, and on every measured neighbor of those
+  - would lower the whole score by exactly its `lowers_score_by`, which is above zero
+  - keeps to its `scope` and `max_changes`, if it's a building's.
+- A repair goes stale on any change to an access point that it relied on, a measurement of what it
+  moves, or the channel table. It then stays stale, and can't be accepted.
+- Nothing in an offer changes but its `status` and `updated_at`. Only a stale one is deleted, and a
+  decision is final.
+- Only a lead accepts a repair. That makes the listed changes, touches no other setting, pin or
+  measurement, and lowers the score by what it said.
 - A pair that's a clash just before a repair is accepted, and interferes just after, is still a clash.
 - A measurement is never replaced by an older one. It's removed when one of its access points is,
   and only then.
-- The plan's revision never falls, and no part's is ahead of it. Whatever changes gets a new one, and
-  a setting that changes gets a new stamp. A channel or a width that changes is dated by itself too.
+- The plan's revision never falls, and every change raises it. Each channel, width and power records
+  the revision that last changed it.
 - A setting is never overwritten by an edit whose `base_revision` is from before it was saved.
 - The channel table allows every access point's settings.
 
-**Proved of the functions that the routes call:**
-- The graph on which the report and the search work has just the plan's measurements, and the
-  formula's score. A small repair that's found in it has one to three steps, and is right for that plan.
-- A building's repair that's found is right for that plan too, and keeps to the scope and the limit
-  that it was sought with.
-- Shortening gives an open offer with just the first one's other changes, in order, and its `scope` and
-  `score_before`. It's never `complete`. The plan and every earlier offer stay as they were, and a
-  refusal adds no offer.
+**Proved of single functions.** That the rest of the service uses them properly is only tested.
+- The score follows the formula above, over all the plan's measurements.
+- Each pair that interferes is listed once, with its score. It's marked as a clash in just two cases.
+  One is that the two have settings from different uploads, each saved after the other's download. The
+  other is that a repair kept the clash, and neither end has been edited or moved since.
+- A repair only keeps pairs that were already clashes, or kept ones, and that still interfere after it.
+- Any repair that a search finds is right for the plan that was searched. A small one has one to three
+  changes, and a building's keeps to the scope and the limit that were asked for.
+- An open offer's changes can all be applied.
+- A shorter offer is open, and has just the first one's other changes, in order, with its `scope` and
+  `score_before`. It's never `complete`. It's worked out with the first one's revision, and to rely on
+  just what it still moves and their measured neighbors. That those two are saved is only tested.
+- Shortening leaves the plan and every earlier offer as they were, and a refusal adds no offer.
 - Shortening is refused exactly when the offer isn't open, nothing is named, something that it doesn't
-  move is named, or the changes that remain, if any, wouldn't lower the score.
-- What remains of an open offer is right for the plan, has that offer's revision, and relies on just
-  what it still moves and their measured neighbors.
-- Each pair that interferes in a graph is listed once, with its score. It's marked as a clash exactly
-  when two of its stamps are from different uploads, and each was saved after the other's download,
-  or when a repair kept it and neither end has a later stamp.
-- The clashes that are worked out for a repair to keep were clashes, or kept ones, just before it, and
-  still interfere after it.
+  move is named, or the changes that remain, if any, wouldn't lower the score. That it notices when
+  the first offer has gone stale is only tested.
 - An edit of just the channel, or just the width, is a `conflict` if the other changed after its
   download and before its upload.
-- An edit of an access point that exists is only refused for that, for a setting that it would change
-  having changed after its download, or by the channel table. One that's refused changes nothing.
-- A newer measurement replaces the one that's kept, unless it's over five minutes ahead.
-- Every step of an offer that's still open can be applied.
+- Otherwise, an edit of an access point that exists is only refused if a setting that it would change
+  has changed since its download, or the channel table forbids it. One that's refused changes nothing.
+- A newer measurement replaces the one that's kept, if it's at most five minutes ahead of the server's
+  clock. That one dated later is refused is only tested.
 
 **Checked on every change,** which isn't saved if it fails: the rules in src/state.stet. They repeat
 most of the first list, as a guard against bad stored data. Two are only checked there: that the
 background search's revision is never ahead of the plan's, and that stale offers don't pile up.
 
 **Only tested:**
-- That stamps and revisions capture who had seen what, and that an offer goes stale no sooner than it
+- That the recorded revisions capture who had seen what, and that an offer goes stale no sooner than it
   should. src/history.tests draws histories of downloads, uploads, measurements, shorter offers and
   accepted repairs, and compares them with a plain version that has no revisions.
+- That two edits of one access point in the same upload don't conflict with each other.
 - That a kept clash outlasts pins, measurements and channel tables, and ends when it should.
-- That a pair's first measurement is recorded while there's room for it.
-- That the routes pass on what was sent and show what's stored, including the order of the pairs and
-  an upload's `clashes_with`.
+- That a pair's first measurement is recorded while there's room for it, and which of two taken at the
+  same time is kept.
+- That the routes save what was sent, such as a pin, and show what's stored. That includes an offer's
+  `status`, the order and filtering of the pairs, and an upload's `clashes_with`.
 - That the search finds repairs, and that the background task offers one that eases each clash for
   which it finds one.
 - That a building's search ends, lists its changes in order, has none that's idle, leaves only the
   leftovers that it may, gains as much as promised, and is right about `score_before` and `complete`.
   src/sweep.tests tries every single move and small repair on drawn plans.
-- When asking or shortening again gets the same offer, which status and code a refusal has, and that
-  a building's offer holds back no small one.
+- When asking or shortening again gets the same offer, which status and code a refusal has, and which
+  offers hold back a clash's own.
 - Who may call the other routes, simultaneous requests, crashes and disk faults, the largest plan
   (test/run.py) and the largest buildings (test/buildings.py, and by hand the scripts in slow/).
 
