@@ -61,3 +61,59 @@ already accepted.
   channels they took up to a second, and with 200 and 25 or 59 channels, up to 13 s.
 - A second server on the same folder, which is refused, and a linked folder. Each data file was cut
   short, and the server then either kept its last revision or refused to start.
+
+## 2027-01-08, of commit b3e7451
+
+This looked where the review above didn't. The code is the same, so that one's bug is still there.
+One more was found, which needs a restored backup. The examples have the same defaults as above.
+
+### Bug: after a backup is restored, an offline edit overwrites one that its author never saw
+
+**Input.** The table also has channel 11 (`low_mhz` 2452).
+1. Add a and b on channel 1. The plan is at revision 3. Stop the server, copy its data folder, and
+   start it again.
+2. Ann sets b's power to 10. Bob downloads the plan, at revision 4, and goes offline.
+3. Stop the server, put the copy in place of the folder, and start it. The plan is at revision 3.
+4. From revision 3, Ann puts a on 6. The plan is at revision 4 again.
+5. Bob uploads a on 11, with a `base_revision` of 4.
+
+**Right answer.** Bob gets `conflict` or a refusal, and a stays on 6. Rule 5 in NOTES.md says that
+nobody's edit is overwritten by someone who hadn't seen it. A restore has to lose step 2, but Ann made
+step 4 after it. Neither README.md nor NOTES.md warns that devices must download again after a restore.
+
+**What it did.** Bob's edit was `applied`, a is on 11, and neither of them was told. Before step 4, the
+same upload got 400 `unknown_revision`. Only a restore by copying the folder was tried.
+
+### For the owner to decide
+
+Each of these was seen, and breaks no written rule.
+1. **Should a lead who has left be removable?** Start with the lead lee, and restart with `LEAD_NAME`
+   kim. Both are now leads. `GET /technicians` doesn't show lee, and kim's `DELETE /technicians/:id` of
+   lee gets 403 `outranked`. lee still signed in, accepted a repair and removed an access point.
+2. **Should half of a technician's swap be a clash?** Put a on 1 at power 10, and b on 6. a hears b at
+   -50. After a download, the lead lowers channel 1's `max_power` to 10. One upload from that download
+   swaps their channels, and gets `applied` for a and `not_in_table` for b. Both are on 6, and the score
+   goes from 0 to 900. `clashes_with` and the list of clashes are empty, and no offer follows.
+3. **Should a pin outlast correcting a room?** Put a on 1 and b on 6, and pin a. a hears b at -50. After
+   a download, remove a, add it again and reload its measurement, as NOTES.md advises for a mistyped
+   room. Its pin is gone, which neither page mentions. An upload from that download puts b on 1, and
+   the service offers to move a.
+4. **Should a retried search be answered at once?** Take a building of 500, each in 200 measurements,
+   on 255 channels. Asking under an `Idempotency-Key` took 44 s, and repeating that request took 45 s.
+
+### What else was tried, on the built server, and held
+- 150 drawn histories of 300 steps, with two widths, overlapping channels, power limits, new tables,
+  removals and kills. A separate model judged 35,876 edits' outcomes, `clashes_with`, kept clashes, and
+  the report's order and filters. It also judged 2,821 buildings' offers on `score_before`, `complete`,
+  their least gain and their leftovers, including small repairs.
+- Data from three earlier releases (7b96a8b, 7777ef2 and 3bd0ecb), stopped or killed. The plan, clashes,
+  offers and sessions were as before, and old offers could be shortened and accepted.
+- Accounts: odd and repeated names, 228 technicians, changing a password, signing out, the lead removing
+  themselves, a technician's name as `LEAD_NAME`, and two people using one idempotency key.
+- Eight kills during or just after the acceptance of 500 changes. It made all or none, and a retry made
+  them once. A stop during eight long searches, which had held up neither uploads nor a clash's offer.
+- A data file that couldn't grow. The upload got 507 and saved nothing, and the service went on once
+  there was room. With its folder replaced while in use, it took one more upload and then gave a 503.
+- The largest plan with up to 8,045 open offers, which a new table had replaced within 6 s.
+- Eight of its heaviest uploads with 20 readers, and then 20 searches at once. All succeeded, also on
+  one core and in 1 GB of memory. In 512 MB some got 500 or 503, and the server recovered.
