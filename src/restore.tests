@@ -1,0 +1,86 @@
+// Backups and restores of the real server's data folder.
+import server/scenarios { TestClient, main_host, send_sigterm, start, wait }
+import ./edits { Edit }
+import ./scenes {
+  hire, measure, path_of, post_edits, retune, revision_seen, score, seek_repair, set_up,
+  settled_offers, turn_down, with_server,
+}
+
+with scenarios
+
+type Backup = Map<Text, List<u8>>
+
+fn back_up() -> Backup {
+  send_sigterm()
+  files = main_host().edit_disk(disk => copy disk.files)
+  start(["RESTORED=0"])
+  files
+}
+
+// The server's own work takes no time in a scene, so a restart has to.
+fn start_as_restored() {
+  wait(1s)
+  start(["RESTORED=1"])
+}
+
+fn restore(backup: Backup) {
+  send_sigterm()
+  main_host().edit_disk(disk => disk.files = backup)
+  start_as_restored()
+}
+
+// Returns the edit's outcome, or the upload's status and error.
+fn send(client: TestClient, base_revision: Int, change: Edit) -> Text {
+  reply = post_edits(client, base_revision, [change])
+  if reply.status() == 200 { return reply.text_at("results.0.outcome") }
+  "{reply.status()} {reply.text_at("error")}"
+}
+
+const refused = "400 unknown_revision"
+
+test "a download whose changes were lost is refused, through later changes, restarts and restores" {
+  with_server(() => {
+    lead = set_up([("a", 1), ("b", 1)])
+    (ann, bob, cy) = (hire(lead, "ann"), hire(lead, "bob"), hire(lead, "cy"))
+    before_copy = revision_seen(cy)
+    backup = back_up()
+    turn_down(ann, "b")
+    lost = revision_seen(bob)
+
+    restore(backup)
+    _ = retune(ann, revision_seen(ann), "a", 6)
+    a_to_11 = Edit { access_point: "a", channel: 11 }
+    expect send(bob, lost, a_to_11) == refused
+    expect lead.get("/plan").int_at("access_points.0.channel") == 6
+    expect send(cy, before_copy, a_to_11) == "conflict"
+    expect send(cy, before_copy, Edit { access_point: "b", power: 12 }) == "applied"
+
+    start(["RESTORED=0"])
+    expect send(bob, lost, a_to_11) == refused
+    expect send(bob, revision_seen(bob), a_to_11) == "applied"
+
+    lost_later = revision_seen(cy)
+    restore(backup)
+    for power in 1..=10 {
+      expect send(ann, revision_seen(ann), Edit { access_point: "a", power }) == "applied"
+    }
+
+    for base in [lost_later, lost] {
+      expect send(bob, base, Edit { access_point: "b", channel: 6 }) == refused
+    }
+  })
+}
+
+test "a needless RESTORED=1 refuses no upload and makes no offer stale" {
+  with_server(() => {
+    lead = set_up([("a", 1), ("b", 1)])
+    _ = measure(lead, "a", "b", -50)
+    (base, offer) = (revision_seen(lead), seek_repair(lead, "a"))
+    expect offer.int_at("lowers_score_by") == 900
+
+    start_as_restored()
+    expect settled_offers(lead).json_at("repairs") == "[{offer.body}]"
+    expect lead.post("{path_of(offer)}/accept", "").status() == 200 and score(lead) == 0
+    expect send(lead, base, Edit { access_point: "b", power: 12 }) == "applied"
+  })
+}
