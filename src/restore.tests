@@ -1,5 +1,5 @@
 // Backups and restores of the real server's data folder.
-import server/scenarios { TestClient, main_host, send_sigterm, start, wait }
+import server/scenarios { TestClient, main_host, move_clock, power_loss, send_sigterm, start, wait }
 import ./edits { Edit }
 import ./scenes {
   hire, measure, path_of, post_edits, retune, revision_seen, score, seek_repair, set_up,
@@ -82,5 +82,56 @@ test "a needless RESTORED=1 refuses no upload and makes no offer stale" {
     expect settled_offers(lead).json_at("repairs") == "[{offer.body}]"
     expect lead.post("{path_of(offer)}/accept", "").status() == 200 and score(lead) == 0
     expect send(lead, base, Edit { access_point: "b", power: 12 }) == "applied"
+  })
+}
+
+type Slot = Int where 0 <= it < 2
+
+type Upheaval = back_up(Slot) | restore(Slot) | needless_setting | power_cut | set_clock_back
+
+// `edits` numbers the edits that had gone into the plan. All of them set a's power.
+data Download { revision: Int, edits: Set<Int> }
+
+fn Download.outcome_after(self, edits: Set<Int>) -> Str {
+  if not edits.has_all(@edits) { return refused }
+  if @edits == edits { "applied" } else { "conflict" }
+}
+
+test "whatever is restored, an upload is judged by just the edits that its download had" (
+  rounds: [(Upheaval, Bool); 8],
+) {
+  set_time_limit(5m)
+  with_server(() => {
+    lead = set_up([("a", 1)])
+    var edits = Set<Int>(), downloads = List<Download>()
+    var backups = List.filled(2, (back_up(), edits))
+    for number, (upheaval, uploads) in rounds {
+      match upheaval {
+        :back_up(slot) => backups[slot] = (back_up(), edits)
+        :restore(slot) => {
+          restore(backups[slot].0)
+          edits = backups[slot].1
+        }
+        :needless_setting => start_as_restored()
+        :power_cut => {
+          power_loss()
+          start(["RESTORED=0"])
+        }
+        :set_clock_back => move_clock(-1h)
+      }
+
+      downloads.push(Download { revision: revision_seen(lead), edits })
+      if not uploads { continue }
+
+      // Every download so far tries the edit, until one that's up to date makes it.
+      for download in downloads {
+        outcome = send(lead, download.revision, Edit { access_point: "a", power: number })
+        expect outcome == download.outcome_after(edits)
+        if outcome == "applied" { break }
+      }
+
+      edits.add(number)
+      expect revision_seen(lead) < 1 << 53
+    }
   })
 }
