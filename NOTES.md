@@ -12,7 +12,8 @@
 3. An older measurement never replaces a newer one, and a measurement is only removed along with one
    of its access points.
 4. A repair is refused if any neighbor that it relied on has changed since it was calculated.
-5. Nobody's edit is overwritten by someone who hadn't seen it.
+5. Nobody's edit is overwritten by someone who hadn't seen it, even after a restore that's done as
+   README.md says.
 6. Every access point is on a channel, a width and a power that the channel table allows.
 7. Only the network lead accepts a repair.
 8. An offer's repair never changes, and accepting it makes just the changes that the lead was shown.
@@ -57,6 +58,7 @@
   still a clash. A clash that a repair hid under an earlier release isn't found again.
 - An upload with a malformed or out-of-range field, or a `base_revision` that the plan never had,
   gets 400 and saves nothing.
+- A start with `RESTORED=1` leaves the plan's revision as it is. It's the next change that skips numbers.
 - Removing an access point removes its measurements. To change its band or correct its location,
   remove it and add it again.
 - An id that's added again accepts measurements from before its removal, since that's how a survey is

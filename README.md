@@ -13,6 +13,31 @@ also ask for one repair of a whole building, and leave rooms out of any offer.
 Those two settings make the lead's account at the first start. The server listens on `HOST` and
 `PORT` (127.0.0.1:8080), and keeps its data in the folder `DATA` (data/).
 
+## Backing up and restoring
+
+To back up, stop the server, copy its whole data folder, and start it again. To restore, stop it, put
+a copy in place of the folder, and **start it with `RESTORED=1`**, along with its usual settings:
+
+    cp -a data backup                     # to back up
+    mv data lost && cp -a backup data     # to restore
+    RESTORED=1 tmp/main
+
+From then on, an upload of edits whose download had changes that the restore lost gets 400
+`unknown_revision`, and saves nothing. Its technician has to download the plan and make the edits
+again. Downloads from before the copy, or after the restore, work as usual. Revisions go on from the
+time in microseconds, so they have 16 digits, but stay below 2^53. Once the server is listening, later
+starts don't need the setting. Setting it needlessly refuses no upload and makes no offer stale.
+
+- **Every restore needs the setting,** even of the same copy, since a copy can't be told from the
+  original. If you forget it, restart with it at once. If the plan has changed meanwhile, lost
+  revisions have been given out again, and uploads from those can overwrite edits unseen. Every device
+  then has to discard its download.
+- **The clock has to be right** at each start with the setting. If it's behind an earlier such start,
+  the revision skips at random instead. A wrong clock makes a repeated revision possible, though unlikely.
+- **Everything since the copy is lost,** including measurements, pins, dismissals and changes to
+  accounts. Removed people, old passwords and old tokens work again, so repeat those changes.
+- A copy that's taken while the server runs may be damaged.
+
 ## A clash and its repair
 
 This needs curl and Python, and starts from an empty plan.
@@ -163,7 +188,8 @@ All the proofs have these limits:
   and only then.
 - The plan's revision never falls, and every change raises it. Each channel, width and power records
   the revision that last changed it.
-- A setting is never overwritten by an edit whose `base_revision` is from before it was saved.
+- A setting is never overwritten by an edit whose `base_revision` is from before it was saved, or is a
+  number that the plan skipped. A number that's been skipped never becomes a revision.
 - The channel table allows every access point's settings.
 
 **Proved of single functions.** That the rest of the service uses them properly is only tested.
@@ -197,6 +223,8 @@ background search's revision is never ahead of the plan's, and that stale offers
 - That the recorded revisions capture who had seen what, and that an offer goes stale no sooner than it
   should. src/history.tests draws histories of downloads, uploads, measurements, shorter offers and
   accepted repairs, and compares them with a plain version that has no revisions.
+- That a start with `RESTORED=1` skips every revision that the restore lost, and stays below 2^53.
+  src/restore.tests draws histories of backups, restores and clocks that are set back.
 - That two edits of one access point in the same upload don't conflict with each other.
 - That a kept clash outlasts pins, measurements and channel tables, and ends when it should.
 - That a pair's first measurement is recorded while there's room for it, and which of two taken at the

@@ -9,11 +9,11 @@ import ./network
 
 pub fn passes(found: Repair, district: Plan) -> Bool {
   claim if channels.are_distinct(district.channels) {
-    result == (found.revision <= district.revision and found.is_right_for(district))
+    result == (district.came_through(found.revision) and found.is_right_for(district))
   }
 
   moved = found.moved()
-  found.revision <= district.revision
+  district.has_had(found.revision)
     and Set.of(moved).size == moved.size
     and found.steps.all(step => is_allowed(step, district))
     and found.keeps_to_scope(district)

@@ -9,6 +9,7 @@ import server/config
 import server/http
 import server/members
 import server/saved_state
+import ./restore
 import ./routes/accounts
 import ./routes/interference
 import ./routes/repairs
@@ -34,11 +35,13 @@ fn main() {
   system.private_file_modes()  // so that this machine's other users can't read what it saves
   host = settings.host("HOST") else "127.0.0.1"
   port = settings.port("PORT") else 8080
+  is_restored = settings.bool("RESTORED") else false
   http_config = http.Config { staff_role: lead_role, logged_params: ["id"] }
 
   // Check the settings first, since opening the data may upgrade it, and that can't be undone.
   http_config.validate(host)
   with saved_state.Store = database.open() {
+    if is_restored { restore.skip_lost_revisions() }
     members.add_admin_from_env("LEAD_NAME", "LEAD_PASSWORD", database, lead_role)
     cores.each(config.core_count(port), _ => {
       http.serve(

@@ -22,7 +22,7 @@ pub spec fn are_old_or_right(before: State, after: State) -> Bool {
     if after.offers.row(id) is some(offer) {
       before.offers.row(id)?.repair == offer.repair
         or if channels.are_distinct(after.plan.channels) {
-          offer.repair.revision <= after.plan.revision and offer.repair.is_right_for(after.plan)
+          after.plan.came_through(offer.repair.revision) and offer.repair.is_right_for(after.plan)
         }
     }
   }

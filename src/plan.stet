@@ -44,14 +44,42 @@ pub type Plan {
 
   // For each access point that a repair has moved, from the last one that did.
   pub readonly kept_clashes: store.Table<Text, KeptClashes> = store.Table(),
+
+  // How many numbers are skipped after each revision that a backup was restored to.
+  pub readonly skips: store.Table<Int, Size> = store.Table(),
 }
 
 pub Plan is store.Tables
 
 pub fn Plan.new() -> Plan { Plan {} }
 
+// The revision that the next change will get.
+pub fn Plan.upcoming_revision(self) -> Int { @revision + 1 + (@skips.get(@revision) else 0) }
+
+// This leaves the revision alone until something changes, so a download that's taken meanwhile is
+// still good if the same backup is restored again.
+pub fn Plan.skip_to(edit self, upcoming: Int) {
+  require upcoming >= @upcoming_revision()
+
+  @skips.put(@revision, upcoming - @revision - 1)
+}
+
+pub spec fn Plan.came_through(self, revision: Int) -> Bool {
+  0 <= revision <= @revision and every last: Int {
+    if @skips.row(last) is some(count) { revision <= last or revision > last + count }
+  }
+}
+
+// Whether a download at `revision` was of this plan, and not of one that a restore has lost.
+pub fn Plan.has_had(self, revision: Int) -> Bool {
+  claim result == @came_through(revision)
+
+  0 <= revision <= @revision
+    and not @skips.all().to_map().any((last, count) => last < revision <= last + count)
+}
+
 fn Plan.next_revision(edit self) -> Int {
-  @revision += 1
+  @revision = @upcoming_revision()
   @revision
 }
 
@@ -163,11 +191,11 @@ pub fn Plan.merge_edits(
     }
   }
 
-  if not 0 <= base_revision <= @revision {
+  if not @has_had(base_revision) {
     fail error.bad_request("the plan has had no such revision", code: "unknown_revision")
   }
 
-  upload = Stamp { revision: @revision + 1, base_revision, author }
+  upload = Stamp { revision: @upcoming_revision(), base_revision, author }
   var outcomes = List<EditOutcome>()
   for done, change in changes {
     invariant outcomes.size == done

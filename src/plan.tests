@@ -60,6 +60,29 @@ test "an edit has to have seen what it replaces" {
   }) == rule
 }
 
+// The plan goes from revision 6 to 100.
+fn restore_and_pin(edit saved: State) {
+  saved.plan.skip_to(100)
+  saved.plan.set_pinned("b", true)
+}
+
+test "an edit can't come from a revision that was skipped" {
+  (base_revision, is_fair) = each((6, true), (7, false), (99, false), (100, true))
+  expect broken_rule(restore_and_pin, it => {
+    retune(edit it, "a", 6)
+    _ = it.plan.points.update("a", point => point.tuning_stamp.base_revision = base_revision)
+  }) == if is_fair { none } else { some("no edit comes from a skipped revision") }
+}
+
+test "a skip can't be ignored, shortened, forgotten or backdated" {
+  rule = "a skipped revision stays skipped"
+  expect rule_against(restore_and_pin) is none
+  expect broken_rule(it => it.plan.skip_to(100), it => it.plan.revision += 1) == rule
+  expect broken_rule(it => it.plan.skip_to(100), it => it.plan.skips.put(6, 1)) == rule
+  expect broken_rule(restore_and_pin, it => it.plan.skips.remove(6)) == rule
+  expect rule_against(it => it.plan.skips.put(2, 1)) == rule
+}
+
 test "a measurement can't go back in time" {
   expect rule_against(it => {
     _ = it.plan.readings.update(("a", "b"), reading => {

@@ -5,7 +5,16 @@ import ./channels
 
 // What's true of every plan that the server saves. The proofs start from this.
 pub spec fn is_valid(district: Plan) -> Bool {
-  is_scorable(district) and has_no_part_ahead(district)
+  is_scorable(district) and has_no_part_ahead(district) and is_past_its_skips(district)
+}
+
+// Only a skip that follows the latest revision can still be ahead.
+pub spec fn is_past_its_skips(district: Plan) -> Bool {
+  every last: Int {
+    if district.skips.row(last) is some(count) {
+      last == district.revision or last + count < district.revision
+    }
+  }
 }
 
 pub spec fn is_scorable(district: Plan) -> Bool {
@@ -47,6 +56,9 @@ pub spec fn follows(before: Plan, after: Plan) -> Bool {
     after.channels == before.channels and after.channels_revision == before.channels_revision
 
   after.revision >= before.revision
+    and every last: Int {
+      after.skips.row(last) == before.skips.row(last) or last == before.revision
+    }
     and (same_table or after.channels_revision > before.revision)
     and every id: Text {
       if after.points.row(id) is some(point) {
@@ -92,6 +104,23 @@ pub fn keeps_unseen_edits(before: Plan, after: Plan) -> Bool {
     (has_same_tuning(was, now) or now.tuning_stamp.base_revision >= was.tuning_stamp.revision)
       and (same_power or now.power_stamp.base_revision >= was.power_stamp.revision)
   })
+}
+
+// A download that a restore has lost says nothing of what its holder has seen of this plan.
+pub fn edits_own_revisions(before: Plan, after: Plan) -> Bool {
+  after.points.all_changes(before.points, (_, old_row, new_row) => {
+    (some(was), some(now)) = (old_row, new_row) else return true
+    (has_same_tuning(was, now) or after.has_had(now.tuning_stamp.base_revision))
+      and (now.radio.power == was.radio.power or after.has_had(now.power_stamp.base_revision))
+  })
+}
+
+// A revision that the plan has had stays one, and a number that it has skipped never becomes one.
+pub fn keeps_skips(before: Plan, after: Plan) -> Bool {
+  after.has_had(after.revision)
+    and after.skips.all_changes(before.skips, (last, old_count, new_count) => {
+      last == before.revision and (new_count else 0) >= (old_count else 0)
+    })
 }
 
 // A measurement that's dropped could be followed by an older one, so it may only go with one of its

@@ -302,7 +302,7 @@ pub spec fn Repair.nothing_changed_in(self, district: Plan) -> Bool {
 
 // What's true of every saved offer: for as long as it isn't stale, it's right.
 pub spec fn Repair.is_valid_in(self, district: Plan) -> Bool {
-  @revision <= district.revision
+  district.came_through(@revision)
     and every step in @steps { @relied_on.has(step.access_point) }
     and if @nothing_changed_in(district) { @is_right_for(district) }
 }

@@ -1,6 +1,7 @@
 // Backups and restores of the real server's data folder.
 import server/scenarios { TestClient, main_host, move_clock, power_loss, send_sigterm, start, wait }
 import ./edits { Edit }
+import ./samples { noon }
 import ./scenes {
   hire, measure, path_of, post_edits, retune, revision_seen, score, seek_repair, set_up,
   settled_offers, turn_down, with_server,
@@ -83,6 +84,12 @@ test "a needless RESTORED=1 refuses no upload and makes no offer stale" {
     expect lead.post("{path_of(offer)}/accept", "").status() == 200 and score(lead) == 0
     expect send(lead, base, Edit { access_point: "b", power: 12 }) == "applied"
   })
+}
+
+test "revisions go on from the time, unless the clock is behind them or absurdly far ahead" {
+  expect unused_revision(4, noon, 7) == 1_798_804_800_000_000
+  expect unused_revision(noon.micros(), noon - 1us, 7) == noon.micros() + leap + 7
+  expect unused_revision(4, each(Moment.epoch(), noon + 24h * 365 * 300), 7) == 4 + leap + 7
 }
 
 type Slot = Int where 0 <= it < 2

@@ -44,6 +44,9 @@ pub State is saved_state.Stored {
     unseen = plan_rules.keeps_unseen_edits(before.plan, after.plan)
     tx.guard_rule("no unseen edit is overwritten", unseen)
 
+    skipped = plan_rules.keeps_skips(before.plan, after.plan)
+    tx.guard_rule("a skipped revision stays skipped", skipped)
+
     marked = plan_rules.marks_changes(before.plan, after.plan)
     kept_marked = tx.keeps_rule("whatever changes gets a new revision", marked)
     proved require kept_marked
@@ -51,6 +54,9 @@ pub State is saved_state.Stored {
     stamped = plan_rules.stamps_settings(before.plan, after.plan)
     kept_stamped = tx.keeps_rule("a changed setting gets a new stamp", stamped)
     proved require kept_stamped
+
+    grounded = plan_rules.edits_own_revisions(before.plan, after.plan)
+    tx.guard_rule("no edit comes from a skipped revision", grounded)
 
     newest = plan_rules.keeps_newest(before.plan, after.plan)
     kept_newest = tx.keeps_rule("measurements are never lost or made older", newest)
@@ -111,6 +117,8 @@ pub State is saved_state.Stored {
 
       // So the guards above never refuse a change for these.
       proved require if before.is_valid() { unseen }
+      proved require if before.is_valid() { skipped }
+      proved require if before.is_valid() { grounded }
       proved require if before.is_valid() { unpinned }
       proved require if before.is_valid() { scoped }
       proved require if before.is_valid() { as_shown }

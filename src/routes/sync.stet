@@ -9,6 +9,7 @@ import ../clashes
 import ../edits { Edit, EditOutcome }
 import ../measurements { Measurement, MeasurementOutcome, Signal }
 import ../network { Network }
+import ../plan_rules { is_past_its_skips }
 import ../state { database }
 import ./accounts
 import ./views { PointView }
@@ -78,6 +79,7 @@ fn upload_measurements(
     spec earlier = state.plan
     for one in sent.measurements {
       invariant state.plan.is_measured_as_lately_as(earlier)
+      invariant if is_past_its_skips(earlier) { is_past_its_skips(state.plan) }
 
       SentMeasurement { listener, source, signal, source_power, measured_at } = one
       taken = Measurement { signal, source_power, measured_at }
