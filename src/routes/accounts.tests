@@ -1,6 +1,9 @@
-import server/scenarios { anonymous }
+import server/scenarios { TestClient, anonymous, start }
 import ../samples { sample_channels }
-import ../scenes { credentials, hire, put_channels, with_server }
+import ../scenes {
+  credentials, hire, measure, path_of, post_point, put_channels, refusal, seek_repair, set_up,
+  with_server,
+}
 
 with scenarios
 
@@ -26,5 +29,42 @@ test "a technician replaces the password that the lead chose" {
     expect ann.post("/password", change).status() == 200
     expect anonymous().post("/login", credentials("ann")).status() == 401
     expect anonymous().post("/login", `{"name":"ann","password":"only ann knows"}`).status() == 200
+  })
+}
+
+fn restart_with_lead(name: Str) { start(["LEAD_NAME={name}", "LEAD_PASSWORD={name} password"]) }
+
+fn account_path(name: Str) -> Text {
+  "/technicians/{anonymous().post("/login", credentials(name)).text_at("id")}"
+}
+
+fn names_listed(lead: TestClient) -> List<Text> {
+  listed = lead.get("/technicians")
+  List.filled_by(listed.int_at("technicians.size"), i => listed.text_at("technicians.{i}.name"))
+}
+
+test "a new lead sees and removes the one who left, for good" {
+  with_server(() => {
+    former = set_up([])
+    _ = hire(former, "ann")
+    restart_with_lead("kim")
+    kim = scenes.log_in("kim")
+    expect names_listed(former) == ["ann"]
+    for lead in [former, kim] {
+      expect refusal(lead.delete(account_path("kim"))) == (403, "outranked")
+    }
+
+    expect names_listed(kim) == ["ann", "lead"]
+    expect kim.delete(account_path("lead")).status() == 204
+    expect former.get("/plan").status() == 401
+    for name in ["kim", "lead"] {
+      restart_with_lead(name)
+      expect former.get("/plan").status() == 401
+      expect anonymous().post("/login", credentials("lead")).status() == 401
+    }
+
+    for id in ["a", "b"] { expect post_point(kim, id, 1).status() == 201 }
+    _ = measure(kim, "a", "b", -50)
+    expect kim.post("{path_of(seek_repair(kim, "a"))}/accept", "").status() == 200
   })
 }
