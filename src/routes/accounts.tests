@@ -68,3 +68,39 @@ test "a new lead sees and removes the one who left, for good" {
     expect kim.post("{path_of(seek_repair(kim, "a"))}/accept", "").status() == 200
   })
 }
+
+type Lead = lead | kim | max | noor
+
+test "whoever comes and goes, a lead sees and removes just those who were added earlier" (
+  rounds: [(Lead, Lead, Lead); 5],
+) {
+  set_time_limit(5m)
+  with_server(() => {
+    _ = hire(scenes.log_in("lead"), "ann")
+    var added = Set.of([Lead.lead]), serving: List<Lead> = [:lead]
+    for (named, caller, target) in rounds {
+      restart_with_lead(named.name)
+      if not added.has(named) { serving.push(named) }
+      added.add(named)
+      for at, lead in serving {
+        expect names_listed(scenes.log_in(lead.name)).join(" ")
+          == "ann" + serving[..at].map(it => " {it.name}").join("")
+      }
+
+      (some(caller_at), some(target_at)) =
+        (serving.find(caller), serving.find(target)) else continue
+      reply = scenes.log_in(caller.name).delete(account_path(target.name))
+      if target_at < caller_at {
+        expect reply.status() == 204
+        serving.retain(it => it != target)
+      } else {
+        expect refusal(reply) == (403, "outranked")
+      }
+    }
+
+    for lead in Lead.all {
+      expect anonymous().post("/login", credentials(lead.name)).status()
+        == if serving.has(lead) { 200 } else { 401 }
+    }
+  })
+}
