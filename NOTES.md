@@ -29,6 +29,7 @@
 15. A shorter offer never moves an access point that was left out, and makes no change that the first
     offer didn't list.
 16. Shortening an offer changes neither that offer nor the plan.
+17. Nobody can remove a lead who was added after them.
 
 ## Other rules
 - A pin stops only repairs. A technician may still edit a pinned access point.
@@ -90,7 +91,9 @@
 - Leaving an access point out doesn't pin it, so another offer may still move it.
 - A stale offer is deleted after a week, or sooner if it's the oldest of 1,000 and another goes stale.
   Accepting it then gets 404. Accepted and dismissed ones are kept, and can't be decided again.
-- A removed technician's edits and measurements stay.
+- A removed technician's or lead's edits and measurements stay, and so do a lead's offers.
+- Leads whom an earlier release added are equals, so it takes a new lead to remove any of them.
+- `GET /technicians` lists the technicians and then the leads, each in the order that they were added.
 - The lead chooses a technician's first password, so can sign in as them until they change it.
 - An id has 1 to 64 ASCII letters, digits, `-`, `_` or `:`, and its case matters. A building or a room
   has 1 to 100 bytes, and a floor is -20 to 200.

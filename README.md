@@ -13,6 +13,10 @@ also ask for one repair of a whole building, and leave rooms out of any offer.
 Those two settings make the lead's account at the first start. The server listens on `HOST` and
 `PORT` (127.0.0.1:8080), and keeps its data in the folder `DATA` (data/).
 
+To hand over to a new lead, restart with a new `LEAD_NAME` and `LEAD_PASSWORD`. They outrank all
+earlier leads, who keep every other right until they're removed. Nobody is added if the name is
+someone's already, or has ever been a lead's.
+
 ## Backing up and restoring
 
 To back up, stop the server, copy its whole data folder, and start it again. To restore, stop it, put
@@ -86,7 +90,7 @@ Bodies are JSON. Widths are in MHz, and powers and signals in dBm. A refusal is
 
 | For the lead | |
 |-|-|
-| `POST /technicians`, `GET /technicians`, `DELETE /technicians/:id` | Adds (`{name, password}`), lists and removes them |
+| `POST /technicians`, `GET /technicians`, `DELETE /technicians/:id` | Adds (`{name, password}`), lists and removes them. It also lists and removes the leads whom the caller outranks. Removing yourself or any other lead gets 403 `outranked` |
 | `PUT /channels` | Replaces the channel table |
 | `POST /access-points`, `DELETE /access-points/:id` | Adds or removes one. Enter each radio of a dual-band unit by itself |
 | `PUT /access-points/:id/pin` | `{"pinned": true}` keeps repairs off it |
@@ -238,6 +242,7 @@ background search's revision is never ahead of the plan's, and that stale offers
   src/sweep.tests tries every single move and small repair on drawn plans.
 - When asking or shortening again gets the same offer, which status and code a refusal has, and which
   offers hold back a clash's own.
+- Which leads a lead sees and may remove. src/routes/accounts.tests draws successions of them.
 - Who may call the other routes, simultaneous requests, crashes and disk faults, the largest plan
   (test/run.py) and the largest buildings (test/buildings.py, and by hand the scripts in slow/).
 

@@ -42,7 +42,7 @@ fn main() {
   http_config.validate(host)
   with saved_state.Store = database.open() {
     if is_restored { restore.skip_lost_revisions() }
-    members.add_admin_from_env("LEAD_NAME", "LEAD_PASSWORD", database, lead_role)
+    accounts.add_lead_from_env()
     cores.each(config.core_count(port), _ => {
       http.serve(
         host,

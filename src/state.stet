@@ -6,7 +6,7 @@ import ./offers { Offer, OfferIndexes }
 import ./plan { Plan }
 import ./plan_rules
 
-// Technicians have role 0.
+// Technicians have role 0. This is the first lead's, and each later lead's is higher.
 pub const lead_role = 1
 
 pub type State {

@@ -13,6 +13,13 @@ pub fn author(tx: Tx) -> Text {
   member.name
 }
 
+// A new lead's role is above everyone's, since one can only remove those with a lower role.
+pub fn add_lead_from_env() {
+  highest = database.members().list().items.map(member => member.role).max()
+  role = highest.map(it => it + 1) else lead_role
+  members.add_admin_from_env("LEAD_NAME", "LEAD_PASSWORD", database, role)
+}
+
 pub fn add_routes(edit router: http.Router<Text>) {
   router.write("POST /logout", log_out)
   router.read("GET /technicians", list_technicians)
@@ -54,9 +61,10 @@ fn add_technician(lead: Staff<Text>, request: Request, sent: NewTechnician) -> R
 
 data Technicians is Json { technicians: List<Member> }
 
-fn list_technicians(_: Staff<Text>) -> Technicians {
-  everyone = database.members().list().items
-  Technicians { technicians: everyone.filter(member => member.role < lead_role) }
+// Earlier leads are listed too, after the technicians.
+fn list_technicians(lead: Staff<Text>) -> Technicians {
+  outranked = database.members().list().items.filter(member => member.role < lead.role)
+  Technicians { technicians: outranked.sorted_by(member => member.role) }
 }
 
 // Their edits and measurements stay in the plan.
