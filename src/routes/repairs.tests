@@ -1,9 +1,9 @@
 import tasks
 import server/scenarios { Reply, TestClient, kill, start }
 import ../scenes {
-  hire, leave_out, measure, path_of, pin, proposal, refusal, retune, revision_seen, score,
-  seek_lincoln, seek_repair, set_up, set_up_district, set_up_lincoln, set_up_swap, settled_offers,
-  turn_down, with_server,
+  hire, leave_out, measure, path_of, pin, post_point, proposal, refusal, retune, revision_seen,
+  score, seek_lincoln, seek_repair, set_up, set_up_district, set_up_lincoln, set_up_swap,
+  settled_offers, turn_down, with_server,
 }
 
 with scenarios
@@ -308,5 +308,30 @@ test "an offer that's shortened as it's accepted leaves no open offer" {
 
     expect shorter.status() == 200 or refusal(shorter) == (409, "already_decided")
     expect lead.get("/repairs").int_at("repairs.size") == 0 and score(lead) == 200
+  })
+}
+
+test "the lead is told when a room that's left out would get worse" {
+  with_server(() => {
+    lead = set_up_swap("Lincoln")
+    for id in ["a", "b"] { _ = post_point(lead, id, 1) }
+    pin(lead, "a")
+    _ = measure(lead, "a", "b", -50)
+    first = seek_lincoln(lead)
+    expect proposal(first) == ("b>6 q>6 r>1", 1_200)
+
+    shorter = leave_out(lead, first, ["r"])
+    expect proposal(shorter) == ("b>6 q>6", 300)
+    expect shorter.json_at("worse_for") == `[{"access_point":"r","rises_by":900}]`
+    expect leave_out(lead, first, ["r", "r"]).body == shorter.body
+
+    shortest = leave_out(lead, first, ["r", "q"])
+    expect proposal(shortest) == ("b>6", 900)
+    expect shortest.body == lead.get(path_of(shortest)).body.trim_suffix("}") + `,"worse_for":[]}`
+
+    others = [first, lead.get("/repairs"), lead.post("{path_of(shorter)}/accept", "")]
+    for reply in others {
+      expect reply.status() == 200 and not reply.contains("worse_for")
+    }
   })
 }
