@@ -133,6 +133,28 @@ pub fn set_up_swap(building_of_r: Str) -> TestClient {
   lead
 }
 
+// At 2.4 GHz and 20 MHz. Each hears the ones before it.
+type Row = Int where 0 <= it < 4  // of sample_channels
+type Loudness = Int where 0 <= it <= 5
+pub data DrawnRoom { row: Row, is_pinned: Bool, hears: [Loudness; 6] }
+
+// The rooms are r0 and so on, each tuned by a separate upload. Nothing hears the one called far.
+pub fn set_up_rooms(rooms: [DrawnRoom]) -> TestClient {
+  lead = set_up([("far", 1)])
+  for i, drawn in rooms {
+    _ = post_point(lead, "r{i}", if drawn.row == 0 { 11 } else { 1 })
+    if drawn.is_pinned { pin(lead, "r{i}") }
+    for j in 0..i { _ = measure(lead, "r{i}", "r{j}", -95 + 10 * drawn.hears[j]) }
+  }
+
+  base = revision_seen(lead)
+  for i, drawn in rooms {
+    _ = retune(lead, base, "r{i}", sample_channels[drawn.row].number)
+  }
+
+  lead
+}
+
 // Returns the offer's moves, and what it gains.
 pub fn proposal(offer: Reply) -> (Text, Int) {
   moves = List.filled_by(offer.int_at("changes.size"), i => {

@@ -1,10 +1,10 @@
-import json
 import server/scenarios { Reply, TestClient, becomes_true, day, kill, move_clock, start, wait }
 import ./edits { Edit }
 import ./samples { few_channels, noon, sample_channels }
 import ./scenes {
-  leave_out, measure, path_of, pin, post_edits, post_point, put_channels, refusal, retune,
-  revision_seen, score, seek_lincoln, seek_repair, set_up, set_up_lincoln, with_server,
+  DrawnRoom, leave_out, measure, path_of, pin, post_edits, post_point, put_channels, refusal,
+  retune, revision_seen, score, seek_lincoln, seek_repair, set_up, set_up_lincoln, set_up_rooms,
+  with_server,
 }
 import ./scope { Scope }
 
@@ -287,11 +287,6 @@ test "interference that a repair begins isn't a clash" {
   })
 }
 
-// At 2.4 GHz and 20 MHz. Each hears the ones before it.
-type Row = Int where 0 <= it < 4  // of sample_channels
-type Loudness = Int where 0 <= it <= 5
-data DrawnRoom { row: Row, is_pinned: Bool, hears: [Loudness; 6] }
-
 // Returns the channels that the offer would move access points to.
 fn moves_of(offer: Reply) -> Map<Text, Int> {
   Map.of(List.filled_by(offer.int_at("changes.size"), i => i), i => {
@@ -315,22 +310,11 @@ test "the lead is offered help with each clash that asking would help, and only 
 ) {
   set_time_limit(5m)
   with_server(() => {
-    lead = set_up([("far", 1)])
-    for i, drawn in rooms {
-      _ = post_point(lead, "r{i}", if drawn.row == 0 { 11 } else { 1 })
-      _ = lead.put("/access-points/r{i}/pin", json.object().put("pinned", drawn.is_pinned).finish())
-      for j in 0..i { _ = measure(lead, "r{i}", "r{j}", -95 + 10 * drawn.hears[j]) }
-    }
-
-    base = revision_seen(lead)
-    for i, drawn in rooms {
-      _ = retune(lead, base, "r{i}", sample_channels[drawn.row].number)
-    }
-
+    lead = set_up_rooms(rooms)
     ids = offered(lead)
     offers = ids.map(id => moves_of(lead.get("/repairs/{id}")))
     for id in ids.first_items(1) { _ = lead.post("/repairs/{id}/dismiss", "") }
-    _ = retune(lead, base, "far", 11)
+    _ = retune(lead, revision_seen(lead), "far", 11)
     expect offered(lead) == ids[min(1, ids.size)..]
 
     report = lead.get("/interference?clashes_only=true")

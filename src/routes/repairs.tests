@@ -1,9 +1,10 @@
+import json
 import tasks
 import server/scenarios { Reply, TestClient, kill, start }
 import ../scenes {
-  hire, leave_out, measure, path_of, pin, post_point, proposal, refusal, retune, revision_seen,
-  score, seek_lincoln, seek_repair, set_up, set_up_district, set_up_lincoln, set_up_swap,
-  settled_offers, turn_down, with_server,
+  DrawnRoom, hire, leave_out, measure, path_of, pin, post_point, proposal, refusal, retune,
+  revision_seen, score, seek_lincoln, seek_repair, set_up, set_up_district, set_up_lincoln,
+  set_up_rooms, set_up_swap, settled_offers, turn_down, with_server,
 }
 
 with scenarios
@@ -333,5 +334,40 @@ test "the lead is told when a room that's left out would get worse" {
     for reply in others {
       expect reply.status() == 200 and not reply.contains("worse_for")
     }
+  })
+}
+
+fn own_interference(report: Reply, id: Str) -> Int {
+  List
+    .filled_by(report.int_at("count"), i => "pairs.{i}")
+    .filter(pair => ["first", "second"].any(end => report.text_at("{pair}.{end}.id") == id))
+    .sum(pair => report.int_at("{pair}.score"))
+}
+
+test "accepting a shorter offer makes what was left out worse by just what the lead was told" (
+  rooms: [DrawnRoom; 6],
+  picks: [u8; 3],
+  picks_just_one: Bool,
+) {
+  set_time_limit(5m)
+  with_server(() => {
+    lead = set_up_rooms(rooms.map(room => DrawnRoom { ..room, is_pinned: false }))
+    first = seek_lincoln(lead)
+    if first.status() != 200 { return }
+    named = picks.first_items(if picks_just_one { 1 } else { 3 }).map(pick => {
+      first.text_at("changes.{Int(pick) % first.int_at("changes.size")}.access_point")
+    })
+
+    (shorter, before) = (leave_out(lead, first, named), lead.get("/interference"))
+    if shorter.status() is 400 | 409 { return }
+    decide(lead, shorter, "accept")
+    after = lead.get("/interference")
+    rises = Set.of(named).keys().sorted().filter_map(id => {
+      rise = own_interference(after, id) - own_interference(before, id)
+      if rise <= 0 { return none }
+      some(json.object().put("access_point", id).put("rises_by", rise).finish())
+    })
+
+    expect shorter.json_at("worse_for") == "[{rises.join(",")}]"
   })
 }
