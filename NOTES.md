@@ -88,6 +88,7 @@
   `calculated_at_revision`. Asking for a repair can likewise give back a shorter offer that matches.
 - A shorter offer goes stale only by what it relies on itself, so it can outlast the first. A small
   one holds back a clash's offer as any small one does.
+- When a shorter offer is shortened again, `worse_for` says nothing of what was left out the first time.
 - Leaving an access point out doesn't pin it, so another offer may still move it.
 - A stale offer is deleted after a week, or sooner if it's the oldest of 1,000 and another goes stale.
   Accepting it then gets 404. Accepted and dismissed ones are kept, and can't be decided again.

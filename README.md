@@ -97,7 +97,7 @@ Bodies are JSON. Widths are in MHz, and powers and signals in dBm. A refusal is
 | `GET /repairs`, `GET /repairs/:id` | The offers. Takes `status` (`open`, which is the default, `accepted`, `dismissed` or `stale`), `limit`, and a page's `next` as `from`. `searching` is true while more may come |
 | `POST /repairs` | `{access_point}` seeks a repair from there, clash or not. 409 `no_repair` if it finds none |
 | `POST /repairs` | Or `{building}` seeks one for a building, with an optional `floor`, `band` and `max_changes` (1 to 500, and 500 by default). 404 if nothing matches, 409 `too_large` if over 500 unpinned access points do, and 409 `no_repair` if it finds none |
-| `POST /repairs/:id/without` | `{"access_points": ["d"]}` gets a shorter offer. 404 if the offer is unknown, and 409 `already_decided` or `stale_repair` if it isn't open. 400 for naming none, all that it moves, or one that it doesn't. 409 `no_repair` if the other changes wouldn't lower the score |
+| `POST /repairs/:id/without` | `{"access_points": ["d"]}` gets a shorter offer, with `worse_for`. 404 if the offer is unknown, and 409 `already_decided` or `stale_repair` if it isn't open. 400 for naming none, all that it moves, or one that it doesn't. 409 `no_repair` if the other changes wouldn't lower the score |
 | `POST /repairs/:id/accept`, `POST /repairs/:id/dismiss` | Accepting gets 409 `stale_repair` if it's too late |
 
 ## How it decides
@@ -164,6 +164,11 @@ back as it is. A shorter offer is treated like any other of its kind, and can be
 Like any repair it has to lower the score, so leaving out half of a swap may be refused. Uploads
 wait while it's made, for up to about a second.
 
+A room that's left out can still get worse, if a neighbor moves onto its channel. So this one reply
+also has `worse_for`, as in `[{"access_point": "r", "rises_by": 900}]`. That lists, once each and by
+id, the access points named in the request whose own interference, the sum of their pairs' scores,
+would rise if the shorter offer were accepted now.
+
 ## What's proved, and what isn't
 
 All the proofs have these limits:
@@ -208,6 +213,8 @@ All the proofs have these limits:
 - A shorter offer is open, and has just the first one's other changes, in order, with its `scope` and
   `score_before`. It's never `complete`. It's worked out with the first one's revision, and to rely on
   just what it still moves and their measured neighbors. That those two are saved is only tested.
+- `worse_for` has just the named access points whose own interference would rise, each with its exact
+  rise. That each comes once, in order, is only tested.
 - Shortening leaves the plan and every earlier offer as they were, and a refusal adds no offer.
 - Shortening is refused exactly when the offer isn't open, nothing is named, something that it doesn't
   move is named, or the changes that remain, if any, wouldn't lower the score. That it notices when

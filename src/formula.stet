@@ -17,6 +17,16 @@ pub spec fn gain(district: Plan, steps: [Step]) -> Int {
   score(district) - score_after(district, steps)
 }
 
+// How much `steps` would add to an access point's own interference, the sum of its pairs' scores.
+pub spec fn rise_at(district: Plan, id: Text, steps: [Step]) -> Int {
+  district.readings.contents().keys().sum(pair => rise_by(district, id, pair, steps))
+}
+
+spec fn rise_by(district: Plan, id: Text, pair: Pair, steps: [Step]) -> Int {
+  if pair.0 != id and pair.1 != id { return 0 }
+  cost(district, pair, steps) - cost(district, pair, [])
+}
+
 pub spec fn cost(district: Plan, pair: Pair, steps: [Step]) -> Int {
   listened_to = channel_of(district, pair.0, steps) else return 0
   sent_on = channel_of(district, pair.1, steps) else return 0

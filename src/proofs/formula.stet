@@ -22,6 +22,18 @@ pub proof fn gain_is_local(district: Plan, steps: [Step], pairs: List<Pair>) {
   )
 }
 
+pub proof fn rise_is_local(district: Plan, id: Text, steps: [Step], pairs: List<Pair>) {
+  require pairs.all_distinct(pair => pair)
+  require every pair: Pair {
+    pairs.has(pair) == (district.readings.row(pair) is not none and (pair.0 == id or pair.1 == id))
+  }
+
+  claim rise_at(district, id, steps)
+    == pairs.sum(pair => cost(district, pair, steps) - cost(district, pair, []))
+
+  sums_agree(district.readings.contents().keys(), pairs, pair => rise_by(district, id, pair, steps))
+}
+
 // The gain depends only on the table, the measurements of what's moved, and both ends of those.
 pub proof fn gain_is_kept(before: Plan, after: Plan, steps: [Step]) {
   require after.channels == before.channels

@@ -1,5 +1,6 @@
 // The routes by which the network lead asks for repairs, shortens them and decides on them.
 import error
+import format
 import json { Json }
 import server/http { Request, Response, Staff }
 import server/jobs
@@ -7,6 +8,7 @@ import server/saved_state { Tx }
 import server/verbs { Verbs }
 import ../access_point { Floor, Label, PointId }
 import ../channels { Band }
+import ../harm { Harm }
 import ../offers { Offer, Status }
 import ../plan { Plan }
 import ../repair { Repair, Step }
@@ -141,12 +143,15 @@ fn make_offer(edit state: State, edit tx: Tx, found: Repair) -> Response {
 }
 
 data LeftOut is Json { access_points: List<PointId> }
+data ShorterView is Json { offer: format.Flat<OfferView>, worse_for: List<Harm> }
 
 fn shorten(lead: Staff<Text>, request: Request, id: Str, sent: LeftOut) -> Response {
   left_out = Set<Text>.of(sent.access_points)
   database.write(request, lead, (state, tx) => {
     shorter = offers.shorten(edit state, edit tx, id, left_out)
-    http.json_of(200, view(state, shorter))
+    shown = view(state, shorter)
+    worse_for = harm.among(left_out, state.plan, shown.changes)
+    http.json_of(200, ShorterView { offer: format.Flat(shown), worse_for })
   })
 }
 

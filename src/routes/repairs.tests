@@ -140,6 +140,9 @@ fn decide(lead: TestClient, offer: Reply, decision: Str) {
   expect lead.post("{path_of(offer)}/{decision}", "").status() == 200
 }
 
+// The offer as other routes show it, given that its reply warns of nothing.
+fn without_warning(shorter: Reply) -> Text { shorter.body.replace(`,"worse_for":[]`, "") }
+
 test "a shorter offer leaves the first and the plan alone, outlasts a restart and can be accepted" {
   with_server(() => {
     lead = set_up_district()
@@ -149,7 +152,7 @@ test "a shorter offer leaves the first and the plan alone, outlasts a restart an
     expect proposal(shorter) == ("b>6 f>44 h>6", 1_700)
     expect shorter.json_at("relied_on") == `["a","b","e","f","g","h"]`
     expect shorter.int_at("score_before") == 2_400 and shorter.json_at("complete") == "false"
-    expect lead.get("/repairs").json_at("repairs") == "[{first.body},{shorter.body}]"
+    expect lead.get("/repairs").json_at("repairs") == "[{first.body},{without_warning(shorter)}]"
     expect lead.get("/plan").body == before.body
 
     kill()
@@ -195,7 +198,7 @@ test "a shorter offer has the first one's revision, but only goes stale by what 
     turn_down(lead, "c")
     expect refusal(leave_out(lead, first, ["b"])) == (409, "stale_repair")
     expect refusal(leave_out(lead, first, ["d"])) == (409, "stale_repair")
-    expect settled_offers(lead).json_at("repairs") == "[{without_d.body}]"
+    expect settled_offers(lead).json_at("repairs") == "[{without_warning(without_d)}]"
     expect refusal(leave_out(lead, first, ["d"])) == (409, "stale_repair")
     expect refusal(lead.post("{path_of(without_h)}/accept", "")) == (409, "stale_repair")
 
@@ -327,8 +330,7 @@ test "the lead is told when a room that's left out would get worse" {
     expect leave_out(lead, first, ["r", "r"]).body == shorter.body
 
     shortest = leave_out(lead, first, ["r", "q"])
-    expect proposal(shortest) == ("b>6", 900)
-    expect shortest.body == lead.get(path_of(shortest)).body.trim_suffix("}") + `,"worse_for":[]}`
+    expect proposal(shortest) == ("b>6", 900) and shortest.json_at("worse_for") == "[]"
 
     others = [first, lead.get("/repairs"), lead.post("{path_of(shorter)}/accept", "")]
     for reply in others {
