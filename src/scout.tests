@@ -2,9 +2,9 @@ import server/scenarios { Reply, TestClient, becomes_true, day, kill, move_clock
 import ./edits { Edit }
 import ./samples { few_channels, noon, sample_channels }
 import ./scenes {
-  DrawnRoom, leave_out, measure, path_of, pin, post_edits, post_point, put_channels, refusal,
-  retune, revision_seen, score, seek_lincoln, seek_repair, set_up, set_up_lincoln, set_up_rooms,
-  with_server,
+  DrawnRoom, leave_out, measure, path_of, pin, post_edits, post_point, proposal, put_channels,
+  refusal, retune, revision_seen, score, seek_lincoln, seek_repair, set_up, set_up_lincoln,
+  set_up_rooms, with_server,
 }
 import ./scope { Scope }
 
@@ -203,6 +203,20 @@ test "a clash that a chain's later move settles gets no offer of its own" {
 
     expect lead.get("/interference?clashes_only=true").int_at("count") == 2
     expect lead.get("/repairs/{only_offer(lead)}").int_at("lowers_score_by") == score(lead)
+  })
+}
+
+test "a clash's own offer keeps the change that eases it, though it would gain more without" {
+  with_server(() => {
+    lead = set_up_lincoln([("a", 6), ("b", 6), ("c", 6), ("z", 6)])
+    for id in ["c", "z"] { pin(lead, id) }
+    survey = [("b", "c", -50), ("a", "b", -90), ("a", "c", -70), ("z", "a", -90)]
+    for (listener, source, signal) in survey { _ = measure(lead, listener, source, signal) }
+    base = revision_seen(lead)
+    for id in ["a", "z"] { _ = retune(lead, base, id, 1) }
+
+    expect proposal(lead.get("/repairs/{only_offer(lead)}")) == ("a>6 b>1", 500)
+    expect proposal(seek_repair(lead, "a")) == ("b>1", 800)
   })
 }
 

@@ -1,6 +1,7 @@
 import json
 import tasks
 import server/scenarios { Reply, TestClient, kill, start }
+import ../samples { noon }
 import ../scenes {
   DrawnRoom, hire, leave_out, measure, path_of, pin, post_point, proposal, refusal, retune,
   revision_seen, score, seek_lincoln, seek_repair, set_up, set_up_district, set_up_lincoln,
@@ -133,6 +134,20 @@ test "a repair that's sought and accepted during a pin moves nothing once it's p
     } else {
       ["no_repair", "stale_repair"].has(outcome)
     }
+  })
+}
+
+test "a small repair drops a change that does harm or nothing, even of where it was asked from" {
+  with_server(() => {
+    lead = set_up_lincoln([("a", 1), ("b", 6), ("c", 6)])
+    pin(lead, "c")
+    for (listener, source, signal) in [("b", "c", -50), ("a", "b", -90), ("a", "c", -70)] {
+      _ = measure(lead, listener, source, signal)
+    }
+
+    expect proposal(seek_repair(lead, "a")) == ("b>1", 800)
+    for source in ["b", "c"] { _ = measure(lead, "a", source, -80, noon + 1m) }
+    expect proposal(seek_repair(lead, "a")) == ("b>1", 600)
   })
 }
 
