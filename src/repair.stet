@@ -42,6 +42,13 @@ pub spec fn Repair.is_right_for(self, district: Plan) -> Bool {
     and @is_within_scope(district)
 }
 
+// Whether leaving out any one step would give a higher score.
+spec fn Repair.needs_every_step(self, district: Plan) -> Bool {
+  every at in 0..@steps.size {
+    formula.score_after(district, @steps.without(at)) > formula.score_after(district, @steps)
+  }
+}
+
 pub spec fn Repair.is_within_scope(self, district: Plan) -> Bool {
   asked = @coverage?.scope else return true
   @steps.size <= asked.max_changes and every step in @steps {
@@ -143,6 +150,10 @@ pub fn find(district: Plan, id: Str) -> Repair? {
 
   claim if result is some(found) {
     found.revision == district.revision and found.steps.size <= 3
+  }
+
+  claim if result is some(found) and channels.are_distinct(district.channels) {
+    found.needs_every_step(district)
   }
 
   graph = Network.of(district)

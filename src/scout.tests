@@ -1,3 +1,5 @@
+import arrays
+import random
 import server/scenarios { Reply, TestClient, becomes_true, day, kill, move_clock, start, wait }
 import ./edits { Edit }
 import ./samples { few_channels, noon, sample_channels }
@@ -310,9 +312,14 @@ fn moves_of(offer: Reply) -> Map<Text, Int> {
 
 // How many MHz the two ends of the report's pair would share after `moves`.
 fn shared_mhz(report: Reply, pair: Int, moves: Map<Text, Int>) -> Int {
-  lows = ["first", "second"].map(end => {
+  overlap_of(["first", "second"].map(end => {
     path = "pairs.{pair}.{end}"
-    number = moves.get(report.text_at("{path}.id")) else report.int_at("{path}.channel")
+    moves.get(report.text_at("{path}.id")) else report.int_at("{path}.channel")
+  }))
+}
+
+fn overlap_of(two_channels: [Int]) -> Int {
+  lows = two_channels.map(number => {
     (sample_channels.first_where(row => row.number == number) else panic("not a channel")).low_mhz
   })
 
@@ -342,6 +349,52 @@ test "the lead is offered help with each clash that asking would help, and only 
         if shared_mhz(report, pair, moves_of(asked)) < now {
           expect offers.any(moves => shared_mhz(report, pair, moves) < now)
         }
+      }
+    }
+  })
+}
+
+// Most hear each other, so channels are scarce.
+fn crowded_rooms(seed: u64) -> List<DrawnRoom> {
+  var rng = random.new(seed)
+  List.filled_by(6, _ => DrawnRoom {
+    row: rng.below(4),
+    is_pinned: rng.below(4) == 0,
+    hears: arrays.map([6; 6], levels => rng.below(levels)),
+  })
+}
+
+fn score_after(rooms: [DrawnRoom], moves: Map<Text, Int>) -> Int {
+  tuned =
+    List.filled_by(rooms.size, i => { moves.get("r{i}") else sample_channels[rooms[i].row].number })
+
+  var total = 0
+  for i, room in rooms {
+    for j in 0..i {
+      total += 10 * room.hears[j] * overlap_of([tuned[i], tuned[j]])
+    }
+  }
+
+  total
+}
+
+test "each change of a clash's own offer is needed, to lower the score or to ease a clash" (
+  seed: u64,
+) {
+  set_time_limit(5m)
+  with_server(() => {
+    rooms = crowded_rooms(seed)
+    lead = set_up_rooms(rooms)
+    report = lead.get("/interference?clashes_only=true")
+    pairs = List.filled_by(report.int_at("count"), i => i)
+    for id in offered(lead) {
+      moves = moves_of(lead.get("/repairs/{id}"))
+      for left_out in moves.keys() {
+        rest = moves.filter((moved, _) => moved != left_out)
+        expect score_after(rooms, rest) > score_after(rooms, moves) or pairs.any(pair => {
+          now = shared_mhz(report, pair, Map())
+          shared_mhz(report, pair, moves) < now <= shared_mhz(report, pair, rest)
+        })
       }
     }
   })
