@@ -70,12 +70,16 @@
 - A clash gets no new offer while an open or dismissed small one, with nothing changed under it, would
   ease it, by having its two ends share fewer MHz. The lead can still ask for one.
 - Dismissing a repair doesn't bring up the next best. Pinning what it would move does.
-- Of the best chains from a clash's two ends, one that eases it comes first. One that only lowers the
-  score elsewhere is offered if no other small offer would move either end.
+- Of the trimmed chains from a clash's two ends, one that eases it comes first, even if it gains less.
+  One that only lowers the score elsewhere needn't move either end, and is offered if no other small
+  offer would.
+- A shorter offer, or one that an earlier release saved, may have a change that it doesn't need.
+- Asking from a pinned access point gets 409 `no_repair`, even if a neighbor could move.
 - A building's offer is only made when the lead asks, and never holds back a clash's small offer.
 - A building's repair has no idle change, leaves only leftovers that wouldn't fit `max_changes`, and
   gains at least as much as any one change or small repair in its scope that would. None of that is
   promised once it's shortened, and its `complete` is then false even if there's no leftover.
+- A small repair is in a scope if all that it moves is, wherever it's asked from.
 - Asking for a building again gets an open offer back only if its `scope`, changes, `score_before`
   and `complete` are all as a new one's would be. So another `max_changes` is another offer.
 - A building's `score_before` and `complete` describe the plan at `calculated_at_revision`. A later

@@ -128,11 +128,13 @@ two not interfering, or either is removed. Pins, measurements and a new channel 
 though it's only listed while the pair interferes.
 
 **A small repair** moves an access point to another channel, then perhaps a neighbor that it disturbs, up
-to three in all. Bands, widths and powers stay as they are. About a second after the plan changes,
-the service searches from both ends of each clash. It extends only the 16 best chains of each
-length, by 4 neighbors each, so it can miss a repair. A repair relies on the access points that it
-moves, all their measured neighbors, their measurements and the channel table. Once any of those
-changes it's stale for good, and if the clash remains, another is sought.
+to three in all. Bands, widths and powers stay as they are. That chain is then trimmed until leaving
+out any one change would give a higher score, so it needn't move the access point that it began at.
+About a second after the plan changes, the service searches from both ends of each clash. A clash's
+own offer also keeps a change without which it wouldn't ease that clash. The search extends only the
+16 best chains of each length, by 4 neighbors each, so it can miss a repair. A repair relies on the
+access points that it moves, all their measured neighbors, their measurements and the channel table.
+Once any of those changes it's stale for good, and if the clash remains, another is sought.
 
 **A building's repair** changes the channels of up to `max_changes` unpinned access points in its
 *scope*: those that match the building exactly, and the floor and band if given. It's judged by the
@@ -150,9 +152,10 @@ changes by id, and has three fields that are null in a small one:
 | `complete` | Whether there's no leftover |
 
 In the largest plan, 500 access points, each in 60 measurements, on nine channels, take between one
-and two seconds. With 200 measurements each and 255 channels, it's over a minute. A request is given
-up after ten minutes. Uploads go on during a search, and wait only while its offer is saved or
-accepted. For the largest offer, those take a quarter of a second and two seconds.
+and two seconds, or about four if they have thousands of unpinned neighbors outside the scope. With
+200 measurements each and 255 channels, it's over a minute. A request is given up after ten minutes.
+Uploads go on during a search, and wait only while its offer is saved or accepted. For the largest
+offer, those take a quarter of a second and two seconds.
 
 **A shorter offer** has another offer's changes, in the same order, apart from those that the lead
 left out. Nothing is searched for, and the first offer and the plan stay as they are. Its
@@ -209,6 +212,9 @@ All the proofs have these limits:
 - A repair only keeps pairs that were already clashes, or kept ones, and that still interfere after it.
 - Any repair that a search finds is right for the plan that was searched. A small one has one to three
   changes, and a building's keeps to the scope and the limit that were asked for.
+- Leaving out any one change of a small repair that the lead asks for gives a higher score. That a
+  clash's own offer has no needless change is only tested.
+- Trimming a chain never lowers its gain, nor stops it from easing the clash that it's for.
 - An open offer's changes can all be applied.
 - A shorter offer is open, and has just the first one's other changes, in order, with its `scope` and
   `score_before`. It's never `complete`. It's worked out with the first one's revision, and to rely on

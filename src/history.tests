@@ -476,13 +476,13 @@ test "edits of one access point's channel and width agree with the plain version
 test "an accepted repair is an edit made from the revision that it was calculated at" {
   is_calculated_first = each(true, false)
   var history = History()
-  (seek, upload) = (Event.seek(:a), Event.upload(0, to_row(:d, 0), none))
+  (seek, upload) = (Event.seek(:a), Event.upload(0, to_row(:d, 3), none))
   for event in if is_calculated_first { [seek, upload] } else { [upload, seek] } {
     history.undergo(event)
   }
 
-  // The repair moves a to channel 3, which shares 10 MHz with d's channel 1.
+  // The repair moves b to channel 11, where d has gone too.
   history.undergo(:accept(0))
-  history.undergo(:measure(:a, :d, 0, 0))
-  expect history.plain.pairs().has(("a", "d", 390, is_calculated_first))
+  history.undergo(:measure(:b, :d, 0, 0))
+  expect history.plain.pairs().has(("b", "d", 780, is_calculated_first))
 }

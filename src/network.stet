@@ -227,6 +227,24 @@ pub proof fn a_move_is_local(graph: Network, moves: [Move], move: Move) {
   only_touching_links_change(graph, graph.links, moves, move)
 }
 
+pub proof fn leaving_out_is_local(graph: Network, moves: [Move], at: Int) {
+  require 0 <= at < moves.size, moves[at].node < graph.nodes.size
+  require moves.all_distinct(move => move.node)
+
+  spec rest = moves.without(at)
+  spec links = graph.links_at[moves[at].node]
+  claim graph.score_after(moves) - graph.score_after(rest)
+    == graph.total(links, moves) - graph.total(links, rest)
+
+  // The order of the moves makes no difference, so the one that's left out may as well be last.
+  spec reordered = rest + [moves[at]]
+  prove every node: Int {
+    graph.channel_of(node, reordered) == graph.channel_of(node, moves)
+  }
+
+  a_move_is_local(graph, rest, moves[at])
+}
+
 proof fn only_touching_links_change(graph: Network, links: [Link], moves: [Move], move: Move) {
   require every link in links {
     link.listener < graph.nodes.size and link.source < graph.nodes.size

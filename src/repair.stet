@@ -142,7 +142,7 @@ fn add_neighborhood(edit ids: Set<Text>, graph: Network, node: Size) {
   }
 }
 
-// Looks for a repair that begins by moving `id`.
+// Looks for a small repair from `id`.
 pub fn find(district: Plan, id: Str) -> Repair? {
   claim if result is some(found) and channels.are_distinct(district.channels) {
     found.is_right_for(district)
@@ -157,10 +157,13 @@ pub fn find(district: Plan, id: Str) -> Repair? {
   }
 
   graph = Network.of(district)
-  chain = try search.best_chain(graph, try graph.find(id))
+  chain = try search.small_repair(graph, try graph.find(id))
   found = Repair.of(graph, chain)
   proof {
-    if channels.are_distinct(district.channels) { copy_is_right(found, graph, chain, district) }
+    if channels.are_distinct(district.channels) {
+      copy_is_right(found, graph, chain, district)
+      copy_needs_every_step(found, graph, chain, district)
+    }
   }
 
   found

@@ -101,9 +101,13 @@ fn Round.carry_out(self) {
       best_from[end] = best
     }
 
+    untrimmed = ends.filter_map(end => try best_from.get(end))
+    if untrimmed.is_empty() { continue }
+    var chains =
+      cores.compute(() => untrimmed.map(it => search.trim(@graph, it, clash))) else return
+
     // A chain can lower the score without easing this clash. That's only offered for want of any
     // other offer at either end, so it isn't offered twice.
-    var chains = ends.filter_map(end => try best_from.get(end))
     easing = chains.filter(it => clash.is_eased_by(@graph, it.moves))
     if not easing.is_empty() or ends.any(end => offered.by_node.has(end)) { chains = easing }
 

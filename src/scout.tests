@@ -222,6 +222,25 @@ test "a clash's own offer keeps the change that eases it, though it would gain m
   })
 }
 
+// Nothing eases the clash of a and z. The chain from a goes on to b, where all of its gain is.
+fn set_up_hopeless_clash() -> TestClient {
+  lead = set_up([("a", 1), ("b", 1), ("c", 1), ("z", 1), ("far", 1)])
+  _ = put_channels(lead, few_channels)
+  for id in ["c", "z"] { pin(lead, id) }
+  survey = [("b", "c", -50), ("a", "b", -90), ("a", "c", -70), ("z", "a", -90)]
+  for (listener, source, signal) in survey { _ = measure(lead, listener, source, signal) }
+  base = revision_seen(lead)
+  for (id, channel) in [("a", 6), ("z", 3)] { _ = retune(lead, base, id, channel) }
+  lead
+}
+
+test "a clash's offer that only lowers the score elsewhere needn't move either end" {
+  with_server(() => {
+    lead = set_up_hopeless_clash()
+    expect proposal(lead.get("/repairs/{only_offer(lead)}")) == ("b>6", 800)
+  })
+}
+
 // Returns each pair in the report, with its score and whether it's a clash.
 fn pairs_listed(lead: TestClient) -> List<(Text, Text, Int, Bool)> {
   report = lead.get("/interference")
@@ -342,11 +361,11 @@ test "the lead is offered help with each clash that asking would help, and only 
     for pair in 0..report.int_at("count") {
       ends = ["first", "second"].map(end => report.text_at("pairs.{pair}.{end}.id"))
       now = shared_mhz(report, pair, Map())
-      for end in ends {
-        asked = seek_repair(lead, end)
-        if asked.status() != 200 { continue }
-        expect offers.any(moves => ends.any(it => moves.has(it)))
-        if shared_mhz(report, pair, moves_of(asked)) < now {
+      replies = ends.map(end => seek_repair(lead, end))
+      found = replies.filter(it => it.status() == 200).map(it => moves_of(it))
+      for asked in found {
+        expect offers.any(moves => ends.any(it => moves.has(it)) or found.has(moves))
+        if shared_mhz(report, pair, asked) < now {
           expect offers.any(moves => shared_mhz(report, pair, moves) < now)
         }
       }

@@ -1,11 +1,13 @@
 // The bounded search for a chain of channel changes that lowers the score.
 //
 // A chain moves one access point to another channel, then a neighbor that it now interferes with,
-// and so on. A step may make things worse, as long as the whole chain makes them better.
+// and so on. A step may make things worse, as long as the whole chain makes them better. A small
+// repair is a chain that's been trimmed of the moves that it doesn't need.
 import ./channels { Channel }
+import ./clashes { Interference }
 import ./network { Move, Network, Node }
 
-const max_moves = 3
+pub const max_moves = 3
 const chains_extended = 16  // of each length
 const neighbors_tried = 4   // at the end of each chain
 
@@ -21,6 +23,66 @@ pub spec fn Chain.is_sound(self, graph: Network) -> Bool {
         and graph.channels.has(move.to)
         and can_take(graph.nodes[move.node], move.to)
     }
+}
+
+pub spec fn Chain.needs_every_move(self, graph: Network) -> Bool {
+  every at in 0..@moves.size {
+    graph.score_after(@moves.without(at)) > graph.score_after(@moves)
+  }
+}
+
+// Returns the repair that the lead gets by asking from `start`, which it needn't move.
+pub fn small_repair(graph: Network, start: Size) -> Chain? {
+  claim if result is some(chain) {
+    chain.is_sound(graph) and chain.needs_every_move(graph) and chain.moves.size <= 3
+  }
+
+  trim(graph, try best_chain(graph, start))
+}
+
+// Drops moves for as long as the rest gain as much, unless they'd then no longer ease `clash`.
+pub fn trim(graph: Network, chain: Chain, clash: Interference? = none) -> Chain {
+  claim result.gain >= chain.gain and result.moves.size <= chain.moves.size
+  claim if chain.is_sound(graph) { result.is_sound(graph) }
+  claim if chain.is_sound(graph) and clash is none { result.needs_every_move(graph) }
+
+  spec is_easing = clash is some(pair)
+    and max(pair.first, pair.second) < graph.nodes.size
+    and chain.eases(graph, clash)
+  claim if is_easing { result.eases(graph, clash) }
+
+  var kept = chain
+  loop {
+    invariant kept.gain >= chain.gain and kept.moves.size <= chain.moves.size
+    invariant if chain.is_sound(graph) { kept.is_sound(graph) }
+    invariant if is_easing { kept.eases(graph, clash) }
+
+    shorter = List.filled_by(kept.moves.size, at => kept.without(graph, at))
+    as_good = shorter.filter(rest => {
+      rest.gain >= kept.gain and (rest.eases(graph, clash) or not kept.eases(graph, clash))
+    })
+
+    kept = as_good.max_by(rest => rest.gain) else return kept
+  }
+}
+
+fn Chain.eases(self, graph: Network, clash: Interference?) -> Bool {
+  clash is some(pair) and pair.is_eased_by(graph, @moves)
+}
+
+fn Chain.without(self, graph: Network, at: Size) -> Chain {
+  require at < @moves.size
+  claim result.moves == @moves.without(at)
+  claim if @is_sound(graph) { result.is_sound(graph) }
+
+  var moves = @moves
+  dropped = moves.remove(at)
+  proof {
+    if @is_sound(graph) { network.leaving_out_is_local(graph, @moves, at) }
+  }
+
+  lost = graph.cost_at(dropped.node, moves) - graph.cost_at(dropped.node, @moves)
+  Chain { moves, gain: @gain - lost }
 }
 
 // Returns the best chain found that begins at `start`, and of equals the shortest.

@@ -72,7 +72,8 @@ test "a chain gains what it says, and at least as much as any one move" (
 ) {
   district = drawn.build()
   graph = Network.of(district)
-  chain = best_chain(graph, graph.find(start.name) else return) else Chain {}
+  node = graph.find(start.name) else return
+  chain = each(best_chain(graph, node), small_repair(graph, node)) else Chain {}
   changes = chain.moves.map(move => Edit {
     access_point: graph.nodes[move.node].id,
     channel: move.to.number,

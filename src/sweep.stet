@@ -23,16 +23,21 @@ pub fn find(graph: Network, movable: [Size], max_changes: Size) -> Sweep? {
   untouched = Draft {
     graph,
     homes,
+    fringe: fringe_of(graph, Set.of(movable)),
     max_changes,
     first_score: graph.score(),
     origin: proof_only(graph),
   }
 
   prove if can_sweep(graph, movable) { untouched.is_fair() }
+  thrifty = (copy untouched).finish()
+
+  // This usually saves a look from every node, since no move gains more than its node costs.
+  costliest = try movable.map(node => graph.cost_at(node, [])).max()
+  if thrifty.chain.gain > search.max_moves * costliest { return thrifty }
+
   openings = untouched.improvements().filter(chain => untouched.has_room_for(chain))
   largest = try openings.max_by(chain => chain.gain)
-
-  thrifty = (copy untouched).finish()
   if thrifty.chain.gain >= largest.gain { return thrifty }
 
   // The cheaper gains left no room for that one.
@@ -41,11 +46,25 @@ pub fn find(graph: Network, movable: [Size], max_changes: Size) -> Sweep? {
   draft.finish()
 }
 
+// Returns the other nodes from which a small repair might move two of `movable` and nothing else,
+// once it's trimmed of its first move. One that moved just one would be no better than its best
+// move.
+fn fringe_of(graph: Network, movable: Set<Size>) -> List<Size> {
+  var fringe = Set<Size>()
+  for node in movable {
+    neighbors = graph.links_at[node].map(link => link.other_end(node))
+    if neighbors.any(it => movable.has(it)) { fringe.extend(neighbors) }
+  }
+
+  fringe.difference(movable).keys()
+}
+
 // `graph` is `origin` with the moves so far. `homes` has the channel that each movable node began
 // on.
 type Draft {
   graph: Network,
   homes: Map<Size, Channel>,
+  fringe: List<Size>,
   max_changes: Size,
   first_score: Int,
   origin: ProofOnly<Network>,
@@ -117,7 +136,7 @@ fn Draft.improvements_from(self, node: Size) -> List<Chain> {
     every chain in result { @allows(chain) }
   }
 
-  [@way_home(node), search.best_move(@graph, node), search.best_chain(@graph, node)]
+  [@way_home(node), search.best_move(@graph, node), search.small_repair(@graph, node)]
     .filter_map(chain => chain)
     .filter(chain => chain.moves.all(move => @homes.has(move.node)))
 }
@@ -126,7 +145,7 @@ fn Draft.improvements_from(self, node: Size) -> List<Chain> {
 fn Draft.way_home(self, node: Size) -> Chain? {
   claim if @is_fair() and result is some(chain) { chain.is_sound(@graph) }
 
-  if not @has_moved(node) { return none }
+  if not @homes.has(node) or not @has_moved(node) { return none }
   proof network.a_move_is_local(@graph, [], Move { node, to: @homes[node] })
   moves: List<Move> = [Move { node, to: @homes[node] }]
   gain = @graph.cost_at(node, []) - @graph.cost_at(node, moves)
@@ -138,7 +157,7 @@ fn Draft.improvements(self) -> List<Chain> {
     every chain in result { @allows(chain) }
   }
 
-  @homes.keys().flat_map(node => @improvements_from(node))
+  (@homes.keys() + @fringe).flat_map(node => @improvements_from(node))
 }
 
 // It only ends after a look from every node in which nothing moved.
@@ -148,16 +167,27 @@ fn Draft.finish(take self) -> Sweep {
   loop {
     invariant if (old self).is_fair() { @is_fair() }
 
-    left = @improvements()
-    fitting = left.filter(chain => @has_room_for(chain))
-    if fitting.is_empty() {
-      return Sweep { chain: @as_chain(), is_complete: left.is_empty() }
-    }
-
+    // The fringe can be large and seldom has anything, so it waits until nothing else fits.
     var queue = Queue {}
-    for chain in fitting { queue.add(chain.moves[0].node, @gain_per_change(chain)) }
+    var left = @look_from(@homes.keys(), edit queue)
+    if queue.is_empty() { left += @look_from(@fringe, edit queue) }
+    if queue.is_empty() { return Sweep { chain: @as_chain(), is_complete: left == 0 } }
+
     while queue.pop() is some(node) { @improve_from(node, edit queue) }
   }
+}
+
+// Queues each node that has an improvement that fits. Returns how many there are, fitting or not.
+fn Draft.look_from(self, nodes: [Size], edit queue: Queue) -> Int {
+  var count = 0
+  for node in nodes {
+    for chain in @improvements_from(node) {
+      count += 1
+      if @has_room_for(chain) { queue.add(node, @gain_per_change(chain)) }
+    }
+  }
+
+  count
 }
 
 // Other moves may have lowered what this node can gain since it was queued. It then waits again.
@@ -192,6 +222,8 @@ fn Queue.add(edit self, node: Size, gain: Int) {
     none => @waiting.push(Prospect { node, gain })
   }
 }
+
+fn Queue.is_empty(self) -> Bool { @waiting.is_empty() }
 
 fn Queue.has_better_than(self, gain: Int) -> Bool { @waiting.any(it => it.gain > gain) }
 

@@ -186,3 +186,27 @@ test "a change that a later one makes idle is taken back" {
 
   expect moved_within(500, district) == "a b"
 }
+
+test "a small repair that's only found from another building isn't left over" {
+  // Asking from q or r also moves u or v. Asking from s gets just the swap, once it's trimmed.
+  var district = swap_and_singles([])
+  for (id, channel) in [("s", 6), ("u", 6), ("v", 1), ("on-1", 1)] {
+    _ = district.add_point(
+      id,
+      Location { ..room(id), building: "Grant" },
+      radio_on(channel),
+      "lead",
+    )
+  }
+
+  district.set_pinned("on-1", true)
+  for (listener, source) in [("s", "on-1"), ("u", "q"), ("v", "r")] {
+    _ = district.record(listener, source, heard(-90), noon)
+  }
+
+  _ = district.record("s", "q", heard(-94), noon)
+  expect ["q", "r", "s"].map(
+    id => repair.find(district, id).map(it => it.moved().join(" ")) else ""
+  ) == ["q r v", "r q u", "q r"]
+  expect moved_within(500, district) == "q r"
+}

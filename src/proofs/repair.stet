@@ -18,6 +18,20 @@ proof fn copy_is_right(found: Repair, graph: Network, chain: Chain, district: Pl
   }
 }
 
+proof fn copy_needs_every_step(found: Repair, graph: Network, chain: Chain, district: Plan) {
+  require graph.is_all_of(district), channels.are_distinct(district.channels)
+  require chain.is_sound(graph), chain.needs_every_move(graph), found.is_copy_of(graph, chain)
+  claim found.needs_every_step(district)
+
+  network.scores_agree(graph, district, chain.moves, found.steps)
+  prove every at in 0..found.steps.size {
+    graph.score_after(chain.moves.without(at))
+      == formula.score_after(district, found.steps.without(at))
+  } by {
+    network.scores_agree(graph, district, chain.moves.without(at), found.steps.without(at))
+  }
+}
+
 proof fn neighbors_are_linked(ids: [Text], graph: Network, node: Size, district: Plan) {
   require graph.is_all_of(district), node < graph.nodes.size, has_neighborhood(ids, graph, node)
   claim has_neighbors(ids, district, graph.nodes[node].id)
