@@ -1,6 +1,8 @@
 import arrays
 import random
-import server/scenarios { Reply, TestClient, becomes_true, day, kill, move_clock, start, wait }
+import server/scenarios {
+  Reply, TestClient, becomes_true, day, kill, move_clock, set_disk_fault, start, wait,
+}
 import ./edits { Edit }
 import ./samples { few_channels, noon, sample_channels }
 import ./scenes {
@@ -140,6 +142,51 @@ test "a dismissed repair isn't offered again until a neighbor changes" {
   })
 }
 
+// Runs `act` once the search has made its first offer. A slow disk gives it time.
+fn during_search(lead: TestClient, act: fn()) {
+  set_disk_fault(:slow(20ms))
+  while lead.get("/repairs?limit=1").int_at("repairs.size") == 0 { wait(10ms) }
+  act()
+  expect lead.get("/repairs?limit=1").json_at("searching") == "true"
+  set_disk_fault(:ok)
+}
+
+// There are `count` loud clashes, and a faint one of m and n, which is searched last.
+fn set_up_many_clashes(count: Size, pins_m: Bool) -> TestClient {
+  lead = set_up([])
+  rooms = List.filled_by(2 * count, i => "p{i}")
+  for id in rooms + ["m", "n"] { _ = post_point(lead, id, 40, band: "5") }
+  if pins_m { pin(lead, "m") }
+  for pair in rooms.chunks(2) { _ = measure(lead, pair[0], pair[1], -50) }
+  _ = measure(lead, "m", "n", -80)
+  expect offered(lead).is_empty()
+
+  base = revision_seen(lead)
+  for id in ["m", "n"] { _ = retune(lead, base, id, 36) }
+  for side in 0..2 {
+    _ = post_edits(lead, base, rooms.chunks(2)
+      .map(pair => Edit { access_point: pair[side], channel: 36 }))
+  }
+
+  lead
+}
+
+fn dismiss_repair_from_n(lead: TestClient) {
+  asked = seek_repair(lead, "n")
+  expect proposal(asked) == ("n>40", 300)
+  expect lead.post("{path_of(asked)}/dismiss", "").status() == 200
+}
+
+test "a repair that's dismissed during the search isn't offered again" {
+  set_time_limit(2m)
+  with_server(() => {
+    lead = set_up_many_clashes(500, pins_m: true)
+    during_search(lead, () => dismiss_repair_from_n(lead))
+    _ = offered(lead)
+    expect count_offers(lead, "open") == 500
+  })
+}
+
 test "each clash gets an offer from its better end, and other interference gets none" {
   with_server(() => {
     lead = set_up([("a", 1), ("b", 11), ("c", 1), ("d", 11), ("hub", 1), ("x", 1), ("y", 1)])
@@ -238,6 +285,16 @@ test "a clash's offer that only lowers the score elsewhere needn't move either e
   with_server(() => {
     lead = set_up_hopeless_clash()
     expect proposal(lead.get("/repairs/{only_offer(lead)}")) == ("b>6", 800)
+  })
+}
+
+test "a dismissed repair that moves neither end of its clash only comes back if the lead asks" {
+  with_server(() => {
+    lead = set_up_hopeless_clash()
+    _ = lead.post("/repairs/{only_offer(lead)}/dismiss", "")
+    _ = retune(lead, revision_seen(lead), "far", 6)
+    expect offered(lead).is_empty()
+    expect seek_repair(lead, "a").text_at("id") == only_offer(lead)
   })
 }
 
