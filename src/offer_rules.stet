@@ -59,6 +59,13 @@ table may_become(was: Status, now: Status) -> Bool {
   _      | _          => false
 }
 
+pub fn repeats_no_offer(before: State, after: State) -> Bool {
+  after.offers.all_changes(before.offers, (_, old_row, new_row) => {
+    (none, some(made)) = (old_row, new_row) else return true
+    not offers.already_stands(before, made.repair)
+  })
+}
+
 // Any upload can make many offers stale. An earlier release may have saved more than the limit.
 pub fn limits_stale_offers(before: State, after: State) -> Bool {
   offers.stale_count(after) <= max(offers.max_stale_offers, offers.stale_count(before))

@@ -20,15 +20,61 @@ pub const max_stale_offers = 1_000
 pub data OfferIndexes {
   status: store.Index<Text>,
   open_from: store.Index<Text>,
+  standing_at: store.Index<Text>,
   forgotten: store.Due,
 }
 
 pub OfferIndexes is store.Indexes<Text, Offer> {
   fn add_keys(edit self, _id: Text, offer: Offer) {
+    claim every id: Text {
+      @open_from.has(id)
+        == ((old @open_from).has(id)
+          or (offer.status is :open and offer.repair.steps[0].access_point == id))
+    }
+
+    claim every id: Text {
+      @standing_at.has(id)
+        == ((old @standing_at).has(id)
+          or (offer.may_stand() and any step in offer.repair.steps { step.access_point == id }))
+    }
+
     @status.add(offer.status.name)
     if offer.status is :open { @open_from.add(offer.repair.start()) }
     if offer.status is :stale { @forgotten.add(offer.updated_at + stale_offer_lifetime) }
+    if offer.may_stand() {
+      for step in offer.repair.steps { @standing_at.add(step.access_point) }
+    }
   }
+}
+
+// A small offer stands for as long as it's current. That includes a dismissed one, so that the lead
+// isn't asked again until something has changed.
+fn Offer.may_stand(self) -> Bool { @repair.coverage is none and @status is :open | :dismissed }
+
+// Whether a standing offer moves `id` and passes `matches`.
+pub fn any_stands(state: State, id: Str, matches: fn(Repair) -> Bool) -> Bool {
+  state.offers.all_with_key(it => it.standing_at, id).values().any(offer => {
+    matches(offer.repair) and offer.repair.is_current(state.plan)
+  })
+}
+
+// Whether a standing offer has just these steps, in any order.
+pub fn already_stands(state: State, found: Repair) -> Bool {
+  claim every key: Text {
+    if state.offers.row(key) is some(offer)
+        and offer.status is :dismissed
+        and offer.repair.coverage is none
+        and offer.repair.nothing_changed_in(state.plan)
+        and every step in found.steps { offer.repair.steps.has(step) }
+        and every step in offer.repair.steps { found.steps.has(step) } {
+      result
+    }
+  }
+
+  any_stands(state, found.start(), other => {
+    found.steps.all(step => other.steps.has(step))
+      and other.steps.all(step => found.steps.has(step))
+  })
 }
 
 // An offer is stale from the moment that the plan changes under it, whatever its row says.

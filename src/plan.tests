@@ -306,6 +306,24 @@ test "an offer is never reopened or decided twice, and only a stale one is delet
   expect (broken != "an offer never changes, and a decision is final") == is_fair
 }
 
+test "a dismissed repair is only offered again for the lead, or after a change under it" {
+  (role, is_changed) = (each(0, 1), each(true, false))
+  broken = broken_rule(
+    it => {
+      set_status(edit it, :dismissed)
+      it.plan.set_pinned("b", is_changed)
+    },
+    it => {
+      found = repair.find(it.plan, "a") else panic("a can still move to channel 6")
+      it.offers.insert("again", Offer { repair: found, status: :open, updated_at: noon })
+    },
+    role,
+  )
+
+  rule = "a repair is only offered again if the lead asks"
+  expect broken == if role == 1 or is_changed { none } else { some(rule) }
+}
+
 fn add_stale_offers(edit saved: State, count: Size) {
   offer = saved.offers.get("offer") else panic("`broken_rule` makes this offer")
   for i in 0..count {

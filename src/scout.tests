@@ -187,6 +187,18 @@ test "a repair that's dismissed during the search isn't offered again" {
   })
 }
 
+test "a repair that's asked for during the search holds back one from the clash's other end" {
+  is_dismissed = each(true, false)
+  with_server(() => {
+    lead = set_up_many_clashes(20, pins_m: false)
+    during_search(lead, () => {
+      if is_dismissed { dismiss_repair_from_n(lead) } else { _ = seek_repair(lead, "n") }
+    })
+
+    expect offered(lead).size == if is_dismissed { 20 } else { 21 }
+  })
+}
+
 test "each clash gets an offer from its better end, and other interference gets none" {
   with_server(() => {
     lead = set_up([("a", 1), ("b", 11), ("c", 1), ("d", 11), ("hub", 1), ("x", 1), ("y", 1)])
@@ -473,6 +485,38 @@ test "each change of a clash's own offer is needed, to lower the score or to eas
         })
       }
     }
+  })
+}
+
+type Pause = Int where 0 <= it <= 12  // in tenths of a second
+
+test "whenever a repair is dismissed, it isn't offered again, and nor is the next best" (
+  seed: u64,
+  pause: Pause,
+) {
+  set_time_limit(5m)
+  with_server(() => {
+    lead = set_up_rooms(crowded_rooms(seed))
+    set_disk_fault(:slow(100ms), optional: true)
+    wait(100ms * pause)
+    var dismissed = List<Reply>()
+    for i in 0..6 {
+      asked = seek_repair(lead, "r{i}")
+      if asked.status() == 200 { dismissed.push(lead.post("{path_of(asked)}/dismiss", "")) }
+    }
+
+    for id in offered(lead) {
+      shown = lead.get("/repairs/{id}")
+      for earlier in dismissed {
+        if earlier.text_at("updated_at") >= shown.text_at("updated_at") { continue }
+        expect moves_of(shown) != moves_of(earlier)
+      }
+
+      _ = lead.post("/repairs/{id}/dismiss", "")
+    }
+
+    _ = retune(lead, revision_seen(lead), "far", 11)
+    expect offered(lead).is_empty()
   })
 }
 

@@ -70,6 +70,10 @@ pub State is saved_state.Stored {
     kept_fixed = tx.keeps_rule("an offer never changes, and a decision is final", fixed)
     proved require kept_fixed
 
+    wanted = tx.role >= lead_role or offer_rules.repeats_no_offer(before, after)
+    kept_wanted = tx.keeps_rule("a repair is only offered again if the lead asks", wanted)
+    proved require kept_wanted
+
     limited = offer_rules.limits_stale_offers(before, after)
     tx.guard_rule("stale offers don't pile up", limited)
 
