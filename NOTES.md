@@ -30,6 +30,8 @@
     offer didn't list.
 16. Shortening an offer changes neither that offer nor the plan.
 17. Nobody can remove a lead who was added after them.
+18. Unless the lead asks, a dismissed small repair is never offered again while nothing has changed
+    under it.
 
 ## Other rules
 - A pin stops only repairs. A technician may still edit a pinned access point.
@@ -69,6 +71,7 @@
   stale. A stale repair stays stale, even if what made it so is removed.
 - A clash gets no new offer while an open or dismissed small one, with nothing changed under it, would
   ease it, by having its two ends share fewer MHz. The lead can still ask for one.
+- A clash isn't offered the changes of an open or dismissed small repair in another order.
 - Dismissing a repair doesn't bring up the next best. Pinning what it would move does.
 - Of the trimmed chains from a clash's two ends, one that eases it comes first, even if it gains less.
   One that only lowers the score elsewhere needn't move either end, and is offered if no other small

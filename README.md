@@ -193,6 +193,8 @@ All the proofs have these limits:
   moves, or the channel table. It then stays stale, and can't be accepted.
 - Nothing in an offer changes but its `status` and `updated_at`. Only a stale one is deleted, and a
   decision is final.
+- Unless a lead asks, no new offer has the changes of a dismissed small one, in any order, while
+  nothing that it relied on has changed.
 - Only a lead accepts a repair. That makes the listed changes, touches no other setting, pin or
   measurement, and lowers the score by what it said.
 - A pair that's a clash just before a repair is accepted, and interferes just after, is still a clash.

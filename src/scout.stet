@@ -27,8 +27,8 @@ pub fn run() {
   }
 }
 
-// The moves of each current small offer, under each node that it would move. That includes a
-// dismissed one, so that the lead isn't asked again until something has changed.
+// The moves of each standing offer that the round knows of, under each node that it would move.
+// This saves searching for most clashes, but the saved offers have the last word.
 data Offered { by_node: Map<Size, List<List<Move>>> = Map() }
 
 fn Offered.add(edit self, moves: List<Move>) {
@@ -61,9 +61,7 @@ fn Round.of(saved: State) -> Round {
   for (id, offer) in offers.saved_as(saved, :open) + offers.saved_as(saved, :dismissed) {
     is_small = offer.repair.coverage is none
     if offer.repair.is_current(saved.plan) {
-      if is_small {
-        offered.add(offer.repair.steps.map(step => move_of(step, graph)))
-      }
+      if is_small { offered.add(as_moves(offer.repair, graph)) }
     } else if offer.status is :open {
       if is_small { stale_small.push(id) } else { stale_large.push(id) }
     }
@@ -77,13 +75,14 @@ fn Round.of(saved: State) -> Round {
   Round { graph, clashes: clashing, offered, stale_batches }
 }
 
-fn move_of(step: Step, graph: Network) -> Move {
-  node = graph.find(step.access_point) else panic("a current repair moves only what's measured")
-  from = graph.nodes[node].channel
-  to = channels.find(graph.channels, from.band, step.to_channel, from.width)
-    else panic("a current repair's channels are in the table")
-
-  Move { node, to }
+// A repair from another revision may have steps that mean nothing in `graph`, which are left out.
+fn as_moves(offered: Repair, graph: Network) -> List<Move> {
+  offered.steps.filter_map(step => {
+    node = try graph.find(step.access_point)
+    from = graph.nodes[node].channel
+    to = try channels.find(graph.channels, from.band, step.to_channel, from.width)
+    some(Move { node, to })
+  })
 }
 
 fn Round.carry_out(self) {
@@ -112,10 +111,26 @@ fn Round.carry_out(self) {
     if not easing.is_empty() or ends.any(end => offered.by_node.has(end)) { chains = easing }
 
     chain = chains.min_by(it => (-it.gain, it.moves.size)) else continue
-    offered.add(chain.moves)
-    found = Repair.of(@graph, chain)
-    _ = database.change(rules.no_caller(), (state, tx) => offers.make(edit state, edit tx, found))
+    if offer_unless_held_back(@graph, clash, chain) { offered.add(chain.moves) }
   }
 
   database.change(rules.no_caller(), (state, _) => state.searched_revision = @graph.revision)
+}
+
+// Returns false if it's held back by an offer that the lead has asked for since the round began.
+fn offer_unless_held_back(graph: Network, clash: Interference, chain: Chain) -> Bool {
+  (found, is_easing) = (Repair.of(graph, chain), clash.is_eased_by(graph, chain.moves))
+  database.change(rules.no_caller(), (state, tx) => {
+    is_held_back = [clash.first, clash.second].any(end => {
+      offers.any_stands(state, graph.nodes[end].id, other => {
+        not is_easing or clash.is_eased_by(graph, as_moves(other, graph))
+      })
+    })
+
+    if is_held_back { return false }
+
+    // One that moves neither end isn't held back by its own earlier offer.
+    if not offers.already_stands(state, found) { _ = offers.make(edit state, edit tx, found) }
+    true
+  })
 }
