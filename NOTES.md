@@ -1,10 +1,7 @@
 # Notes
 
 ## Open questions
-- What should the lead get if the changes that remain of an offer wouldn't lower the score? Leaving
-  out half of a swap can put two neighbors on one channel. The ticket "Leave a room out of an offer"
-  lists no refusal for that, but SPEC.md and rule 2 say that a repair always lowers the score. So for
-  now it gets 409 `no_repair`, whether the score would rise or stay the same, and nothing is saved.
+None.
 
 ## Rules that must always hold
 1. A repair never changes a pinned access point, whether it's only proposed or accepted.
@@ -48,6 +45,9 @@
   new neighbor, even if all 200 are retired, until it or a neighbor is removed.
 - Two uploads from the same download count as separate, even from one person, so they can conflict
   or clash.
+- If the table refuses half of a technician's swap, the other half is applied, and isn't a clash.
+- Under an idempotency key, a retried upload with a very large reply gets 409 `already_done`, and a
+  retried search runs again.
 - Adding an access point counts as an edit of it, so an offline edit of a neighbor can clash with it.
 - Adding an access point changes both its channel and its width. A channel and width that an earlier
   release saved both count as changed when they were saved.
@@ -62,10 +62,10 @@
 - An upload with a malformed or out-of-range field, or a `base_revision` that the plan never had,
   gets 400 and saves nothing.
 - A start with `RESTORED=1` leaves the plan's revision as it is. It's the next change that skips numbers.
-- Removing an access point removes its measurements. To change its band or correct its location,
-  remove it and add it again.
+- Removing an access point removes its measurements and drops its pin. To change its band or correct
+  its location, remove it, add it again, and pin it again if it was pinned.
 - An id that's added again accepts measurements from before its removal, since that's how a survey is
-  reloaded after a mistyped room.
+  reloaded after a mistyped room. Its pin doesn't come back.
 - A channel table is refused if it lists a band, channel and width twice, or forbids settings in use.
 - A pin, an edit that's later undone, or a newer measurement with the same signal also makes a repair
   stale. A stale repair stays stale, even if what made it so is removed.
@@ -78,6 +78,7 @@
   offer would.
 - A shorter offer, or one that an earlier release saved, may have a change that it doesn't need.
 - Asking from a pinned access point gets 409 `no_repair`, even if a neighbor could move.
+- A small repair comes from one chain, so a clash may need a building's offer.
 - A building's offer is only made when the lead asks, and never holds back a clash's small offer.
 - A building's repair has no idle change, leaves only leftovers that wouldn't fit `max_changes`, and
   gains at least as much as any one change or small repair in its scope that would. None of that is
@@ -89,6 +90,7 @@
   change in the scope that the repair didn't rely on alters neither, and leaves the offer open.
 - If an upload changes what a repair relies on while it's being sought, asking gets 409 `stale_repair`.
 - In `POST /repairs`, a null counts as left out, so an offer's `scope` can be sent back as it is.
+- A shorter offer that wouldn't lower the score gets 409 `no_repair`, and nothing is saved.
 - Shortening checks the offer before the names, so an unknown, decided or stale offer gets its 404 or
   409 even if the list is empty or wrong. Only a malformed body or access point id gets its 400 first.
 - Shortening only gives back an open offer whose changes are in the same order. That one keeps its own

@@ -92,7 +92,7 @@ Bodies are JSON. Widths are in MHz, and powers and signals in dBm. A refusal is
 |-|-|
 | `POST /technicians`, `GET /technicians`, `DELETE /technicians/:id` | Adds (`{name, password}`), lists and removes them. It also lists and removes the leads whom the caller outranks. Removing yourself or any other lead gets 403 `outranked` |
 | `PUT /channels` | Replaces the channel table |
-| `POST /access-points`, `DELETE /access-points/:id` | Adds or removes one. Enter each radio of a dual-band unit by itself |
+| `POST /access-points`, `DELETE /access-points/:id` | Adds or removes one. Removing it drops its pin and its measurements. Enter each radio of a dual-band unit by itself |
 | `PUT /access-points/:id/pin` | `{"pinned": true}` keeps repairs off it |
 | `GET /repairs`, `GET /repairs/:id` | The offers. Takes `status` (`open`, which is the default, `accepted`, `dismissed` or `stale`), `limit`, and a page's `next` as `from`. `searching` is true while more may come |
 | `POST /repairs` | `{access_point}` seeks a repair from there, clash or not. 409 `no_repair` if it finds none |
@@ -112,7 +112,8 @@ another upload or a repair has changed the other since your download, even if it
 **Measurements.** The latest by `measured_at` is kept for each listener and source. An outcome is
 `recorded`, `superseded`, `in_future`, `unknown_access_point`, `same_access_point` or `too_many`.
 An id that's removed and added again accepts measurements from before its removal, so you can reload
-a survey after correcting a mistyped room. A unit that has really moved needs a new id.
+a survey after correcting a mistyped room. Removing it drops its pin, so pin it again. A unit that has
+really moved needs a new id.
 
 **The score** adds this up over all measurements, where a channel covers `width` MHz from `low_mhz`:
 
