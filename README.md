@@ -153,7 +153,7 @@ changes by id, and has three fields that are null in a small one:
 | `complete` | Whether there's no leftover |
 
 In the largest plan, 500 access points, each in 60 measurements, on nine channels, take between one
-and two seconds, or about four if they have thousands of unpinned neighbors outside the scope. With
+and two seconds, or up to five if they have thousands of unpinned neighbors outside the scope. With
 200 measurements each and 255 channels, it's over a minute. A request is given up after ten minutes.
 Uploads go on during a search, and wait only while its offer is saved or accepted. For the largest
 offer, those take a quarter of a second and two seconds.

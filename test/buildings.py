@@ -72,6 +72,15 @@ def shorten(server, offer):
     return shorter
 
 
+def leave_out_many(server, offer, count):
+    """Each that's left out has all its measurements scored again, for `worse_for`."""
+    body = {"access_points": [change["access_point"] for change in offer["changes"][:count]]}
+    path = f"/repairs/{offer['id']}/without"
+    shorter, waits = timed(f"leave out {count}", lambda: post_during_uploads(server, path, body))
+    assert max(waits) < 5
+    assert shorter["changes"] == offer["changes"][count:] and shorter["worse_for"] == []
+
+
 def accept(server, offer):
     before = score(server)
     timed("accept", lambda: server.call("POST", f"/repairs/{offer['id']}/accept"))
@@ -104,6 +113,9 @@ def repair_grant(server, rows):
     shorter = shorten(server, offer)
     server.kill_and_restart()
     assert shorten(server, offer) == shorter
+    for count in (250, 499):
+        leave_out_many(server, offer, count)
+
     assert timed("ask again", lambda: server.call("POST", "/repairs", {"building": "Grant"})) == offer
     accept(server, offer)
     assert count_clashes(server) == clashes >= 100_000

@@ -1,6 +1,8 @@
 #!/usr/bin/env python3
-"""Takes the built server through the largest plan and uploads that it allows, and a kill."""
+"""Takes the built server through the largest plan and uploads that it allows, a kill and restores."""
+import os
 import random
+import shutil
 import time
 
 from support.district import MEASUREMENTS, POINTS, count_clashes, name, retune, score, timed, upload_measurements
@@ -57,6 +59,29 @@ def repair_without_parting(server, rows):
     assert count_clashes(server) == before
 
 
+def restore_twice(server):
+    """An upload of measurements takes revisions fastest, and mustn't outrun the clock."""
+    data = os.environ.get("DATA", "data")
+    server.stop()
+    shutil.copytree(data, "backup")
+    server.start(RESTORED="1")
+    pairs = [(i, i + 1) for i in range(HUBS, HUBS + 5_000)]
+    assert "recorded" in upload_measurements(server, pairs, rng)
+    lost = server.call("GET", "/plan")["revision"]
+    assert lost < time.time() * 1e6
+
+    server.stop()
+    shutil.rmtree(data)
+    shutil.move("backup", data)
+    server.start(RESTORED="1")
+    for _ in range(2):
+        assert "recorded" in upload_measurements(server, pairs, rng)
+
+    upload = {"base_revision": lost, "edits": [{"access_point": name(1), "power": 1}]}
+    assert server.call("POST", "/edits", upload, 400)["error"] == "unknown_revision"
+    assert lost < server.call("GET", "/plan")["revision"] < 2**53
+
+
 with Server() as server:
     timed("set up", lambda: set_up(server))
     timed("survey", lambda: survey(server))
@@ -79,3 +104,4 @@ with Server() as server:
     assert score(server) == before - offer["lowers_score_by"] < before
     timed("remove", lambda: server.call("DELETE", f"/access-points/{name(0)}", status=204))
     repair_without_parting(server, plan["channels"])
+    timed("restore twice", lambda: restore_twice(server))

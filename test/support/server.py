@@ -16,12 +16,15 @@ class Server:
         return self
 
     def __exit__(self, *_):
+        self.stop()
+
+    def stop(self):
         self.connection.close()
         self.process.terminate()
         assert self.process.wait(60) == 0, "the server didn't stop cleanly"
 
-    def start(self):
-        settings = dict(os.environ, LEAD_NAME=LEAD["name"], LEAD_PASSWORD=LEAD["password"])
+    def start(self, **more):
+        settings = dict(os.environ, LEAD_NAME=LEAD["name"], LEAD_PASSWORD=LEAD["password"], **more)
         self.process = subprocess.Popen([os.environ["PROGRAM"]], env=settings, stdout=subprocess.PIPE)
         assert self.process.stdout.readline(), "the server didn't start"
         self.connect()
