@@ -73,9 +73,10 @@ None.
   ease it, by having its two ends share fewer MHz. The lead can still ask for one.
 - A clash isn't offered the changes of an open or dismissed small repair in another order.
 - Dismissing a repair doesn't bring up the next best. Pinning what it would move does.
-- Of the trimmed chains from a clash's two ends, one that eases it comes first, even if it gains less.
-  One that only lowers the score elsewhere needn't move either end, and is offered if no other small
-  offer would.
+- Of the best chains from a clash's two ends, one that eases it comes first. One that only lowers the
+  score elsewhere needn't move either end, and is offered if no other small offer would.
+- Trimming never costs a clash's offer any gain. So a chain that only eases it once it's trimmed isn't
+  offered if it gains less than the other end's did, though the lead can ask for it.
 - A shorter offer, or one that an earlier release saved, may have a change that it doesn't need.
 - Asking from a pinned access point gets 409 `no_repair`, even if a neighbor could move.
 - A small repair comes from one chain, so a clash may need a building's offer.

@@ -252,7 +252,7 @@ background search's revision is never ahead of the plan's, and that stale offers
 - That the routes save what was sent, such as a pin, and show what's stored. That includes an offer's
   `status`, the order and filtering of the pairs, and an upload's `clashes_with`.
 - That the search finds repairs, and that the background task offers one that eases each clash for
-  which it finds one.
+  which it finds such a chain.
 - That a building's search ends, lists its changes in order, has none that's idle, leaves only the
   leftovers that it may, gains as much as promised, and is right about `score_before` and `complete`.
   src/sweep.tests tries every single move and small repair on drawn plans.

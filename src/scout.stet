@@ -102,8 +102,7 @@ fn Round.carry_out(self) {
 
     untrimmed = ends.filter_map(end => try best_from.get(end))
     if untrimmed.is_empty() { continue }
-    var chains =
-      cores.compute(() => untrimmed.map(it => search.trim(@graph, it, clash))) else return
+    var chains = cores.compute(() => trim_for(@graph, clash, untrimmed)) else return
 
     // A chain can lower the score without easing this clash. That's only offered for want of any
     // other offer at either end, so it isn't offered twice.
@@ -115,6 +114,13 @@ fn Round.carry_out(self) {
   }
 
   database.change(rules.no_caller(), (state, _) => state.searched_revision = @graph.revision)
+}
+
+// Trimming mustn't cost a clash's offer any gain. So this leaves out a chain that only eases the
+// clash once it's trimmed, if it gains less than the one that would have come first.
+fn trim_for(graph: Network, clash: Interference, chains: [Chain]) -> List<Chain> {
+  first = chains.max_by(it => (clash.is_eased_by(graph, it.moves), it.gain)) else return []
+  chains.map(it => search.trim(graph, it, clash)).filter(it => it.gain >= first.gain)
 }
 
 // Returns false if it's held back by an offer that the lead has asked for since the round began.

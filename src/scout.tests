@@ -300,6 +300,22 @@ test "a clash's offer that only lowers the score elsewhere needn't move either e
   })
 }
 
+test "a chain that only eases a clash once it's trimmed doesn't displace one that gains more" {
+  with_server(() => {
+    lead = set_up([("a", 1), ("b", 1), ("c", 6), ("d", 1), ("e", 3), ("f", 1)])
+    _ = put_channels(lead, few_channels)
+    signals = [-90, -93, -74, -75, -68, -80, -85, -77, -84]
+    for at, pair in ["ba", "cb", "dc", "ea", "eb", "ed", "fa", "fb", "fd"] {
+      _ = measure(lead, pair[..1], pair[1..], signals[at])
+    }
+
+    base = revision_seen(lead)
+    for (id, channel) in [("a", 6), ("b", 3)] { _ = retune(lead, base, id, channel) }
+    expect proposal(lead.get("/repairs/{only_offer(lead)}")) == ("b>6 c>1 d>6", 815)
+    expect proposal(seek_repair(lead, "a")) == ("f>6 b>1", 505)
+  })
+}
+
 test "a dismissed repair that moves neither end of its clash only comes back if the lead asks" {
   with_server(() => {
     lead = set_up_hopeless_clash()
@@ -414,7 +430,24 @@ fn overlap_of(two_channels: [Int]) -> Int {
   max(0, 20 - (lows[0] - lows[1]).abs())
 }
 
-test "the lead is offered help with each clash that asking would help, and only once" (
+fn untrimmed_from(rooms: [DrawnRoom], id: Str) -> Map<Text, Int> {
+  var district = samples.plan_with([])
+  for i, drawn in rooms {
+    radio = samples.radio_on(sample_channels[drawn.row].number)
+    _ = district.add_point("r{i}", samples.room("r{i}"), radio, "lead")
+    district.set_pinned("r{i}", drawn.is_pinned)
+    for j in 0..i {
+      _ = district.record("r{i}", "r{j}", samples.heard(-95 + 10 * drawn.hears[j]), noon)
+    }
+  }
+
+  graph = Network.of(district)
+  node = graph.find(id) else panic("every room is measured")
+  chain = search.best_chain(graph, node) else Chain {}
+  Map.of(chain.moves, move => (graph.nodes[move.node].id, move.to.number))
+}
+
+test "the lead is offered help with each clash that a chain would help, and only once" (
   rooms: [DrawnRoom; 6],
 ) {
   set_time_limit(5m)
@@ -432,9 +465,10 @@ test "the lead is offered help with each clash that asking would help, and only 
       now = shared_mhz(report, pair, Map())
       replies = ends.map(end => seek_repair(lead, end))
       found = replies.filter(it => it.status() == 200).map(it => moves_of(it))
-      for asked in found {
-        expect offers.any(moves => ends.any(it => moves.has(it)) or found.has(moves))
-        if shared_mhz(report, pair, asked) < now {
+      expect found.is_empty()
+        or offers.any(moves => ends.any(it => moves.has(it)) or found.has(moves))
+      for end in ends {
+        if shared_mhz(report, pair, untrimmed_from(rooms, end)) < now {
           expect offers.any(moves => shared_mhz(report, pair, moves) < now)
         }
       }
