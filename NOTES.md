@@ -71,7 +71,7 @@ None.
   stale. A stale repair stays stale, even if what made it so is removed.
 - A clash gets no new offer while an open or dismissed small one, with nothing changed under it, would
   ease it, by having its two ends share fewer MHz. The lead can still ask for one.
-- A clash isn't offered the changes of an open or dismissed small repair in another order.
+- For rule 18, the same changes in another order are the same repair.
 - Dismissing a repair doesn't bring up the next best. Pinning what it would move does.
 - Of the best chains from a clash's two ends, one that eases it comes first. One that only lowers the
   score elsewhere needn't move either end, and is offered if no other small offer would.

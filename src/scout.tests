@@ -1,4 +1,3 @@
-import arrays
 import random
 import server/scenarios {
   Reply, TestClient, becomes_true, day, kill, move_clock, set_disk_fault, start, wait,
@@ -479,10 +478,10 @@ test "the lead is offered help with each clash that a chain would help, and only
 // Most hear each other, so channels are scarce.
 fn crowded_rooms(seed: u64) -> List<DrawnRoom> {
   var rng = random.new(seed)
-  List.filled_by(6, _ => DrawnRoom {
-    row: rng.below(4),
-    is_pinned: rng.below(4) == 0,
-    hears: arrays.map([6; 6], levels => rng.below(levels)),
+  List.filled_by(6, i => {
+    var drawn = DrawnRoom { row: rng.below(4), is_pinned: rng.below(4) == 0, hears: [0; 6] }
+    for j in 0..i { drawn.hears[j] = rng.below(6) }
+    drawn
   })
 }
 
