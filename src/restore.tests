@@ -3,7 +3,7 @@ import server/scenarios { TestClient, main_host, move_clock, power_loss, send_si
 import ./edits { Edit }
 import ./samples { noon }
 import ./scenes {
-  hire, measure, path_of, post_edits, retune, revision_seen, score, seek_repair, set_up,
+  hire, measure, path_of, pin, post_edits, retune, revision_seen, score, seek_repair, set_up,
   settled_offers, turn_down, with_server,
 }
 
@@ -83,6 +83,35 @@ test "a needless RESTORED=1 refuses no upload and makes no offer stale" {
     expect settled_offers(lead).json_at("repairs") == "[{offer.body}]"
     expect lead.post("{path_of(offer)}/accept", "").status() == 200 and score(lead) == 0
     expect send(lead, base, Edit { access_point: "b", power: 12 }) == "applied"
+  })
+}
+
+// Returns the first access point's channel, who chose that, and whether it's pinned.
+fn first_point(lead: TestClient) -> (Int, Text, Bool) {
+  saved = lead.get("/plan")
+  author = saved.text_at("access_points.0.channel_edit.author")
+  is_pinned = saved.json_at("access_points.0.pinned") == "true"
+  (saved.int_at("access_points.0.channel"), author, is_pinned)
+}
+
+test "a restore undoes a pin, an edit and a technician's removal, and she stays a technician" {
+  with_server(() => {
+    lead = set_up([("a", 1)])
+    ann = hire(lead, "ann")
+    listed = lead.get("/technicians")
+    expect listed.int_at("technicians.size") == 1 and listed.text_at("technicians.0.name") == "ann"
+    backup = back_up()
+
+    pin(lead, "a")
+    expect send(ann, revision_seen(ann), Edit { access_point: "a", channel: 6 }) == "applied"
+    expect lead.delete("/technicians/{listed.text_at("technicians.0.id")}").status() == 204
+    expect ann.get("/plan").status() == 401 and first_point(lead) == (6, "ann", true)
+
+    restore(backup)
+    expect ann.get("/plan").status() == 200 and first_point(lead) == (1, "lead", false)
+
+    start(["RESTORED=0", "LEAD_NAME=ann"])
+    expect ann.get("/repairs").status() == 403 and lead.get("/technicians").body == listed.body
   })
 }
 

@@ -96,6 +96,22 @@ test "a building's repair takes no chain that leaves the building" {
   })
 }
 
+test "a building's repair ends a clash that no one chain can" {
+  with_server(() => {
+    lead = set_up_lincoln([("p", 6), ("q", 6), ("r", 6), ("s", 6)])
+    pin(lead, "p")
+    _ = measure(lead, "p", "q", -60)
+    for source in ["r", "s"] { _ = measure(lead, "q", source, -50) }
+    base = revision_seen(lead)
+    for id in ["p", "q"] { _ = retune(lead, base, id, 1) }
+    expect lead.get("/interference?clashes_only=true").int_at("pairs.0.score") == 700
+
+    expect settled_offers(lead).int_at("repairs.size") == 0
+    expect refusal(seek_repair(lead, "q")) == (409, "no_repair")
+    expect proposal(seek_lincoln(lead)) == ("q>6 r>1 s>1", 700)
+  })
+}
+
 test "a building's offer, open or dismissed, doesn't hold back a clash's own" {
   is_dismissed = each(true, false)
   with_server(() => {

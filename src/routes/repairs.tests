@@ -354,6 +354,25 @@ test "the lead is told when a room that's left out would get worse" {
   })
 }
 
+test "shortening again doesn't warn of the room that was left out the first time" {
+  with_server(() => {
+    lead = set_up_swap("Lincoln")
+    for (listener, source) in [("a", "b"), ("c", "d")] {
+      for id in [listener, source] { _ = post_point(lead, id, 1) }
+      pin(lead, listener)
+      _ = measure(lead, listener, source, -50)
+    }
+
+    first = seek_lincoln(lead)
+    expect proposal(first) == ("b>6 d>6 q>6 r>1", 2_100)
+    shorter = leave_out(lead, first, ["r"])
+    expect proposal(shorter) == ("b>6 d>6 q>6", 1_200)
+    expect shorter.json_at("worse_for") == `[{"access_point":"r","rises_by":900}]`
+    shortest = leave_out(lead, shorter, ["d"])
+    expect proposal(shortest) == ("b>6 q>6", 300) and shortest.json_at("worse_for") == "[]"
+  })
+}
+
 fn own_interference(report: Reply, id: Str) -> Int {
   List
     .filled_by(report.int_at("count"), i => "pairs.{i}")

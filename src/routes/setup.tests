@@ -1,6 +1,9 @@
 import server/scenarios { anonymous }
-import ../samples { sample_channels }
-import ../scenes { log_in, post_point, put_channels, refusal, set_up, with_server }
+import ../samples { noon, sample_channels }
+import ../scenes {
+  log_in, measure, pin, post_point, proposal, put_channels, refusal, score, seek_repair, set_up,
+  set_up_lincoln, with_server,
+}
 
 with scenarios
 
@@ -45,5 +48,20 @@ test "the lead pins and unpins an access point" {
       expect lead.put("/access-points/a/pin", "\{\"pinned\":{pinned}}").status() == 204
       expect lead.get("/plan").json_at("access_points.0.pinned") == pinned
     }
+  })
+}
+
+test "an id that's removed and added again has no pin, and accepts an older measurement" {
+  with_server(() => {
+    lead = set_up_lincoln([("a", 1), ("b", 1)])
+    pin(lead, "a")
+    expect measure(lead, "a", "b", -50, noon - 2h).text_at("outcomes.0") == "recorded"
+    expect measure(lead, "a", "b", -60, noon - 3h).text_at("outcomes.0") == "superseded"
+    expect score(lead) == 900
+
+    expect lead.delete("/access-points/a").status() == 204
+    expect post_point(lead, "a", 1).json_at("pinned") == "false" and score(lead) == 0
+    expect measure(lead, "a", "b", -60, noon - 3h).text_at("outcomes.0") == "recorded"
+    expect proposal(seek_repair(lead, "a")) == ("a>6", 700)
   })
 }

@@ -3,7 +3,7 @@ import server/scenarios { TestClient }
 import ../samples { few_channels, noon }
 import ../scenes {
   hire, measure, post_edits, post_point, put_channels, refusal, retune, revision_seen, set_up,
-  with_server,
+  log_in, set_up_lincoln, settled_offers, with_server,
 }
 
 with scenarios
@@ -69,6 +69,26 @@ test "just a channel, or just a width, doesn't conflict with a repeat or with it
   })
 }
 
+test "an upload of both halves, in an edit each, can only be repeated under its idempotency key" {
+  with_server(() => {
+    lead = log_in("lead")
+    _ = put_channels(lead, few_channels)
+    _ = post_point(lead, "x", 36, band: "5")
+    expect revision_seen(lead) == 2
+    halves: List<Edit> = [
+      Edit { access_point: "x", channel: 44 },
+      Edit { access_point: "x", width: 40 },
+    ]
+
+    with_key = lead.with_header("Idempotency-Key", "one-upload")
+    first = post_edits(with_key, 2, halves)
+    for i in 0..2 { expect first.text_at("results.{i}.outcome") == "applied" }
+    expect post_edits(with_key, 2, halves).body == first.body
+    expect outcomes_of(lead, 2, halves) == ["conflict", "conflict"]
+    expect revision_seen(lead) == 3
+  })
+}
+
 test "an upload can't claim to have seen a revision that doesn't exist yet" {
   with_server(() => {
     lead = set_up([("a", 1)])
@@ -113,6 +133,27 @@ test "an upload names the access points that its edits clash with" {
     base = revision_seen(lead)
     expect retune(hire(lead, "ann"), base, "a", 6).json_at("results.0.clashes_with") == "[]"
     expect retune(hire(lead, "bo"), base, "b", 6).json_at("results.0.clashes_with") == `["a"]`
+  })
+}
+
+test "if the table refuses half of a swap, the other half is applied, and isn't a clash" {
+  with_server(() => {
+    lead = set_up_lincoln([("b", 6)])
+    _ = post_point(lead, "a", 1, power: 10)
+    _ = measure(lead, "a", "b", -50)
+    base = revision_seen(lead)
+    var rows = few_channels.filter(row => row.number is 1 | 6)
+    rows[0].max_power = 10
+    expect put_channels(lead, rows).status() == 204
+
+    halves: List<Edit> = [
+      Edit { access_point: "a", channel: 6 },
+      Edit { access_point: "b", channel: 1 },
+    ]
+    expect outcomes_of(lead, base, halves) == ["applied", "not_in_table"]
+    report = lead.get("/interference")
+    expect report.int_at("pairs.0.score") == 900 and report.json_at("pairs.0.clash") == "false"
+    expect settled_offers(lead).int_at("repairs.size") == 0
   })
 }
 
