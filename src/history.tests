@@ -10,17 +10,16 @@ import ./measurements { Measurement }
 import ./network { Network }
 import ./offers
 import ./repair { Coverage, Repair }
-import ./samples { noon, plan_with, radio_on, room, sample_channels }
+import ./samples { LowBandRow, noon, plan_with, radio_on, room, sample_channels }
 import ./scope { Scope }
 import ./state { State, lead_role }
 
 // There are few of everything, so that events often meet.
 type Name = a | b | c | d
 type Device = Int where 0 <= it < 3
-type Row = Int where 0 <= it < 5  // of sample_channels, at 2.4 GHz
 type Small = Int where 0 <= it <= 2
 type Half = channel | width
-data DrawnEdit { name: Name, row: Row?, left_out: Half?, power: Small? }
+data DrawnEdit { name: Name, row: LowBandRow?, left_out: Half?, power: Small? }
 
 type Event =
   | download(Device)
@@ -422,7 +421,7 @@ test "conflicts, clashes and offers agree with the plain version" (events: [Even
 }
 
 // All four hear each other and were edited apart, and there are too few channels to part them.
-fn History.crowded(rows: [Row; 4]) -> History {
+fn History.crowded(rows: [LowBandRow; 4]) -> History {
   var history = History()
   for listener in Name.all {
     history.undergo(:upload(0, to_row(listener, rows[Int(listener)]), none))
@@ -433,7 +432,7 @@ fn History.crowded(rows: [Row; 4]) -> History {
 }
 
 test "the clashes that repairs leave agree with the plain version" (
-  rows: [Row; 4],
+  rows: [LowBandRow; 4],
   rounds: [(Name?, Event, Event); 6],
 ) {
   var history = History.crowded(rows)
@@ -444,7 +443,7 @@ test "the clashes that repairs leave agree with the plain version" (
 }
 
 test "shorter offers agree with the plain version" (
-  rows: [Row; 4]?,
+  rows: [LowBandRow; 4]?,
   rounds: [(Name?, Event, [(Small, Name); 3], Event, Small); 4],
 ) {
   var history = if rows is some(drawn) { History.crowded(drawn) } else { History() }
@@ -457,7 +456,7 @@ test "shorter offers agree with the plain version" (
   }
 }
 
-fn to_row(name: Name, row: Row, left_out: Half? = none) -> DrawnEdit {
+fn to_row(name: Name, row: LowBandRow, left_out: Half? = none) -> DrawnEdit {
   DrawnEdit { name, row, left_out, power: none }
 }
 

@@ -6,7 +6,7 @@ import server/scenarios
 import ./channels { Channel }
 import ./samples { sample_channels }
 import ./scenes {
-  hire, leave_out, log_in, measure, path_of, post_point, put_channels, retune, revision_seen,
+  hire, leave_out, log_in, measure, path_of, pin, post_point, put_channels, retune, revision_seen,
   seek_repair, with_server,
 }
 
@@ -29,7 +29,7 @@ fn set_up_team(name: Str) -> Customer {
   _ = lead.post("/repairs/{seek_repair(lead, a).text_at("id")}/dismiss", "")
   _ = lead.post("/repairs/{seek_repair(lead, a).text_at("id")}/accept", "")
   _ = retune(technician, revision_seen(technician), b, 6)
-  _ = lead.put("/access-points/{a}/pin", `{"pinned":true}`)
+  pin(lead, a)
   _ = seek_repair(lead, b)
 
   // No two open offers share an access point. If accepting one made another stale, the access test

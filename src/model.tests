@@ -4,13 +4,12 @@ import ./access_point { Radio }
 import ./channels { Power }
 import ./measurements { Measurement, Signal }
 import ./plan { Plan }
-import ./samples { noon, plan_with, room, sample_channels }
+import ./samples { AnyRow, noon, plan_with, room, sample_channels }
 
 pub type Name = a | b | c | d | e
 
-pub type Row = Int where 0 <= it < 9  // of sample_channels
 type AllowedPower = Int where -10 <= it <= 17
-pub data DrawnPoint { row: Row, power: AllowedPower, hears: [(Signal, Power)?; 5] }
+pub data DrawnPoint { row: AnyRow, power: AllowedPower, hears: [(Signal, Power)?; 5] }
 pub data DrawnPlan { points: [DrawnPoint; 5], pinned: [Name?; 2] }
 
 pub fn DrawnPlan.build(self) -> Plan {

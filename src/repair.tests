@@ -1,6 +1,6 @@
 import ./measurements { Measurement, Signal }
-import ./model { DrawnPlan, Name, Row, plain_score }
-import ./samples { heard, noon, plan_with, radio_on, room, sample_channels }
+import ./model { DrawnPlan, Name, plain_score }
+import ./samples { AnyRow, heard, noon, plan_with, radio_on, room, sample_channels }
 
 // a and b interfere. a is heard by c, and hears d too faintly to count. Only b hears far.
 fn floor_plan() -> Plan {
@@ -77,7 +77,7 @@ test "a repair is refused once the channel table is different" {
 }
 
 type Event =
-  | retune(Name, Row)
+  | retune(Name, AnyRow)
   | set_power(Name, channels.Power)
   | measure(Name, Name, Signal)
   | pin(Name, Bool)

@@ -1,10 +1,9 @@
 // Backups and restores of the real server's data folder.
 import server/scenarios { TestClient, main_host, move_clock, power_loss, send_sigterm, start, wait }
-import ./edits { Edit }
 import ./samples { noon }
 import ./scenes {
-  hire, measure, path_of, pin, post_edits, retune, revision_seen, score, seek_repair, set_up,
-  settled_offers, turn_down, with_server,
+  hire, measure, outcomes_of, path_of, pin, retune, revision_seen, score, seek_repair, set_power,
+  set_up, settled_offers, turn_down, with_server,
 }
 
 with scenarios
@@ -30,13 +29,6 @@ fn restore(backup: Backup) {
   start_as_restored()
 }
 
-// Returns the edit's outcome, or the upload's status and error.
-fn send(client: TestClient, base_revision: Int, change: Edit) -> Text {
-  reply = post_edits(client, base_revision, [change])
-  if reply.status() == 200 { return reply.text_at("results.0.outcome") }
-  "{reply.status()} {reply.text_at("error")}"
-}
-
 const refused = "400 unknown_revision"
 
 test "a download whose changes were lost is refused, through later changes, restarts and restores" {
@@ -50,25 +42,22 @@ test "a download whose changes were lost is refused, through later changes, rest
 
     restore(backup)
     _ = retune(ann, revision_seen(ann), "a", 6)
-    a_to_11 = Edit { access_point: "a", channel: 11 }
-    expect send(bob, lost, a_to_11) == refused
+    expect outcomes_of(retune(bob, lost, "a", 11)) == refused
     expect lead.get("/plan").int_at("access_points.0.channel") == 6
-    expect send(cy, before_copy, a_to_11) == "conflict"
-    expect send(cy, before_copy, Edit { access_point: "b", power: 12 }) == "applied"
+    expect outcomes_of(retune(cy, before_copy, "a", 11)) == "conflict"
+    expect outcomes_of(set_power(cy, before_copy, "b", 12)) == "applied"
 
     start(["RESTORED=0"])
-    expect send(bob, lost, a_to_11) == refused
-    expect send(bob, revision_seen(bob), a_to_11) == "applied"
+    expect outcomes_of(retune(bob, lost, "a", 11)) == refused
+    expect outcomes_of(retune(bob, revision_seen(bob), "a", 11)) == "applied"
 
     lost_later = revision_seen(cy)
     restore(backup)
     for power in 1..=10 {
-      expect send(ann, revision_seen(ann), Edit { access_point: "a", power }) == "applied"
+      expect outcomes_of(set_power(ann, revision_seen(ann), "a", power)) == "applied"
     }
 
-    for base in [lost_later, lost] {
-      expect send(bob, base, Edit { access_point: "b", channel: 6 }) == refused
-    }
+    for base in [lost_later, lost] { expect outcomes_of(retune(bob, base, "b", 6)) == refused }
   })
 }
 
@@ -82,7 +71,7 @@ test "a needless RESTORED=1 refuses no upload and makes no offer stale" {
     start_as_restored()
     expect settled_offers(lead).json_at("repairs") == "[{offer.body}]"
     expect lead.post("{path_of(offer)}/accept", "").status() == 200 and score(lead) == 0
-    expect send(lead, base, Edit { access_point: "b", power: 12 }) == "applied"
+    expect outcomes_of(set_power(lead, base, "b", 12)) == "applied"
   })
 }
 
@@ -103,7 +92,7 @@ test "a restore undoes a pin, an edit and a technician's removal, and she stays 
     backup = back_up()
 
     pin(lead, "a")
-    expect send(ann, revision_seen(ann), Edit { access_point: "a", channel: 6 }) == "applied"
+    expect outcomes_of(retune(ann, revision_seen(ann), "a", 6)) == "applied"
     expect lead.delete("/technicians/{listed.text_at("technicians.0.id")}").status() == 204
     expect ann.get("/plan").status() == 401 and first_point(lead) == (6, "ann", true)
 
@@ -161,7 +150,7 @@ test "whatever is restored, an upload is judged by just the edits that its downl
 
       // Every download so far tries the edit, until one that's up to date makes it.
       for download in downloads {
-        outcome = send(lead, download.revision, Edit { access_point: "a", power: number })
+        outcome = outcomes_of(set_power(lead, download.revision, "a", number))
         expect outcome == download.outcome_after(edits)
         if outcome == "applied" { break }
       }

@@ -18,6 +18,11 @@ pub const sample_channels: Channels = [
   Channel { band: :ghz_6, number: 1, width: 20, low_mhz: 5945, max_power: 18 },
 ]
 
+// Positions in sample_channels, for tests to draw.
+pub type AnyRow = Int where 0 <= it < 9
+pub type LowBandRow = Int where 0 <= it < 5        // at 2.4 GHz
+pub type NarrowLowBandRow = Int where 0 <= it < 4  // at 2.4 GHz, and 20 MHz wide
+
 // At 2.4 GHz, only 1 and 6 are apart. At 5 GHz, each channel has two widths.
 pub const few_channels: Channels = [
   Channel { band: :ghz_2_4, number: 1, width: 20, low_mhz: 2402, max_power: 20 },
@@ -28,6 +33,10 @@ pub const few_channels: Channels = [
   Channel { band: :ghz_5, number: 44, width: 20, low_mhz: 5210, max_power: 20 },
   Channel { band: :ghz_5, number: 44, width: 40, low_mhz: 5210, max_power: 20 },
 ]
+
+// It has 1 and 6, and 36 and 44, none of which overlap.
+pub const two_channels_a_band: Channels =
+  few_channels.filter(row => row.width == 20 and row.number != 3)
 
 pub fn room(name: Str) -> Location { Location { building: "Lincoln", floor: 1, room: name } }
 

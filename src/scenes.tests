@@ -5,7 +5,7 @@ import ./access_point { Location }
 import ./channels { Channel }
 import ./edits { Edit }
 import ./main
-import ./samples { few_channels, noon, room, sample_channels }
+import ./samples { NarrowLowBandRow, noon, room, sample_channels, two_channels_a_band }
 
 pub fn with_server(scene: fn()) {
   scenarios.run(main.main, settings: ["LEAD_NAME=lead", "LEAD_PASSWORD=lead password"], scene)
@@ -50,10 +50,10 @@ pub fn post_point(
   client.post("/access-points", body.finish())
 }
 
-// Sets up a plan that has an access point for each id and channel, and returns its lead.
-pub fn set_up(points: [(Str, Int)]) -> TestClient {
+// Sets up a plan that has an access point in Lincoln for each id and channel, and returns its lead.
+pub fn set_up(points: [(Str, Int)], rows: List<Channel> = sample_channels) -> TestClient {
   lead = log_in("lead")
-  expect put_channels(lead, sample_channels).status() == 204
+  expect put_channels(lead, rows).status() == 204
   for (id, channel) in points { expect post_point(lead, id, channel).status() == 201 }
   lead
 }
@@ -69,6 +69,22 @@ pub fn post_edits(client: TestClient, base_revision: Int, changes: List<Edit>) -
 
 pub fn retune(client: TestClient, base_revision: Int, id: Str, channel: Int) -> Reply {
   post_edits(client, base_revision, [Edit { access_point: id, channel }])
+}
+
+pub fn set_power(client: TestClient, base_revision: Int, id: Str, power: Int) -> Reply {
+  post_edits(client, base_revision, [Edit { access_point: id, power }])
+}
+
+// Returns the outcome of each edit, as in "applied conflict", or the upload's status and error.
+pub fn outcomes_of(upload: Reply) -> Text {
+  if upload.status() != 200 { return "{upload.status()} {upload.text_at("error")}" }
+  List
+    .filled_by(upload.int_at("results.size"), i => upload.text_at("results.{i}.outcome"))
+    .join(" ")
+}
+
+pub fn turn_down(client: TestClient, id: Str) {
+  expect outcomes_of(set_power(client, revision_seen(client), id, 10)) == "applied"
 }
 
 pub fn measure(
@@ -100,20 +116,13 @@ pub fn seek_lincoln(client: TestClient, options: Str = "") -> Reply {
   client.post("/repairs", `{"building":"Lincoln"` + comma + options + "}")
 }
 
-pub fn pin(lead: TestClient, id: Str) {
-  expect lead.put("/access-points/{id}/pin", `{"pinned":true}`).status() == 204
-}
-
-// The table has channels 1 and 6, and 36 and 44.
-pub fn set_up_lincoln(points: [(Str, Int)]) -> TestClient {
-  lead = log_in("lead")
-  _ = put_channels(lead, few_channels.filter(row => row.width == 20 and row.number != 3))
-  for (id, channel) in points { expect post_point(lead, id, channel).status() == 201 }
-  lead
+pub fn pin(lead: TestClient, id: Str, is_pinned: Bool = true) {
+  body = json.object().put("pinned", is_pinned).finish()
+  expect lead.put("/access-points/{id}/pin", body).status() == 204
 }
 
 pub fn set_up_district() -> TestClient {
-  lead = set_up_lincoln([("a", 1), ("b", 1), ("h", 1)])
+  lead = set_up([("a", 1), ("b", 1), ("h", 1)], two_channels_a_band)
   for id in ["c", "d"] { _ = post_point(lead, id, 1, floor: 2) }
   for id in ["e", "f"] { _ = post_point(lead, id, 36, band: "5", floor: 2) }
   for id in ["g", "x", "y"] { _ = post_point(lead, id, 1, building: "Grant") }
@@ -125,7 +134,7 @@ pub fn set_up_district() -> TestClient {
 }
 
 pub fn set_up_swap(building_of_r: Str) -> TestClient {
-  lead = set_up_lincoln([("p", 1), ("q", 1)])
+  lead = set_up([("p", 1), ("q", 1)], two_channels_a_band)
   _ = post_point(lead, "r", 6, building: building_of_r)
   pin(lead, "p")
   _ = measure(lead, "p", "q", -80)
@@ -134,9 +143,8 @@ pub fn set_up_swap(building_of_r: Str) -> TestClient {
 }
 
 // At 2.4 GHz and 20 MHz. Each hears the ones before it.
-type Row = Int where 0 <= it < 4  // of sample_channels
 type Loudness = Int where 0 <= it <= 5
-pub data DrawnRoom { row: Row, is_pinned: Bool, hears: [Loudness; 6] }
+pub data DrawnRoom { row: NarrowLowBandRow, is_pinned: Bool, hears: [Loudness; 6] }
 
 // The rooms are r0 and so on, each tuned by a separate upload. Nothing hears the one called far.
 pub fn set_up_rooms(rooms: [DrawnRoom]) -> TestClient {
@@ -168,11 +176,6 @@ pub fn path_of(offer: Reply) -> Text { "/repairs/{offer.text_at("id")}" }
 
 pub fn leave_out(client: TestClient, offer: Reply, ids: List<Text>) -> Reply {
   client.post("{path_of(offer)}/without", json.object().put("access_points", ids).finish())
-}
-
-pub fn turn_down(lead: TestClient, id: Str) {
-  reply = post_edits(lead, revision_seen(lead), [Edit { access_point: id, power: 10 }])
-  expect reply.text_at("results.0.outcome") == "applied"
 }
 
 // Waits for the background search to end, and lists the open offers.

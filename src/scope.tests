@@ -1,10 +1,11 @@
 // Buildings' repairs, through the real server. sweep.tests judges the search itself.
 import tasks
 import server/scenarios { kill, start }
+import ./samples { two_channels_a_band }
 import ./scenes {
-  hire, measure, path_of, pin, post_point, proposal, refusal, retune, revision_seen, score,
-  seek_lincoln, seek_repair, set_up_district, set_up_lincoln, set_up_swap, settled_offers,
-  turn_down, with_server,
+  hire, measure, outcomes_of, path_of, pin, post_point, proposal, refusal, retune, revision_seen,
+  score, seek_lincoln, seek_repair, set_up, set_up_district, set_up_swap, settled_offers, turn_down,
+  with_server,
 }
 
 with scenarios
@@ -98,7 +99,7 @@ test "a building's repair takes no chain that leaves the building" {
 
 test "a building's repair ends a clash that no one chain can" {
   with_server(() => {
-    lead = set_up_lincoln([("p", 6), ("q", 6), ("r", 6), ("s", 6)])
+    lead = set_up([("p", 6), ("q", 6), ("r", 6), ("s", 6)], two_channels_a_band)
     pin(lead, "p")
     _ = measure(lead, "p", "q", -60)
     for source in ["r", "s"] { _ = measure(lead, "q", source, -50) }
@@ -115,7 +116,7 @@ test "a building's repair ends a clash that no one chain can" {
 test "a building's offer, open or dismissed, doesn't hold back a clash's own" {
   is_dismissed = each(true, false)
   with_server(() => {
-    lead = set_up_lincoln([("m", 6), ("n", 6)])
+    lead = set_up([("m", 6), ("n", 6)], two_channels_a_band)
     pin(lead, "m")
     _ = measure(lead, "m", "n", -60)
     base = revision_seen(lead)
@@ -150,7 +151,7 @@ test "a building's stale offer is listed as one, and isn't replaced unasked" {
 
 test "a building's repair keeps a clash that it doesn't end, and conflicts with an offline edit" {
   with_server(() => {
-    lead = set_up_lincoln([("u", 6), ("v", 6), ("w", 1)])
+    lead = set_up([("u", 6), ("v", 6), ("w", 1)], two_channels_a_band)
     pin(lead, "w")
     for id in ["u", "v"] { _ = measure(lead, "w", id, -50) }
     _ = measure(lead, "u", "v", -90)
@@ -166,7 +167,7 @@ test "a building's repair keeps a clash that it doesn't end, and conflicts with 
     expect report.int_at("count") == 1 and report.int_at("pairs.0.score") == 100
     expect (report.text_at("pairs.0.first.id"), report.text_at("pairs.0.second.id")) == ("u", "v")
     expect report.json_at("pairs.0.clash") == "true"
-    expect retune(ann, downloaded, "u", 1).text_at("results.0.outcome") == "conflict"
+    expect outcomes_of(retune(ann, downloaded, "u", 1)) == "conflict"
   })
 }
 
@@ -238,7 +239,7 @@ test "a request for a building has to be well formed, match something and come f
 test "a scope has at most 500 unpinned access points" {
   set_time_limit(2m)
   with_server(() => {
-    lead = set_up_lincoln([])
+    lead = set_up([], two_channels_a_band)
     for i in 0..501 { _ = post_point(lead, "r{i}", 1) }
     expect refusal(seek_lincoln(lead)) == (409, "too_large")
     pin(lead, "r0")

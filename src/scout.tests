@@ -3,11 +3,11 @@ import server/scenarios {
   Reply, TestClient, becomes_true, day, kill, move_clock, set_disk_fault, start, wait,
 }
 import ./edits { Edit }
-import ./samples { few_channels, noon, sample_channels }
+import ./samples { few_channels, noon, sample_channels, two_channels_a_band }
 import ./scenes {
-  DrawnRoom, leave_out, measure, path_of, pin, post_edits, post_point, proposal, put_channels,
-  refusal, retune, revision_seen, score, seek_lincoln, seek_repair, set_up, set_up_lincoln,
-  set_up_rooms, with_server,
+  DrawnRoom, leave_out, measure, outcomes_of, path_of, pin, post_edits, post_point, proposal,
+  refusal, retune, revision_seen, score, seek_lincoln, seek_repair, set_power, set_up, set_up_rooms,
+  with_server,
 }
 import ./scope { Scope }
 
@@ -48,11 +48,11 @@ test "a clash gets one offer, which changes nothing until it's accepted" {
 test "a clash of two pinned access points gets an offer once either is unpinned" {
   with_server(() => {
     lead = set_up_clash()
-    for id in ["a", "b"] { _ = lead.put("/access-points/{id}/pin", `{"pinned":true}`) }
+    for id in ["a", "b"] { pin(lead, id) }
     expect offered(lead).is_empty()
 
     freed = each("a", "b")
-    _ = lead.put("/access-points/{freed}/pin", `{"pinned":false}`)
+    pin(lead, freed, is_pinned: false)
     expect lead.get("/repairs/{only_offer(lead)}").text_at("changes.0.access_point") == freed
   })
 }
@@ -200,8 +200,10 @@ test "a repair that's asked for during the search holds back one from the clash'
 
 test "each clash gets an offer from its better end, and other interference gets none" {
   with_server(() => {
-    lead = set_up([("a", 1), ("b", 11), ("c", 1), ("d", 11), ("hub", 1), ("x", 1), ("y", 1)])
-    _ = put_channels(lead, sample_channels.filter(row => row.number != 3))
+    lead = set_up(
+      [("a", 1), ("b", 11), ("c", 1), ("d", 11), ("hub", 1), ("x", 1), ("y", 1)],
+      sample_channels.filter(row => row.number != 3),
+    )
     for (listener, source, signal) in [
       ("a", "hub", -50),
       ("b", "hub", -55),
@@ -229,7 +231,7 @@ test "each clash gets an offer from its better end, and other interference gets 
 test "a clash gets its own offer if another's moves one end without easing it" {
   with_server(() => {
     lead = set_up([("a", 1), ("b", 1), ("c", 1), ("on-6", 6), ("on-11", 11)])
-    for id in ["a", "on-6", "on-11"] { _ = lead.put("/access-points/{id}/pin", `{"pinned":true}`) }
+    for id in ["a", "on-6", "on-11"] { pin(lead, id) }
     for (listener, source) in [("a", "b"), ("b", "on-11"), ("c", "on-6"), ("c", "on-11")] {
       _ = measure(lead, listener, source, -40)
     }
@@ -250,9 +252,7 @@ test "a clash gets its own offer if another's moves one end without easing it" {
 test "a clash that a chain's later move settles gets no offer of its own" {
   with_server(() => {
     lead = set_up([("a", 11), ("b", 11), ("on-1", 11), ("on-6", 11), ("on-11", 11)])
-    for id in ["on-1", "on-6", "on-11"] {
-      _ = lead.put("/access-points/{id}/pin", `{"pinned":true}`)
-    }
+    for id in ["on-1", "on-6", "on-11"] { pin(lead, id) }
 
     for source in ["b", "on-6", "on-11"] { _ = measure(lead, "a", source, -40) }
     _ = measure(lead, "b", "on-1", -60)
@@ -268,7 +268,7 @@ test "a clash that a chain's later move settles gets no offer of its own" {
 
 test "a clash's own offer keeps the change that eases it, though it would gain more without" {
   with_server(() => {
-    lead = set_up_lincoln([("a", 6), ("b", 6), ("c", 6), ("z", 6)])
+    lead = set_up([("a", 6), ("b", 6), ("c", 6), ("z", 6)], two_channels_a_band)
     for id in ["c", "z"] { pin(lead, id) }
     survey = [("b", "c", -50), ("a", "b", -90), ("a", "c", -70), ("z", "a", -90)]
     for (listener, source, signal) in survey { _ = measure(lead, listener, source, signal) }
@@ -282,8 +282,7 @@ test "a clash's own offer keeps the change that eases it, though it would gain m
 
 // Nothing eases the clash of a and z. The chain from a goes on to b, where all of its gain is.
 fn set_up_hopeless_clash() -> TestClient {
-  lead = set_up([("a", 1), ("b", 1), ("c", 1), ("z", 1), ("far", 1)])
-  _ = put_channels(lead, few_channels)
+  lead = set_up([("a", 1), ("b", 1), ("c", 1), ("z", 1), ("far", 1)], few_channels)
   for id in ["c", "z"] { pin(lead, id) }
   survey = [("b", "c", -50), ("a", "b", -90), ("a", "c", -70), ("z", "a", -90)]
   for (listener, source, signal) in survey { _ = measure(lead, listener, source, signal) }
@@ -301,8 +300,7 @@ test "a clash's offer that only lowers the score elsewhere needn't move either e
 
 test "a chain that only eases a clash once it's trimmed doesn't displace one that gains more" {
   with_server(() => {
-    lead = set_up([("a", 1), ("b", 1), ("c", 6), ("d", 1), ("e", 3), ("f", 1)])
-    _ = put_channels(lead, few_channels)
+    lead = set_up([("a", 1), ("b", 1), ("c", 6), ("d", 1), ("e", 3), ("f", 1)], few_channels)
     signals = [-90, -93, -74, -75, -68, -80, -85, -77, -84]
     for at, pair in ["ba", "cb", "dc", "ea", "eb", "ed", "fa", "fb", "fd"] {
       _ = measure(lead, pair[..1], pair[1..], signals[at])
@@ -348,14 +346,13 @@ fn accept_only_offer(lead: TestClient, id: Str, to_channel: Int, gain: Int) {
 // b clashes with a and c, which are pinned. Its repair gets it away from a, but closer to c, and
 // onto the channel of d, if there is one.
 fn repair_one_of_two_clashes(has_d: Bool = false) -> TestClient {
-  lead = set_up([("a", 1), ("b", 3), ("c", 6)])
-  _ = put_channels(lead, few_channels)
-  for id in ["a", "c"] { _ = lead.put("/access-points/{id}/pin", `{"pinned":true}`) }
+  lead = set_up([("a", 1), ("b", 3), ("c", 6)], few_channels)
+  for id in ["a", "c"] { pin(lead, id) }
   _ = measure(lead, "a", "b", -50)
   _ = measure(lead, "b", "c", -85)
   if has_d {
     _ = post_point(lead, "d", 6)
-    _ = lead.put("/access-points/d/pin", `{"pinned":true}`)
+    pin(lead, "d")
     _ = measure(lead, "b", "d", -90)
   }
 
@@ -374,7 +371,7 @@ test "a clash that a repair didn't end stays one, and is searched, even after a 
 
     kill()
     start([])
-    _ = lead.put("/access-points/c/pin", `{"pinned":false}`)
+    pin(lead, "c", is_pinned: false)
     accept_only_offer(lead, "c", 6, 100)
     expect score(lead) == 0
   })
@@ -389,12 +386,12 @@ test "a clash that a repair didn't end outlasts measurements, but not an applied
     expect pairs_listed(lead) == [("b", "c", 100, true)]
 
     base = revision_seen(lead)
-    same = post_edits(lead, base, [Edit { access_point: "c", power: 15 }])
-    expect same.text_at("results.0.outcome") == "unchanged"
+    same = set_power(lead, base, "c", 15)
+    expect outcomes_of(same) == "unchanged"
     expect same.json_at("results.0.clashes_with") == `["b"]`
 
-    quieter = post_edits(lead, base, [Edit { access_point: "c", power: 10 }])
-    expect quieter.text_at("results.0.outcome") == "applied"
+    quieter = set_power(lead, base, "c", 10)
+    expect outcomes_of(quieter) == "applied"
     expect pairs_listed(lead) == [("b", "c", 50, false)]
   })
 }
@@ -590,7 +587,7 @@ test "whatever fails, an acknowledged edit is kept and its clash gets one offer"
 test "a shorter offer holds back a clash's own only if it's a small one" {
   is_small = each(true, false)
   with_server(() => {
-    lead = set_up_lincoln([("p", 6), ("q", 6), ("r", 6), ("far", 6)])
+    lead = set_up([("p", 6), ("q", 6), ("r", 6), ("far", 6)], two_channels_a_band)
     pin(lead, "p")
     for (listener, source, signal) in [("p", "q", -50), ("q", "r", -80), ("r", "far", -120)] {
       _ = measure(lead, listener, source, signal)

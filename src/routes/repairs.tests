@@ -1,11 +1,11 @@
 import json
 import tasks
 import server/scenarios { Reply, TestClient, kill, start }
-import ../samples { noon }
+import ../samples { noon, two_channels_a_band }
 import ../scenes {
   DrawnRoom, hire, leave_out, measure, path_of, pin, post_point, proposal, refusal, retune,
-  revision_seen, score, seek_lincoln, seek_repair, set_up, set_up_district, set_up_lincoln,
-  set_up_rooms, set_up_swap, settled_offers, turn_down, with_server,
+  revision_seen, score, seek_lincoln, seek_repair, set_up, set_up_district, set_up_rooms,
+  set_up_swap, settled_offers, turn_down, with_server,
 }
 
 with scenarios
@@ -34,7 +34,7 @@ test "there's no repair of an access point that's pinned, unmeasured or unknown"
   with_server(() => {
     lead = set_up([("a", 1), ("b", 1), ("c", 1)])
     _ = measure(lead, "a", "b", -60)
-    _ = lead.put("/access-points/a/pin", `{"pinned":true}`)
+    pin(lead, "a")
     for id in ["a", "c"] { expect refusal(seek_repair(lead, id)) == (409, "no_repair") }
     expect seek_repair(lead, "z").status() == 404
   })
@@ -81,7 +81,7 @@ test "the lead is shown a whole chain, and accepting it changes the plan in just
   with_server(() => {
     // The only channel that's free for a is b's, and b can move on to 11.
     lead = set_up([("a", 1), ("b", 6), ("far", 1), ("on-1", 1), ("on-11", 11)])
-    for id in ["on-1", "on-11"] { _ = lead.put("/access-points/{id}/pin", `{"pinned":true}`) }
+    for id in ["on-1", "on-11"] { pin(lead, id) }
     for source in ["b", "on-1", "on-11"] { _ = measure(lead, "a", source, -60) }
     _ = measure(lead, "b", "on-1", -60)
     calculated_at = revision_seen(lead)
@@ -114,7 +114,7 @@ test "a repair that's sought and accepted during a pin moves nothing once it's p
       only: [],
       () => tasks.all(
         () => {
-          expect lead.put("/access-points/a/pin", `{"pinned":true}`).status() == 204
+          pin(lead, "a")
           lead.get("/plan").int_at(channel_of_a)
         },
         () => {
@@ -139,7 +139,7 @@ test "a repair that's sought and accepted during a pin moves nothing once it's p
 
 test "a small repair drops a change that does harm or nothing, even of where it was asked from" {
   with_server(() => {
-    lead = set_up_lincoln([("a", 1), ("b", 6), ("c", 6)])
+    lead = set_up([("a", 1), ("b", 6), ("c", 6)], two_channels_a_band)
     pin(lead, "c")
     for (listener, source, signal) in [("b", "c", -50), ("a", "b", -90), ("a", "c", -70)] {
       _ = measure(lead, listener, source, signal)
@@ -224,7 +224,7 @@ test "a shorter offer has the first one's revision, but only goes stale by what 
 
 test "a shorter offer's gain and neighbors count what was left out as staying where it is" {
   with_server(() => {
-    lead = set_up_lincoln([("u", 1), ("v", 1), ("w", 1)])
+    lead = set_up([("u", 1), ("v", 1), ("w", 1)], two_channels_a_band)
     pin(lead, "w")
     for id in ["u", "v"] { _ = measure(lead, "w", id, -50) }
     _ = measure(lead, "u", "v", -90)
@@ -240,7 +240,7 @@ test "a shorter offer's gain and neighbors count what was left out as staying wh
 
 test "a small offer that's shortened is still a small one" {
   with_server(() => {
-    lead = set_up_lincoln([("p", 1), ("q", 1), ("r", 6)])
+    lead = set_up([("p", 1), ("q", 1), ("r", 6)], two_channels_a_band)
     pin(lead, "p")
     _ = measure(lead, "p", "q", -50)
     _ = measure(lead, "q", "r", -80)

@@ -1,8 +1,8 @@
 import server/scenarios { anonymous }
-import ../samples { noon, sample_channels }
+import ../samples { noon, sample_channels, two_channels_a_band }
 import ../scenes {
   log_in, measure, pin, post_point, proposal, put_channels, refusal, score, seek_repair, set_up,
-  set_up_lincoln, with_server,
+  with_server,
 }
 
 with scenarios
@@ -44,16 +44,16 @@ test "a channel can't leave the table until its access points have" {
 test "the lead pins and unpins an access point" {
   with_server(() => {
     lead = set_up([("a", 1)])
-    for pinned in ["true", "false"] {
-      expect lead.put("/access-points/a/pin", "\{\"pinned\":{pinned}}").status() == 204
-      expect lead.get("/plan").json_at("access_points.0.pinned") == pinned
+    for is_pinned in [true, false] {
+      pin(lead, "a", is_pinned)
+      expect lead.get("/plan").json_at("access_points.0.pinned") == "{is_pinned}"
     }
   })
 }
 
 test "an id that's removed and added again has no pin, and accepts an older measurement" {
   with_server(() => {
-    lead = set_up_lincoln([("a", 1), ("b", 1)])
+    lead = set_up([("a", 1), ("b", 1)], two_channels_a_band)
     pin(lead, "a")
     expect measure(lead, "a", "b", -50, noon - 2h).text_at("outcomes.0") == "recorded"
     expect measure(lead, "a", "b", -60, noon - 3h).text_at("outcomes.0") == "superseded"

@@ -1,9 +1,9 @@
 import tasks
 import server/scenarios { TestClient }
-import ../samples { few_channels, noon }
+import ../samples { few_channels, noon, two_channels_a_band }
 import ../scenes {
-  hire, measure, post_edits, post_point, put_channels, refusal, retune, revision_seen, set_up,
-  log_in, set_up_lincoln, settled_offers, with_server,
+  hire, measure, outcomes_of, post_edits, post_point, put_channels, refusal, retune, revision_seen,
+  set_up, settled_offers, with_server,
 }
 
 with scenarios
@@ -13,10 +13,10 @@ test "an upload says what became of each edit, and who got there first" {
     lead = set_up([("a", 1)])
     (ann, bo) = (hire(lead, "ann"), hire(lead, "bo"))
     base = revision_seen(ann)
-    expect retune(ann, base, "a", 6).text_at("results.0.outcome") == "applied"
+    expect outcomes_of(retune(ann, base, "a", 6)) == "applied"
 
     late = retune(bo, base, "a", 11)
-    expect late.text_at("results.0.outcome") == "conflict"
+    expect outcomes_of(late) == "conflict"
     expect late.int_at("results.0.current.channel") == 6
     expect late.text_at("results.0.current.channel_edit.author") == "ann"
   })
@@ -24,15 +24,9 @@ test "an upload says what became of each edit, and who got there first" {
 
 // x is on channel 36 at 20 MHz.
 fn set_up_x() -> TestClient {
-  lead = set_up([])
-  _ = put_channels(lead, few_channels)
+  lead = set_up([], few_channels)
   expect post_point(lead, "x", 36, band: "5").status() == 201
   lead
-}
-
-fn outcomes_of(client: TestClient, base_revision: Int, changes: List<Edit>) -> List<Text> {
-  reply = post_edits(client, base_revision, changes)
-  List.filled_by(changes.size, i => reply.text_at("results.{i}.outcome"))
 }
 
 test "just a channel, or just a width, conflicts once someone else has changed the other" {
@@ -47,7 +41,7 @@ test "just a channel, or just a width, conflicts once someone else has changed t
       (Edit { access_point: "x", channel: 44, width: 40 }, "unchanged", 15),
       (Edit { access_point: "x", power: 9 }, "applied", 9),
     ] {
-      expect outcomes_of(lead, base, [change]) == [outcome]
+      expect outcomes_of(post_edits(lead, base, [change])) == outcome
       expect lead.get("/plan").int_at("access_points.0.power") == power
     }
   })
@@ -58,22 +52,20 @@ test "just a channel, or just a width, doesn't conflict with a repeat or with it
     lead = set_up_x()
     base = revision_seen(lead)
     for outcome in ["applied", "unchanged"] {
-      expect outcomes_of(lead, base, [Edit { access_point: "x", channel: 44 }]) == [outcome]
+      expect outcomes_of(retune(lead, base, "x", 44)) == outcome
     }
 
     halves: List<Edit> = [
       Edit { access_point: "x", channel: 36 },
       Edit { access_point: "x", width: 40 },
     ]
-    expect outcomes_of(lead, revision_seen(lead), halves) == ["applied", "applied"]
+    expect outcomes_of(post_edits(lead, revision_seen(lead), halves)) == "applied applied"
   })
 }
 
 test "an upload of both halves, in an edit each, can only be repeated under its idempotency key" {
   with_server(() => {
-    lead = log_in("lead")
-    _ = put_channels(lead, few_channels)
-    _ = post_point(lead, "x", 36, band: "5")
+    lead = set_up_x()
     expect revision_seen(lead) == 2
     halves: List<Edit> = [
       Edit { access_point: "x", channel: 44 },
@@ -82,9 +74,9 @@ test "an upload of both halves, in an edit each, can only be repeated under its 
 
     with_key = lead.with_header("Idempotency-Key", "one-upload")
     first = post_edits(with_key, 2, halves)
-    for i in 0..2 { expect first.text_at("results.{i}.outcome") == "applied" }
+    expect outcomes_of(first) == "applied applied"
     expect post_edits(with_key, 2, halves).body == first.body
-    expect outcomes_of(lead, 2, halves) == ["conflict", "conflict"]
+    expect outcomes_of(post_edits(lead, 2, halves)) == "conflict conflict"
     expect revision_seen(lead) == 3
   })
 }
@@ -101,7 +93,7 @@ test "of several edits to one channel at the same time, exactly one is applied" 
     lead = set_up([("a", 1)])
     (base, wanted) = (revision_seen(lead), [3, 6, 11])
     outcomes = simulate(only: [], () => {
-      tasks.map_index(3, i => retune(lead, base, "a", wanted[i]).text_at("results.0.outcome"))
+      tasks.map_index(3, i => outcomes_of(retune(lead, base, "a", wanted[i])))
     })
 
     saved = lead.get("/plan").int_at("access_points.0.channel")
@@ -138,7 +130,7 @@ test "an upload names the access points that its edits clash with" {
 
 test "if the table refuses half of a swap, the other half is applied, and isn't a clash" {
   with_server(() => {
-    lead = set_up_lincoln([("b", 6)])
+    lead = set_up([("b", 6)], two_channels_a_band)
     _ = post_point(lead, "a", 1, power: 10)
     _ = measure(lead, "a", "b", -50)
     base = revision_seen(lead)
@@ -150,7 +142,7 @@ test "if the table refuses half of a swap, the other half is applied, and isn't 
       Edit { access_point: "a", channel: 6 },
       Edit { access_point: "b", channel: 1 },
     ]
-    expect outcomes_of(lead, base, halves) == ["applied", "not_in_table"]
+    expect outcomes_of(post_edits(lead, base, halves)) == "applied not_in_table"
     report = lead.get("/interference")
     expect report.int_at("pairs.0.score") == 900 and report.json_at("pairs.0.clash") == "false"
     expect settled_offers(lead).int_at("repairs.size") == 0
