@@ -6,8 +6,8 @@ import server/scenarios
 import ./channels { Channel }
 import ./samples { sample_channels }
 import ./scenes {
-  hire, leave_out, log_in, measure, path_of, pin, post_point, put_channels, retune, revision_seen,
-  seek_repair, with_server,
+  hire, leave_out, log_in, measure, path_of, pin, post_decision, post_point, put_channels, retune,
+  revision_seen, seek_repair, with_server,
 }
 
 with scenarios
@@ -26,8 +26,8 @@ fn set_up_team(name: Str) -> Customer {
   (a, b) = ("{name}-a", "{name}-b")
   for id in [a, b] { _ = post_point(lead, id, 1) }
   _ = measure(technician, a, b, -60)
-  _ = lead.post("/repairs/{seek_repair(lead, a).text_at("id")}/dismiss", "")
-  _ = lead.post("/repairs/{seek_repair(lead, a).text_at("id")}/accept", "")
+  _ = post_decision(lead, seek_repair(lead, a), :dismiss)
+  _ = post_decision(lead, seek_repair(lead, a), :accept)
   _ = retune(technician, revision_seen(technician), b, 6)
   pin(lead, a)
   _ = seek_repair(lead, b)
@@ -51,7 +51,7 @@ fn set_up_team(name: Str) -> Customer {
   for pair in rooms.chunks(2) { _ = measure(technician, pair[0], pair[1], -60) }
   whole = lead.post("/repairs", json.object().put("building", annex).finish())
   shorter = leave_out(lead, whole, [whole.text_at("changes.0.access_point")])
-  _ = lead.post("{path_of(shorter)}/dismiss", "")
+  _ = post_decision(lead, shorter, :dismiss)
 
   field_work = "/plan /edits /measurements /access-points/:id/measurements /interference"
   lead_only = "/* except {field_work} /login /logout /password /healthz"

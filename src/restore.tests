@@ -2,7 +2,7 @@
 import server/scenarios { TestClient, main_host, move_clock, power_loss, send_sigterm, start, wait }
 import ./samples { noon }
 import ./scenes {
-  hire, measure, outcomes_of, path_of, pin, retune, revision_seen, score, seek_repair, set_power,
+  decide, hire, measure, outcomes_of, pin, retune, revision_seen, score, seek_repair, set_power,
   set_up, settled_offers, turn_down, with_server,
 }
 
@@ -69,8 +69,10 @@ test "a needless RESTORED=1 refuses no upload and makes no offer stale" {
     expect offer.int_at("lowers_score_by") == 900
 
     start_as_restored()
-    expect settled_offers(lead).json_at("repairs") == "[{offer.body}]"
-    expect lead.post("{path_of(offer)}/accept", "").status() == 200 and score(lead) == 0
+    expect settled_offers(lead).size == 1
+    expect lead.get("/repairs").json_at("repairs") == "[{offer.body}]"
+    decide(lead, offer, :accept)
+    expect score(lead) == 0
     expect outcomes_of(set_power(lead, base, "b", 12)) == "applied"
   })
 }

@@ -5,7 +5,10 @@ import ./access_point { Location }
 import ./channels { Channel }
 import ./edits { Edit }
 import ./main
-import ./samples { NarrowLowBandRow, noon, room, sample_channels, two_channels_a_band }
+import ./plan { Plan }
+import ./samples {
+  NarrowLowBandRow, heard, noon, plan_with, radio_on, room, sample_channels, two_channels_a_band,
+}
 
 pub fn with_server(scene: fn()) {
   scenarios.run(main.main, settings: ["LEAD_NAME=lead", "LEAD_PASSWORD=lead password"], scene)
@@ -163,23 +166,72 @@ pub fn set_up_rooms(rooms: [DrawnRoom]) -> TestClient {
   lead
 }
 
-// Returns the offer's moves, and what it gains.
-pub fn proposal(offer: Reply) -> (Text, Int) {
-  moves = List.filled_by(offer.int_at("changes.size"), i => {
-    "{offer.text_at("changes.{i}.access_point")}>{offer.int_at("changes.{i}.to_channel")}"
-  })
+// Returns a copy of the server's plan, whose bands, widths and powers have to be the usual ones.
+pub fn downloaded_rooms(client: TestClient) -> Plan {
+  saved = client.get("/plan")
+  var district = plan_with([])
+  for i in 0..saved.int_at("access_points.size") {
+    (id, channel) =
+      (saved.text_at("access_points.{i}.id"), saved.int_at("access_points.{i}.channel"))
+    _ = district.add_point(id, room(id), radio_on(channel), "lead")
+    district.set_pinned(id, saved.json_at("access_points.{i}.pinned") == "true")
+  }
 
+  for id in district.points.all().keys() {
+    kept = client.get("/access-points/{id}/measurements")
+    for i in 0..kept.int_at("measurements.size") {
+      ends = ["listener", "source"].map(end => kept.text_at("measurements.{i}.{end}"))
+      _ = district.record(ends[0], ends[1], heard(kept.int_at("measurements.{i}.signal")), noon)
+    }
+  }
+
+  district
+}
+
+// Returns the channels that the offer would move access points to, in the offer's order.
+pub fn moves_of(offer: Reply) -> Map<Text, Int> {
+  var moves = Map<Text, Int>()
+  for i in 0..offer.int_at("changes.size") {
+    id = offer.text_at("changes.{i}.access_point")
+    expect not moves.has(id)
+    moves[id] = offer.int_at("changes.{i}.to_channel")
+  }
+
+  moves
+}
+
+// Returns the offer's moves, as in "a>6 b>1", and what it gains.
+pub fn proposal(offer: Reply) -> (Text, Int) {
+  moves = moves_of(offer).map((id, channel) => "{id}>{channel}")
   (moves.join(" "), offer.int_at("lowers_score_by"))
 }
 
 pub fn path_of(offer: Reply) -> Text { "/repairs/{offer.text_at("id")}" }
 
+pub type Decision = accept | dismiss
+
+pub fn post_decision(client: TestClient, offer: Reply, decision: Decision) -> Reply {
+  client.post("{path_of(offer)}/{decision.name}", "")
+}
+
+pub fn decide(lead: TestClient, offer: Reply, decision: Decision) {
+  expect post_decision(lead, offer, decision).status() == 200
+}
+
 pub fn leave_out(client: TestClient, offer: Reply, ids: List<Text>) -> Reply {
   client.post("{path_of(offer)}/without", json.object().put("access_points", ids).finish())
 }
 
-// Waits for the background search to end, and lists the open offers.
-pub fn settled_offers(lead: TestClient) -> Reply {
+// Waits for the background search to end, and returns the first page of open offers.
+pub fn settled_offers(lead: TestClient) -> List<Reply> {
   expect becomes_true(2m, () => lead.get("/repairs").json_at("searching") == "false")
-  lead.get("/repairs")
+  listed = lead.get("/repairs")
+  ids = List.filled_by(listed.int_at("repairs.size"), i => listed.text_at("repairs.{i}.id"))
+  ids.map(id => lead.get("/repairs/{id}"))
+}
+
+pub fn only_offer(lead: TestClient) -> Reply {
+  settled = settled_offers(lead)
+  expect settled.size == 1
+  settled[0]
 }

@@ -3,9 +3,9 @@ import tasks
 import server/scenarios { kill, start }
 import ./samples { two_channels_a_band }
 import ./scenes {
-  hire, measure, outcomes_of, path_of, pin, post_point, proposal, refusal, retune, revision_seen,
-  score, seek_lincoln, seek_repair, set_up, set_up_district, set_up_swap, settled_offers, turn_down,
-  with_server,
+  decide, hire, measure, outcomes_of, path_of, pin, post_decision, post_point, proposal, refusal,
+  retune, revision_seen, score, seek_lincoln, seek_repair, set_up, set_up_district, set_up_swap,
+  settled_offers, turn_down, with_server,
 }
 
 with scenarios
@@ -28,7 +28,7 @@ test "a building gets one offer, which outlasts a restart and is accepted as one
     expect lead.get("/repairs").json_at("repairs") == "[{offer.body}]"
 
     revision = revision_seen(lead)
-    accepted = lead.post("{path_of(offer)}/accept", "")
+    accepted = post_decision(lead, offer, :accept)
     expect accepted.text_at("status") == "accepted" and accepted.int_at("score_before") == 2_400
     expect revision_seen(lead) == revision + 1 and score(lead) == 200
     expect refusal(seek_lincoln(lead)) == (409, "no_repair")
@@ -61,7 +61,7 @@ test "a building's repair goes stale by a neighbor in another building, but by n
 
     turn_down(lead, "g")
     before = lead.get("/plan").body
-    expect refusal(lead.post("{path_of(offer)}/accept", "")) == (409, "stale_repair")
+    expect refusal(post_decision(lead, offer, :accept)) == (409, "stale_repair")
     expect lead.get("/plan").body == before
   })
 }
@@ -107,7 +107,7 @@ test "a building's repair ends a clash that no one chain can" {
     for id in ["p", "q"] { _ = retune(lead, base, id, 1) }
     expect lead.get("/interference?clashes_only=true").int_at("pairs.0.score") == 700
 
-    expect settled_offers(lead).int_at("repairs.size") == 0
+    expect settled_offers(lead).is_empty()
     expect refusal(seek_repair(lead, "q")) == (409, "no_repair")
     expect proposal(seek_lincoln(lead)) == ("q>6 r>1 s>1", 700)
   })
@@ -122,14 +122,12 @@ test "a building's offer, open or dismissed, doesn't hold back a clash's own" {
     base = revision_seen(lead)
     for id in ["m", "n"] { _ = retune(lead, base, id, 1) }
     first = seek_lincoln(lead)
-    if is_dismissed {
-      expect lead.post("{path_of(first)}/dismiss", "").status() == 200
-    }
+    if is_dismissed { decide(lead, first, :dismiss) }
 
     listed = settled_offers(lead)
     last = if is_dismissed { 0 } else { 1 }
-    expect listed.int_at("repairs.size") == last + 1
-    small = lead.get("/repairs/{listed.text_at("repairs.{last}.id")}")
+    expect listed.size == last + 1
+    small = listed[last]
     expect path_of(small) != path_of(first) and small.json_at("scope") == "null"
     expect proposal(small) == ("n>6", 700)
 
@@ -144,7 +142,7 @@ test "a building's stale offer is listed as one, and isn't replaced unasked" {
     lead = set_up_district()
     offer = seek_lincoln(lead)
     turn_down(lead, "g")
-    expect settled_offers(lead).int_at("repairs.size") == 0
+    expect settled_offers(lead).is_empty()
     expect lead.get("/repairs?status=stale").json_at("repairs.0.scope") == offer.json_at("scope")
   })
 }
@@ -162,7 +160,7 @@ test "a building's repair keeps a clash that it doesn't end, and conflicts with 
 
     offer = seek_lincoln(lead)
     expect proposal(offer) == ("u>6 v>6", 1_800)
-    expect lead.post("{path_of(offer)}/accept", "").status() == 200
+    decide(lead, offer, :accept)
     report = lead.get("/interference")
     expect report.int_at("count") == 1 and report.int_at("pairs.0.score") == 100
     expect (report.text_at("pairs.0.first.id"), report.text_at("pairs.0.second.id")) == ("u", "v")
@@ -186,10 +184,7 @@ test "a building's repair that's accepted during a neighbor's edit is made whole
     (base, offer) = (revision_seen(lead), seek_lincoln(lead))
     (edited, accepted) = simulate(
       only: [],
-      () => tasks.all(
-        () => retune(lead, base, "g", 6),
-        () => lead.post("{path_of(offer)}/accept", ""),
-      ),
+      () => tasks.all(() => retune(lead, base, "g", 6), () => post_decision(lead, offer, :accept)),
     )
 
     was_edited_first = edited.int_at("results.0.current.channel_edit.revision") == base + 1

@@ -1,13 +1,11 @@
 import random
-import server/scenarios {
-  Reply, TestClient, becomes_true, day, kill, move_clock, set_disk_fault, start, wait,
-}
+import server/scenarios { Reply, TestClient, day, kill, move_clock, set_disk_fault, start, wait }
 import ./edits { Edit }
 import ./samples { few_channels, noon, sample_channels, two_channels_a_band }
 import ./scenes {
-  DrawnRoom, leave_out, measure, outcomes_of, path_of, pin, post_edits, post_point, proposal,
-  refusal, retune, revision_seen, score, seek_lincoln, seek_repair, set_power, set_up, set_up_rooms,
-  with_server,
+  DrawnRoom, decide, downloaded_rooms, leave_out, measure, moves_of, only_offer, outcomes_of,
+  path_of, pin, post_decision, post_edits, post_point, proposal, refusal, retune, revision_seen,
+  score, seek_lincoln, seek_repair, set_power, set_up, set_up_rooms, settled_offers, with_server,
 }
 import ./scope { Scope }
 
@@ -22,26 +20,13 @@ fn set_up_clash() -> TestClient {
   lead
 }
 
-// Waits for the search to end, and returns the ids of the open offers.
-fn offered(lead: TestClient) -> List<Text> {
-  expect becomes_true(2m, () => lead.get("/repairs").json_at("searching") == "false")
-  listed = lead.get("/repairs")
-  List.filled_by(listed.int_at("repairs.size"), i => listed.text_at("repairs.{i}.id"))
-}
-
-fn only_offer(lead: TestClient) -> Text {
-  ids = offered(lead)
-  expect ids.size == 1
-  ids[0]
-}
-
 test "a clash gets one offer, which changes nothing until it's accepted" {
   with_server(() => {
     lead = set_up_clash()
-    id = only_offer(lead)
+    offer = only_offer(lead)
     expect score(lead) == 700
-    expect lead.post("/repairs/{id}/accept", "").status() == 200
-    expect score(lead) == 0 and offered(lead).is_empty()
+    decide(lead, offer, :accept)
+    expect score(lead) == 0 and settled_offers(lead).is_empty()
   })
 }
 
@@ -49,11 +34,11 @@ test "a clash of two pinned access points gets an offer once either is unpinned"
   with_server(() => {
     lead = set_up_clash()
     for id in ["a", "b"] { pin(lead, id) }
-    expect offered(lead).is_empty()
+    expect settled_offers(lead).is_empty()
 
     freed = each("a", "b")
     pin(lead, freed, is_pinned: false)
-    expect lead.get("/repairs/{only_offer(lead)}").text_at("changes.0.access_point") == freed
+    expect only_offer(lead).text_at("changes.0.access_point") == freed
   })
 }
 
@@ -62,17 +47,17 @@ test "an offer outlasts a distant edit, but a stale one is replaced, and forgott
     lead = set_up_clash()
     first = only_offer(lead)
     _ = retune(lead, revision_seen(lead), "far", 11)
-    expect only_offer(lead) == first
+    expect only_offer(lead).body == first.body
 
     _ = measure(lead, "b", "a", -70)
     second = only_offer(lead)
-    expect lead.get("/repairs/{second}").int_at("lowers_score_by") == 1_200
-    expect lead.get("/repairs?status=stale").text_at("repairs.0.id") == first
-    expect refusal(lead.post("/repairs/{first}/accept", "")) == (409, "stale_repair")
+    expect second.int_at("lowers_score_by") == 1_200
+    expect lead.get("/repairs?status=stale").text_at("repairs.0.id") == first.text_at("id")
+    expect refusal(post_decision(lead, first, :accept)) == (409, "stale_repair")
 
     move_clock(day * 7)
     wait(5s)
-    expect lead.get("/repairs/{first}").status() == 404 and only_offer(lead) == second
+    expect lead.get(path_of(first)).status() == 404 and only_offer(lead).body == second.body
   })
 }
 
@@ -101,17 +86,17 @@ test "however often a neighbor is edited, only the latest 1,000 stale offers are
     base = revision_seen(lead)
     for id in rooms { _ = retune(lead, base, id, 6) }
 
-    var batches = List<List<Text>>()
+    var batches = List<List<Reply>>()
     for turn in 0..27 {
-      batches.push(offered(lead))
+      batches.push(settled_offers(lead))
       _ = retune(lead, revision_seen(lead), "hall", [11, 1][turn % 2])
     }
 
-    expect offered(lead).size == 40
+    expect settled_offers(lead).size == 40
     expect count_offers(lead, "stale") == 1_000
-    for id in batches[1] { expect lead.post("/repairs/{id}/accept", "").status() == 404 }
-    for id in batches[2] + batches[26] {
-      expect refusal(lead.post("/repairs/{id}/accept", "")) == (409, "stale_repair")
+    for offer in batches[1] { expect post_decision(lead, offer, :accept).status() == 404 }
+    for offer in batches[2] + batches[26] {
+      expect refusal(post_decision(lead, offer, :accept)) == (409, "stale_repair")
     }
   })
 }
@@ -133,11 +118,11 @@ test "each building's offer is marked stale in a change of its own" {
 test "a dismissed repair isn't offered again until a neighbor changes" {
   with_server(() => {
     lead = set_up_clash()
-    _ = lead.post("/repairs/{only_offer(lead)}/dismiss", "")
+    decide(lead, only_offer(lead), :dismiss)
     _ = retune(lead, revision_seen(lead), "far", 11)
-    expect offered(lead).is_empty()
+    expect settled_offers(lead).is_empty()
     _ = measure(lead, "b", "a", -70)
-    expect offered(lead).size == 1
+    expect settled_offers(lead).size == 1
   })
 }
 
@@ -158,7 +143,7 @@ fn set_up_many_clashes(count: Size, pins_m: Bool) -> TestClient {
   if pins_m { pin(lead, "m") }
   for pair in rooms.chunks(2) { _ = measure(lead, pair[0], pair[1], -50) }
   _ = measure(lead, "m", "n", -80)
-  expect offered(lead).is_empty()
+  expect settled_offers(lead).is_empty()
 
   base = revision_seen(lead)
   for id in ["m", "n"] { _ = retune(lead, base, id, 36) }
@@ -173,7 +158,7 @@ fn set_up_many_clashes(count: Size, pins_m: Bool) -> TestClient {
 fn dismiss_repair_from_n(lead: TestClient) {
   asked = seek_repair(lead, "n")
   expect proposal(asked) == ("n>40", 300)
-  expect lead.post("{path_of(asked)}/dismiss", "").status() == 200
+  decide(lead, asked, :dismiss)
 }
 
 test "a repair that's dismissed during the search isn't offered again" {
@@ -181,7 +166,7 @@ test "a repair that's dismissed during the search isn't offered again" {
   with_server(() => {
     lead = set_up_many_clashes(500, pins_m: true)
     during_search(lead, () => dismiss_repair_from_n(lead))
-    _ = offered(lead)
+    _ = settled_offers(lead)
     expect count_offers(lead, "open") == 500
   })
 }
@@ -194,7 +179,7 @@ test "a repair that's asked for during the search holds back one from the clash'
       if is_dismissed { dismiss_repair_from_n(lead) } else { _ = seek_repair(lead, "n") }
     })
 
-    expect offered(lead).size == if is_dismissed { 20 } else { 21 }
+    expect settled_offers(lead).size == if is_dismissed { 20 } else { 21 }
   })
 }
 
@@ -216,15 +201,14 @@ test "each clash gets an offer from its better end, and other interference gets 
     // Moving the hub settles two clashes, where moving a or b would settle one.
     base = revision_seen(lead)
     for id in ["a", "b", "c", "d", "hub"] { _ = retune(lead, base, id, 6) }
-    ids = offered(lead)
-    shown = ids.map(id => lead.get("/repairs/{id}"))
+    shown = settled_offers(lead)
     expect shown
         .map(it => (it.text_at("changes.0.access_point"), it.int_at("lowers_score_by")))
         .sorted()
       == [("c", 700), ("hub", 1_700)]
 
-    for id in ids { expect lead.post("/repairs/{id}/accept", "").status() == 200 }
-    expect score(lead) == 1_100 and offered(lead).is_empty()
+    for offer in shown { decide(lead, offer, :accept) }
+    expect score(lead) == 1_100 and settled_offers(lead).is_empty()
   })
 }
 
@@ -241,7 +225,7 @@ test "a clash gets its own offer if another's moves one end without easing it" {
     _ = measure(lead, "b", "c", -60)
 
     // To get away from a, b moves to channel 1, which shares even more with c's channel 3.
-    changes = offered(lead).map(id => lead.get("/repairs/{id}").json_at("changes"))
+    changes = settled_offers(lead).map(offer => offer.json_at("changes"))
     expect changes == [
       `[{"access_point":"b","from_channel":6,"to_channel":1}]`,
       `[{"access_point":"c","from_channel":3,"to_channel":1}]`,
@@ -262,7 +246,7 @@ test "a clash that a chain's later move settles gets no offer of its own" {
     }
 
     expect lead.get("/interference?clashes_only=true").int_at("count") == 2
-    expect lead.get("/repairs/{only_offer(lead)}").int_at("lowers_score_by") == score(lead)
+    expect only_offer(lead).int_at("lowers_score_by") == score(lead)
   })
 }
 
@@ -275,7 +259,7 @@ test "a clash's own offer keeps the change that eases it, though it would gain m
     base = revision_seen(lead)
     for id in ["a", "z"] { _ = retune(lead, base, id, 1) }
 
-    expect proposal(lead.get("/repairs/{only_offer(lead)}")) == ("a>6 b>1", 500)
+    expect proposal(only_offer(lead)) == ("a>6 b>1", 500)
     expect proposal(seek_repair(lead, "a")) == ("b>1", 800)
   })
 }
@@ -294,7 +278,7 @@ fn set_up_hopeless_clash() -> TestClient {
 test "a clash's offer that only lowers the score elsewhere needn't move either end" {
   with_server(() => {
     lead = set_up_hopeless_clash()
-    expect proposal(lead.get("/repairs/{only_offer(lead)}")) == ("b>6", 800)
+    expect proposal(only_offer(lead)) == ("b>6", 800)
   })
 }
 
@@ -308,7 +292,7 @@ test "a chain that only eases a clash once it's trimmed doesn't displace one tha
 
     base = revision_seen(lead)
     for (id, channel) in [("a", 6), ("b", 3)] { _ = retune(lead, base, id, channel) }
-    expect proposal(lead.get("/repairs/{only_offer(lead)}")) == ("b>6 c>1 d>6", 815)
+    expect proposal(only_offer(lead)) == ("b>6 c>1 d>6", 815)
     expect proposal(seek_repair(lead, "a")) == ("f>6 b>1", 505)
   })
 }
@@ -316,10 +300,10 @@ test "a chain that only eases a clash once it's trimmed doesn't displace one tha
 test "a dismissed repair that moves neither end of its clash only comes back if the lead asks" {
   with_server(() => {
     lead = set_up_hopeless_clash()
-    _ = lead.post("/repairs/{only_offer(lead)}/dismiss", "")
+    decide(lead, only_offer(lead), :dismiss)
     _ = retune(lead, revision_seen(lead), "far", 6)
-    expect offered(lead).is_empty()
-    expect seek_repair(lead, "a").text_at("id") == only_offer(lead)
+    expect settled_offers(lead).is_empty()
+    expect path_of(seek_repair(lead, "a")) == path_of(only_offer(lead))
   })
 }
 
@@ -336,11 +320,9 @@ fn pairs_listed(lead: TestClient) -> List<(Text, Text, Int, Bool)> {
 }
 
 fn accept_only_offer(lead: TestClient, id: Str, to_channel: Int, gain: Int) {
-  path = "/repairs/{only_offer(lead)}"
-  shown = lead.get(path)
-  expect moves_of(shown).map((moved, to) => (moved, to)) == [(id, to_channel)]
-  expect shown.int_at("lowers_score_by") == gain
-  expect lead.post("{path}/accept", "").status() == 200
+  shown = only_offer(lead)
+  expect proposal(shown) == ("{id}>{to_channel}", gain)
+  decide(lead, shown, :accept)
 }
 
 // b clashes with a and c, which are pinned. Its repair gets it away from a, but closer to c, and
@@ -403,13 +385,6 @@ test "interference that a repair begins isn't a clash" {
   })
 }
 
-// Returns the channels that the offer would move access points to.
-fn moves_of(offer: Reply) -> Map<Text, Int> {
-  Map.of(List.filled_by(offer.int_at("changes.size"), i => i), i => {
-    (offer.text_at("changes.{i}.access_point"), offer.int_at("changes.{i}.to_channel"))
-  })
-}
-
 // How many MHz the two ends of the report's pair would share after `moves`.
 fn shared_mhz(report: Reply, pair: Int, moves: Map<Text, Int>) -> Int {
   overlap_of(["first", "second"].map(end => {
@@ -426,18 +401,7 @@ fn overlap_of(two_channels: [Int]) -> Int {
   max(0, 20 - (lows[0] - lows[1]).abs())
 }
 
-fn untrimmed_from(rooms: [DrawnRoom], id: Str) -> Map<Text, Int> {
-  var district = samples.plan_with([])
-  for i, drawn in rooms {
-    radio = samples.radio_on(sample_channels[drawn.row].number)
-    _ = district.add_point("r{i}", samples.room("r{i}"), radio, "lead")
-    district.set_pinned("r{i}", drawn.is_pinned)
-    for j in 0..i {
-      _ = district.record("r{i}", "r{j}", samples.heard(-95 + 10 * drawn.hears[j]), noon)
-    }
-  }
-
-  graph = Network.of(district)
+fn untrimmed_from(graph: Network, id: Str) -> Map<Text, Int> {
   node = graph.find(id) else panic("every room is measured")
   chain = search.best_chain(graph, node) else Chain {}
   Map.of(chain.moves, move => (graph.nodes[move.node].id, move.to.number))
@@ -449,13 +413,14 @@ test "the lead is offered help with each clash that a chain would help, and only
   set_time_limit(5m)
   with_server(() => {
     lead = set_up_rooms(rooms)
-    ids = offered(lead)
-    offers = ids.map(id => moves_of(lead.get("/repairs/{id}")))
-    for id in ids.first_items(1) { _ = lead.post("/repairs/{id}/dismiss", "") }
+    shown = settled_offers(lead)
+    offers = shown.map(offer => moves_of(offer))
+    for offer in shown.first_items(1) { decide(lead, offer, :dismiss) }
     _ = retune(lead, revision_seen(lead), "far", 11)
-    expect offered(lead) == ids[min(1, ids.size)..]
+    expect settled_offers(lead).map(path_of) == shown[min(1, shown.size)..].map(path_of)
 
     report = lead.get("/interference?clashes_only=true")
+    graph = Network.of(downloaded_rooms(lead))
     for pair in 0..report.int_at("count") {
       ends = ["first", "second"].map(end => report.text_at("pairs.{pair}.{end}.id"))
       now = shared_mhz(report, pair, Map())
@@ -464,7 +429,7 @@ test "the lead is offered help with each clash that a chain would help, and only
       expect found.is_empty()
         or offers.any(moves => ends.any(it => moves.has(it)) or found.has(moves))
       for end in ends {
-        if shared_mhz(report, pair, untrimmed_from(rooms, end)) < now {
+        if shared_mhz(report, pair, untrimmed_from(graph, end)) < now {
           expect offers.any(moves => shared_mhz(report, pair, moves) < now)
         }
       }
@@ -505,8 +470,8 @@ test "each change of a clash's own offer is needed, to lower the score or to eas
     lead = set_up_rooms(rooms)
     report = lead.get("/interference?clashes_only=true")
     pairs = List.filled_by(report.int_at("count"), i => i)
-    for id in offered(lead) {
-      moves = moves_of(lead.get("/repairs/{id}"))
+    for offer in settled_offers(lead) {
+      moves = moves_of(offer)
       for left_out in moves.keys() {
         rest = moves.filter((moved, _) => moved != left_out)
         expect score_after(rooms, rest) > score_after(rooms, moves) or pairs.any(pair => {
@@ -532,21 +497,20 @@ test "whenever a repair is dismissed, it isn't offered again, and nor is the nex
     var dismissed = List<Reply>()
     for i in 0..6 {
       asked = seek_repair(lead, "r{i}")
-      if asked.status() == 200 { dismissed.push(lead.post("{path_of(asked)}/dismiss", "")) }
+      if asked.status() == 200 { dismissed.push(post_decision(lead, asked, :dismiss)) }
     }
 
-    for id in offered(lead) {
-      shown = lead.get("/repairs/{id}")
+    for offer in settled_offers(lead) {
       for earlier in dismissed {
-        if earlier.text_at("updated_at") >= shown.text_at("updated_at") { continue }
-        expect moves_of(shown) != moves_of(earlier)
+        if earlier.text_at("updated_at") >= offer.text_at("updated_at") { continue }
+        expect moves_of(offer) != moves_of(earlier)
       }
 
-      _ = lead.post("/repairs/{id}/dismiss", "")
+      decide(lead, offer, :dismiss)
     }
 
     _ = retune(lead, revision_seen(lead), "far", 11)
-    expect offered(lead).is_empty()
+    expect settled_offers(lead).is_empty()
   })
 }
 
@@ -558,7 +522,7 @@ test "a change in the middle of a search leads to another" {
       _ = measure(lead, "b", "a", -70)
     })
 
-    expect lead.get("/repairs/{only_offer(lead)}").int_at("lowers_score_by") == 1_200
+    expect only_offer(lead).int_at("lowers_score_by") == 1_200
   })
 }
 
@@ -579,7 +543,7 @@ test "whatever fails, an acknowledged edit is kept and its clash gets one offer"
 
     // A device that got no reply sends its upload again.
     expect retune(lead, base, "b", 6).json_at("results.0.clashes_with") == `["a"]`
-    expect lead.post("/repairs/{only_offer(lead)}/accept", "").status() == 200
+    decide(lead, only_offer(lead), :accept)
     expect score(lead) == 0
   })
 }
@@ -600,8 +564,8 @@ test "a shorter offer holds back a clash's own only if it's a small one" {
 
     // Only an offer that moves r relies on this one.
     pin(lead, "far")
-    ids = offered(lead)
+    paths = settled_offers(lead).map(path_of)
     expect lead.get(path_of(first)).text_at("status") == "stale"
-    expect ids.has(shorter.text_at("id")) and ids.size == if is_small { 1 } else { 2 }
+    expect paths.has(path_of(shorter)) and paths.size == if is_small { 1 } else { 2 }
   })
 }

@@ -1,7 +1,7 @@
 import server/scenarios { TestClient, anonymous, start }
 import ../samples { sample_channels }
 import ../scenes {
-  credentials, hire, measure, path_of, post_point, put_channels, refusal, seek_repair, set_up,
+  credentials, decide, hire, measure, post_point, put_channels, refusal, seek_repair, set_up,
   with_server,
 }
 
@@ -65,7 +65,7 @@ test "a new lead sees and removes the one who left, for good" {
 
     for id in ["a", "b"] { expect post_point(kim, id, 1).status() == 201 }
     _ = measure(kim, "a", "b", -50)
-    expect kim.post("{path_of(seek_repair(kim, "a"))}/accept", "").status() == 200
+    decide(kim, seek_repair(kim, "a"), :accept)
   })
 }
 

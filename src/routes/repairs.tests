@@ -1,11 +1,11 @@
 import json
 import tasks
-import server/scenarios { Reply, TestClient, kill, start }
+import server/scenarios { Reply, kill, start }
 import ../samples { noon, two_channels_a_band }
 import ../scenes {
-  DrawnRoom, hire, leave_out, measure, path_of, pin, post_point, proposal, refusal, retune,
-  revision_seen, score, seek_lincoln, seek_repair, set_up, set_up_district, set_up_rooms,
-  set_up_swap, settled_offers, turn_down, with_server,
+  Decision, DrawnRoom, decide, hire, leave_out, measure, path_of, pin, post_decision, post_point,
+  proposal, refusal, retune, revision_seen, score, seek_lincoln, seek_repair, set_up,
+  set_up_district, set_up_rooms, set_up_swap, settled_offers, turn_down, with_server,
 }
 
 with scenarios
@@ -14,19 +14,18 @@ test "the lead asks for a repair, and accepting it lowers the score" {
   with_server(() => {
     lead = set_up([("a", 1), ("b", 1)])
     _ = measure(lead, "a", "b", -60)
-    offered = seek_repair(lead, "a")
-    id = offered.text_at("id")
-    expect offered.json_at("changes") == `[{"access_point":"a","from_channel":1,"to_channel":6}]`
-    expect offered.int_at("lowers_score_by") == 700 and score(lead) == 700
-    expect seek_repair(lead, "a").text_at("id") == id
-    for field in ["scope", "score_before", "complete"] { expect offered.json_at(field) == "null" }
+    offer = seek_repair(lead, "a")
+    expect offer.json_at("changes") == `[{"access_point":"a","from_channel":1,"to_channel":6}]`
+    expect offer.int_at("lowers_score_by") == 700 and score(lead) == 700
+    expect path_of(seek_repair(lead, "a")) == path_of(offer)
+    for field in ["scope", "score_before", "complete"] { expect offer.json_at(field) == "null" }
 
-    expect hire(lead, "ann").post("/repairs/{id}/accept", "").status() == 403
-    expect lead.post("/repairs/{id}/accept", "").text_at("status") == "accepted"
+    expect post_decision(hire(lead, "ann"), offer, :accept).status() == 403
+    expect post_decision(lead, offer, :accept).text_at("status") == "accepted"
     expect score(lead) == 0
-    expect refusal(lead.post("/repairs/{id}/accept", "")) == (409, "already_decided")
+    expect refusal(post_decision(lead, offer, :accept)) == (409, "already_decided")
     expect lead.get("/repairs").int_at("repairs.size") == 0
-    expect lead.get("/repairs?status=accepted").text_at("repairs.0.id") == id
+    expect lead.get("/repairs?status=accepted").text_at("repairs.0.id") == offer.text_at("id")
   })
 }
 
@@ -44,11 +43,11 @@ test "a repair is refused after a neighbor is edited" {
   with_server(() => {
     lead = set_up([("a", 1), ("b", 1)])
     _ = measure(lead, "a", "b", -60)
-    id = seek_repair(lead, "a").text_at("id")
+    offer = seek_repair(lead, "a")
     _ = retune(lead, revision_seen(lead), "b", 6)
-    expect lead.get("/repairs/{id}").text_at("status") == "stale"
+    expect lead.get(path_of(offer)).text_at("status") == "stale"
     expect lead.get("/repairs").int_at("repairs.size") == 0
-    expect refusal(lead.post("/repairs/{id}/accept", "")) == (409, "stale_repair")
+    expect refusal(post_decision(lead, offer, :accept)) == (409, "stale_repair")
     expect score(lead) == 0
   })
 }
@@ -57,9 +56,9 @@ test "a dismissed repair can't be accepted" {
   with_server(() => {
     lead = set_up([("a", 1), ("b", 1)])
     _ = measure(lead, "a", "b", -60)
-    id = seek_repair(lead, "a").text_at("id")
-    expect lead.post("/repairs/{id}/dismiss", "").text_at("status") == "dismissed"
-    expect refusal(lead.post("/repairs/{id}/accept", "")) == (409, "already_decided")
+    offer = seek_repair(lead, "a")
+    expect post_decision(lead, offer, :dismiss).text_at("status") == "dismissed"
+    expect refusal(post_decision(lead, offer, :accept)) == (409, "already_decided")
   })
 }
 
@@ -68,9 +67,9 @@ test "of two neighbors' repairs that are accepted at the same time, one is refus
   with_server(() => {
     lead = set_up([("a", 1), ("b", 1)])
     _ = measure(lead, "a", "b", -60)
-    ids = ["a", "b"].map(from => seek_repair(lead, from).text_at("id"))
+    both = ["a", "b"].map(from => seek_repair(lead, from))
     statuses = simulate(only: [], () => {
-      tasks.map_index(2, i => lead.post("/repairs/{ids[i]}/accept", "").status())
+      tasks.map_index(2, i => post_decision(lead, both[i], :accept).status())
     })
 
     expect statuses.sorted() == [200, 409] and score(lead) == 0
@@ -85,10 +84,10 @@ test "the lead is shown a whole chain, and accepting it changes the plan in just
     for source in ["b", "on-1", "on-11"] { _ = measure(lead, "a", source, -60) }
     _ = measure(lead, "b", "on-1", -60)
     calculated_at = revision_seen(lead)
-    id = seek_repair(lead, "a").text_at("id")
+    offer = seek_repair(lead, "a")
     _ = retune(lead, calculated_at, "far", 3)
 
-    shown = lead.get("/repairs/{id}")
+    shown = lead.get(path_of(offer))
     expect shown.json_at("changes")
       == `[{"access_point":"a","from_channel":1,"to_channel":6},`
         + `{"access_point":"b","from_channel":6,"to_channel":11}]`
@@ -97,7 +96,8 @@ test "the lead is shown a whole chain, and accepting it changes the plan in just
     expect shown.int_at("lowers_score_by") == 700 and score(lead) == 700
     expect lead.get("/repairs").json_at("repairs.0") == shown.body
 
-    expect lead.post("/repairs/{id}/accept", "").status() == 200 and score(lead) == 0
+    decide(lead, offer, :accept)
+    expect score(lead) == 0
     saved = lead.get("/plan")
     expect List.filled_by(5, i => saved.int_at("access_points.{i}.channel")) == [6, 11, 3, 1, 11]
     expect saved.text_at("access_points.0.channel_edit.author") == "lead"
@@ -119,9 +119,7 @@ test "a repair that's sought and accepted during a pin moves nothing once it's p
         },
         () => {
           var reply = seek_repair(lead, "a")
-          if reply.status() == 200 {
-            reply = lead.post("/repairs/{reply.text_at("id")}/accept", "")
-          }
+          if reply.status() == 200 { reply = post_decision(lead, reply, :accept) }
 
           reply.text_at(if reply.status() == 200 { "status" } else { "error" })
         },
@@ -151,10 +149,6 @@ test "a small repair drops a change that does harm or nothing, even of where it 
   })
 }
 
-fn decide(lead: TestClient, offer: Reply, decision: Str) {
-  expect lead.post("{path_of(offer)}/{decision}", "").status() == 200
-}
-
 // The offer as other routes show it, given that its reply warns of nothing.
 fn without_warning(shorter: Reply) -> Text { shorter.body.replace(`,"worse_for":[]`, "") }
 
@@ -174,7 +168,7 @@ test "a shorter offer leaves the first and the plan alone, outlasts a restart an
     start([])
     expect leave_out(lead, first, ["d"]).body == shorter.body
 
-    decide(lead, shorter, "accept")
+    decide(lead, shorter, :accept)
     after = lead.get("/plan")
     expect after.int_at("revision") == before.int_at("revision") + 1 and score(lead) == 900
     expect after.text_at("access_points.3.id") == "d"
@@ -195,8 +189,8 @@ test "a shorter offer can be shortened again, and outlasts the dismissal of the 
     expect third.json_at("scope") == first.json_at("scope")
     expect leave_out(lead, first, ["d", "f", "h", "f"]).body == third.body
 
-    for longer in [first, second] { decide(lead, longer, "dismiss") }
-    decide(lead, third, "accept")
+    for longer in [first, second] { decide(lead, longer, :dismiss) }
+    decide(lead, third, :accept)
     expect score(lead) == 1_700
   })
 }
@@ -213,11 +207,12 @@ test "a shorter offer has the first one's revision, but only goes stale by what 
     turn_down(lead, "c")
     expect refusal(leave_out(lead, first, ["b"])) == (409, "stale_repair")
     expect refusal(leave_out(lead, first, ["d"])) == (409, "stale_repair")
-    expect settled_offers(lead).json_at("repairs") == "[{without_warning(without_d)}]"
+    expect settled_offers(lead).size == 1
+    expect lead.get("/repairs").json_at("repairs") == "[{without_warning(without_d)}]"
     expect refusal(leave_out(lead, first, ["d"])) == (409, "stale_repair")
-    expect refusal(lead.post("{path_of(without_h)}/accept", "")) == (409, "stale_repair")
+    expect refusal(post_decision(lead, without_h, :accept)) == (409, "stale_repair")
 
-    decide(lead, without_d, "accept")
+    decide(lead, without_d, :accept)
     expect score(lead) == 900
   })
 }
@@ -233,7 +228,7 @@ test "a shorter offer's gain and neighbors count what was left out as staying wh
 
     shorter = leave_out(lead, first, ["v"])
     expect proposal(shorter) == ("u>6", 1_000) and shorter.json_at("relied_on") == `["u","v","w"]`
-    decide(lead, shorter, "accept")
+    decide(lead, shorter, :accept)
     expect score(lead) == 900
   })
 }
@@ -250,13 +245,13 @@ test "a small offer that's shortened is still a small one" {
     shorter = leave_out(lead, first, ["r"])
     expect proposal(shorter) == ("q>6", 600)
     for field in ["scope", "score_before", "complete"] { expect shorter.json_at(field) == "null" }
-    decide(lead, shorter, "accept")
+    decide(lead, shorter, :accept)
     expect score(lead) == 300
   })
 }
 
 test "only the lead shortens an offer, by some but not all of its changes, while it's undecided" {
-  decision = each("dismiss", "accept")
+  decision = each(Decision.all)
   with_server(() => {
     lead = set_up_district()
     first = seek_lincoln(lead)
@@ -293,12 +288,12 @@ test "a matching open offer is given back with its own revision, but a dismissed
     lead = set_up_district()
     first = seek_lincoln(lead)
     shorter = leave_out(lead, first, ["d"])
-    decide(lead, first, "dismiss")
+    decide(lead, first, :dismiss)
     turn_down(lead, "x")
     later = seek_lincoln(lead)
     expect leave_out(lead, later, ["d"]).body == shorter.body
 
-    decide(lead, shorter, "dismiss")
+    decide(lead, shorter, :dismiss)
     again = leave_out(lead, later, ["d"])
     expect path_of(again) != path_of(shorter) and proposal(again) == proposal(shorter)
     expect again.int_at("calculated_at_revision") == revision_seen(lead)
@@ -322,7 +317,7 @@ test "an offer that's shortened as it's accepted leaves no open offer" {
     lead = set_up_district()
     first = seek_lincoln(lead)
     (shorter, _) = simulate(only: [], () => {
-      tasks.all(() => leave_out(lead, first, ["d"]), () => decide(lead, first, "accept"))
+      tasks.all(() => leave_out(lead, first, ["d"]), () => decide(lead, first, :accept))
     })
 
     expect shorter.status() == 200 or refusal(shorter) == (409, "already_decided")
@@ -347,7 +342,7 @@ test "the lead is told when a room that's left out would get worse" {
     shortest = leave_out(lead, first, ["r", "q"])
     expect proposal(shortest) == ("b>6", 900) and shortest.json_at("worse_for") == "[]"
 
-    others = [first, lead.get("/repairs"), lead.post("{path_of(shorter)}/accept", "")]
+    others = [first, lead.get("/repairs"), post_decision(lead, shorter, :accept)]
     for reply in others {
       expect reply.status() == 200 and not reply.contains("worse_for")
     }
@@ -396,7 +391,7 @@ test "accepting a shorter offer makes what was left out worse by just what the l
 
     (shorter, before) = (leave_out(lead, first, named), lead.get("/interference"))
     if shorter.status() is 400 | 409 { return }
-    decide(lead, shorter, "accept")
+    decide(lead, shorter, :accept)
     after = lead.get("/interference")
     rises = Set.of(named).keys().sorted().filter_map(id => {
       rise = own_interference(after, id) - own_interference(before, id)

@@ -145,7 +145,7 @@ test "if the table refuses half of a swap, the other half is applied, and isn't 
     expect outcomes_of(post_edits(lead, base, halves)) == "applied not_in_table"
     report = lead.get("/interference")
     expect report.int_at("pairs.0.score") == 900 and report.json_at("pairs.0.clash") == "false"
-    expect settled_offers(lead).int_at("repairs.size") == 0
+    expect settled_offers(lead).is_empty()
   })
 }
 
