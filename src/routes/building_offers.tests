@@ -1,8 +1,8 @@
-// Buildings' repairs, through the real server. sweep.tests judges the search itself.
+// Buildings' repairs, through the real server. ../sweep.tests judges the search itself.
 import tasks
 import server/scenarios { kill, start }
-import ./samples { two_channels_a_band }
-import ./scenes {
+import ../samples { two_channels_a_band }
+import ../scenes {
   decide, hire, measure, outcomes_of, path_of, pin, post_decision, post_point, proposal, refusal,
   retune, revision_seen, score, seek_lincoln, seek_repair, set_up, set_up_district, set_up_swap,
   settled_offers, turn_down, with_server,
