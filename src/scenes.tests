@@ -145,6 +145,15 @@ pub fn set_up_swap(building_of_r: Str) -> TestClient {
   lead
 }
 
+// Two separate edits have put a and b on channel 6.
+pub fn set_up_clash() -> TestClient {
+  lead = set_up([("a", 1), ("b", 11), ("far", 1)])
+  _ = measure(lead, "a", "b", -60)
+  base = revision_seen(lead)
+  for id in ["a", "b"] { _ = retune(lead, base, id, 6) }
+  lead
+}
+
 // At 2.4 GHz and 20 MHz. Each hears the ones before it.
 type Loudness = Int where 0 <= it <= 5
 pub data DrawnRoom { row: NarrowLowBandRow, is_pinned: Bool, hears: [Loudness; 6] }
@@ -234,4 +243,14 @@ pub fn only_offer(lead: TestClient) -> Reply {
   settled = settled_offers(lead)
   expect settled.size == 1
   settled[0]
+}
+
+pub fn count_offers(lead: TestClient, status: Str) -> Int {
+  var count = 0, cursor = ""
+  loop {
+    page = lead.get("/repairs?status={status}&limit=200&from={cursor}")
+    count += page.int_at("repairs.size")
+    if not page.body.contains(`"next":"`) { return count }
+    cursor = page.text_at("next")
+  }
 }

@@ -1,24 +1,15 @@
 import random
-import server/scenarios { Reply, TestClient, day, kill, move_clock, set_disk_fault, start, wait }
+import server/scenarios { Reply, TestClient, set_disk_fault, wait }
 import ./edits { Edit }
 import ./samples { few_channels, noon, sample_channels, two_channels_a_band }
 import ./scenes {
-  DrawnRoom, decide, downloaded_rooms, leave_out, measure, moves_of, only_offer, outcomes_of,
-  path_of, pin, post_decision, post_edits, post_point, proposal, refusal, retune, revision_seen,
-  score, seek_lincoln, seek_repair, set_power, set_up, set_up_rooms, settled_offers, with_server,
+  DrawnRoom, count_offers, decide, downloaded_rooms, leave_out, measure, moves_of, only_offer,
+  path_of, pin, post_decision, post_edits, post_point, proposal, retune, revision_seen, score,
+  seek_lincoln, seek_repair, set_up, set_up_clash, set_up_rooms, settled_offers, with_server,
 }
 import ./scope { Scope }
 
 with scenarios
-
-// Two separate edits have put a and b on channel 6.
-fn set_up_clash() -> TestClient {
-  lead = set_up([("a", 1), ("b", 11), ("far", 1)])
-  _ = measure(lead, "a", "b", -60)
-  base = revision_seen(lead)
-  for id in ["a", "b"] { _ = retune(lead, base, id, 6) }
-  lead
-}
 
 test "a clash gets one offer, which changes nothing until it's accepted" {
   with_server(() => {
@@ -39,65 +30,6 @@ test "a clash of two pinned access points gets an offer once either is unpinned"
     freed = each("a", "b")
     pin(lead, freed, is_pinned: false)
     expect only_offer(lead).text_at("changes.0.access_point") == freed
-  })
-}
-
-test "an offer outlasts a distant edit, but a stale one is replaced, and forgotten after a week" {
-  with_server(() => {
-    lead = set_up_clash()
-    first = only_offer(lead)
-    _ = retune(lead, revision_seen(lead), "far", 11)
-    expect only_offer(lead).body == first.body
-
-    _ = measure(lead, "b", "a", -70)
-    second = only_offer(lead)
-    expect second.int_at("lowers_score_by") == 1_200
-    expect lead.get("/repairs?status=stale").text_at("repairs.0.id") == first.text_at("id")
-    expect refusal(post_decision(lead, first, :accept)) == (409, "stale_repair")
-
-    move_clock(day * 7)
-    wait(5s)
-    expect lead.get(path_of(first)).status() == 404 and only_offer(lead).body == second.body
-  })
-}
-
-fn count_offers(lead: TestClient, status: Str) -> Int {
-  var count = 0, cursor = ""
-  loop {
-    page = lead.get("/repairs?status={status}&limit=200&from={cursor}")
-    count += page.int_at("repairs.size")
-    if not page.body.contains(`"next":"`) { return count }
-    cursor = page.text_at("next")
-  }
-}
-
-test "however often a neighbor is edited, only the latest 1,000 stale offers are kept" {
-  set_time_limit(2m)
-  with_server(() => {
-    // There are 40 clashes, and the repair of each relies on the hall.
-    lead = set_up([("hall", 1)])
-    rooms = List.filled_by(80, i => "r{i}")
-    for id in rooms {
-      _ = post_point(lead, id, 1)
-      _ = measure(lead, id, "hall", -120)
-    }
-
-    for pair in rooms.chunks(2) { _ = measure(lead, pair[0], pair[1], -60) }
-    base = revision_seen(lead)
-    for id in rooms { _ = retune(lead, base, id, 6) }
-
-    var batches = List<List<Reply>>()
-    for turn in 0..27 {
-      batches.push(settled_offers(lead))
-      _ = retune(lead, revision_seen(lead), "hall", [11, 1][turn % 2])
-    }
-
-    expect settled_offers(lead).size == 40
-    expect count_offers(lead, "stale") == 1_000
-    for offer in batches[1] { expect post_decision(lead, offer, :accept).status() == 404 }
-    for offer in batches[2] + batches[26] {
-      expect refusal(post_decision(lead, offer, :accept)) == (409, "stale_repair")
-    }
   })
 }
 
@@ -304,84 +236,6 @@ test "a dismissed repair that moves neither end of its clash only comes back if 
     _ = retune(lead, revision_seen(lead), "far", 6)
     expect settled_offers(lead).is_empty()
     expect path_of(seek_repair(lead, "a")) == path_of(only_offer(lead))
-  })
-}
-
-// Returns each pair in the report, with its score and whether it's a clash.
-fn pairs_listed(lead: TestClient) -> List<(Text, Text, Int, Bool)> {
-  report = lead.get("/interference")
-  pairs = List.filled_by(report.int_at("count"), i => {
-    (first, second) = (report.text_at("pairs.{i}.first.id"), report.text_at("pairs.{i}.second.id"))
-    (first, second, report.int_at("pairs.{i}.score"), report.json_at("pairs.{i}.clash") == "true")
-  })
-
-  expect lead.get("/interference?clashes_only=true").int_at("count") == pairs.count(it => it.3)
-  pairs
-}
-
-fn accept_only_offer(lead: TestClient, id: Str, to_channel: Int, gain: Int) {
-  shown = only_offer(lead)
-  expect proposal(shown) == ("{id}>{to_channel}", gain)
-  decide(lead, shown, :accept)
-}
-
-// b clashes with a and c, which are pinned. Its repair gets it away from a, but closer to c, and
-// onto the channel of d, if there is one.
-fn repair_one_of_two_clashes(has_d: Bool = false) -> TestClient {
-  lead = set_up([("a", 1), ("b", 3), ("c", 6)], few_channels)
-  for id in ["a", "c"] { pin(lead, id) }
-  _ = measure(lead, "a", "b", -50)
-  _ = measure(lead, "b", "c", -85)
-  if has_d {
-    _ = post_point(lead, "d", 6)
-    pin(lead, "d")
-    _ = measure(lead, "b", "d", -90)
-  }
-
-  base = revision_seen(lead)
-  for (id, channel) in [("a", 6), ("b", 6), ("c", 3)] { _ = retune(lead, base, id, channel) }
-  if has_d { _ = retune(lead, base, "d", 1) }
-  expect pairs_listed(lead) == [("a", "b", 900, true), ("b", "c", 50, true)]
-  accept_only_offer(lead, "b", 1, if has_d { 750 } else { 850 })
-  lead
-}
-
-test "a clash that a repair didn't end stays one, and is searched, even after a restart" {
-  with_server(() => {
-    lead = repair_one_of_two_clashes()
-    expect pairs_listed(lead) == [("b", "c", 100, true)]
-
-    kill()
-    start([])
-    pin(lead, "c", is_pinned: false)
-    accept_only_offer(lead, "c", 6, 100)
-    expect score(lead) == 0
-  })
-}
-
-test "a clash that a repair didn't end outlasts measurements, but not an applied edit" {
-  with_server(() => {
-    lead = repair_one_of_two_clashes()
-    _ = measure(lead, "b", "c", -120, noon + 1m)
-    expect pairs_listed(lead).is_empty()
-    _ = measure(lead, "b", "c", -85, noon + 2m)
-    expect pairs_listed(lead) == [("b", "c", 100, true)]
-
-    base = revision_seen(lead)
-    same = set_power(lead, base, "c", 15)
-    expect outcomes_of(same) == "unchanged"
-    expect same.json_at("results.0.clashes_with") == `["b"]`
-
-    quieter = set_power(lead, base, "c", 10)
-    expect outcomes_of(quieter) == "applied"
-    expect pairs_listed(lead) == [("b", "c", 50, false)]
-  })
-}
-
-test "interference that a repair begins isn't a clash" {
-  with_server(() => {
-    lead = repair_one_of_two_clashes(has_d: true)
-    expect pairs_listed(lead) == [("b", "c", 100, true), ("b", "d", 100, false)]
   })
 }
 

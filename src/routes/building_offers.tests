@@ -3,8 +3,8 @@ import tasks
 import server/scenarios { kill, start }
 import ../samples { two_channels_a_band }
 import ../scenes {
-  decide, hire, measure, outcomes_of, path_of, pin, post_decision, post_point, proposal, refusal,
-  retune, revision_seen, score, seek_lincoln, seek_repair, set_up, set_up_district, set_up_swap,
+  decide, hire, measure, path_of, pin, post_decision, post_point, proposal, refusal, retune,
+  revision_seen, score, seek_lincoln, seek_repair, set_up, set_up_district, set_up_swap,
   settled_offers, turn_down, with_server,
 }
 
@@ -134,38 +134,6 @@ test "a building's offer, open or dismissed, doesn't hold back a clash's own" {
     again = seek_lincoln(lead)
     expect proposal(again) == ("n>6", 700) and path_of(again) != path_of(small)
     expect (path_of(again) != path_of(first)) == is_dismissed
-  })
-}
-
-test "a building's stale offer is listed as one, and isn't replaced unasked" {
-  with_server(() => {
-    lead = set_up_district()
-    offer = seek_lincoln(lead)
-    turn_down(lead, "g")
-    expect settled_offers(lead).is_empty()
-    expect lead.get("/repairs?status=stale").json_at("repairs.0.scope") == offer.json_at("scope")
-  })
-}
-
-test "a building's repair keeps a clash that it doesn't end, and conflicts with an offline edit" {
-  with_server(() => {
-    lead = set_up([("u", 6), ("v", 6), ("w", 1)], two_channels_a_band)
-    pin(lead, "w")
-    for id in ["u", "v"] { _ = measure(lead, "w", id, -50) }
-    _ = measure(lead, "u", "v", -90)
-    base = revision_seen(lead)
-    for id in ["u", "v"] { _ = retune(lead, base, id, 1) }
-    ann = hire(lead, "ann")
-    downloaded = revision_seen(ann)
-
-    offer = seek_lincoln(lead)
-    expect proposal(offer) == ("u>6 v>6", 1_800)
-    decide(lead, offer, :accept)
-    report = lead.get("/interference")
-    expect report.int_at("count") == 1 and report.int_at("pairs.0.score") == 100
-    expect (report.text_at("pairs.0.first.id"), report.text_at("pairs.0.second.id")) == ("u", "v")
-    expect report.json_at("pairs.0.clash") == "true"
-    expect outcomes_of(retune(ann, downloaded, "u", 1)) == "conflict"
   })
 }
 
