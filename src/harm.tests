@@ -1,9 +1,10 @@
 // What `worse_for` says of the rooms that a shorter offer leaves out.
 import json
 import server/scenarios { Reply }
+import ./drawn_rooms { DrawnRoom, set_up_rooms }
 import ./scenes {
-  DrawnRoom, decide, leave_out, measure, pin, post_decision, post_point, proposal, seek_lincoln,
-  set_up_rooms, set_up_swap, with_server,
+  decide, leave_out, measure, pin, post_decision, post_point, proposal, seek_lincoln, set_up_swap,
+  with_server,
 }
 
 with scenarios

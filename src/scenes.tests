@@ -5,10 +5,7 @@ import ./access_point { Location }
 import ./channels { Channel }
 import ./edits { Edit }
 import ./main
-import ./plan { Plan }
-import ./samples {
-  NarrowLowBandRow, heard, noon, plan_with, radio_on, room, sample_channels, two_channels_a_band,
-}
+import ./samples { few_channels, noon, room, sample_channels, two_channels_a_band }
 
 pub fn with_server(scene: fn()) {
   scenarios.run(main.main, settings: ["LEAD_NAME=lead", "LEAD_PASSWORD=lead password"], scene)
@@ -154,47 +151,15 @@ pub fn set_up_clash() -> TestClient {
   lead
 }
 
-// At 2.4 GHz and 20 MHz. Each hears the ones before it.
-type Loudness = Int where 0 <= it <= 5
-pub data DrawnRoom { row: NarrowLowBandRow, is_pinned: Bool, hears: [Loudness; 6] }
-
-// The rooms are r0 and so on, each tuned by a separate upload. Nothing hears the one called far.
-pub fn set_up_rooms(rooms: [DrawnRoom]) -> TestClient {
-  lead = set_up([("far", 1)])
-  for i, drawn in rooms {
-    _ = post_point(lead, "r{i}", if drawn.row == 0 { 11 } else { 1 })
-    if drawn.is_pinned { pin(lead, "r{i}") }
-    for j in 0..i { _ = measure(lead, "r{i}", "r{j}", -95 + 10 * drawn.hears[j]) }
-  }
-
+// Nothing eases the clash of a and z. The chain from a goes on to b, where all of its gain is.
+pub fn set_up_hopeless_clash() -> TestClient {
+  lead = set_up([("a", 1), ("b", 1), ("c", 1), ("z", 1), ("far", 1)], few_channels)
+  for id in ["c", "z"] { pin(lead, id) }
+  survey = [("b", "c", -50), ("a", "b", -90), ("a", "c", -70), ("z", "a", -90)]
+  for (listener, source, signal) in survey { _ = measure(lead, listener, source, signal) }
   base = revision_seen(lead)
-  for i, drawn in rooms {
-    _ = retune(lead, base, "r{i}", sample_channels[drawn.row].number)
-  }
-
+  for (id, channel) in [("a", 6), ("z", 3)] { _ = retune(lead, base, id, channel) }
   lead
-}
-
-// Returns a copy of the server's plan, whose bands, widths and powers have to be the usual ones.
-pub fn downloaded_rooms(client: TestClient) -> Plan {
-  saved = client.get("/plan")
-  var district = plan_with([])
-  for i in 0..saved.int_at("access_points.size") {
-    (id, channel) =
-      (saved.text_at("access_points.{i}.id"), saved.int_at("access_points.{i}.channel"))
-    _ = district.add_point(id, room(id), radio_on(channel), "lead")
-    district.set_pinned(id, saved.json_at("access_points.{i}.pinned") == "true")
-  }
-
-  for id in district.points.all().keys() {
-    kept = client.get("/access-points/{id}/measurements")
-    for i in 0..kept.int_at("measurements.size") {
-      ends = ["listener", "source"].map(end => kept.text_at("measurements.{i}.{end}"))
-      _ = district.record(ends[0], ends[1], heard(kept.int_at("measurements.{i}.signal")), noon)
-    }
-  }
-
-  district
 }
 
 // Returns the channels that the offer would move access points to, in the offer's order.

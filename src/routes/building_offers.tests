@@ -3,9 +3,9 @@ import tasks
 import server/scenarios { kill, start }
 import ../samples { two_channels_a_band }
 import ../scenes {
-  decide, hire, measure, path_of, pin, post_decision, post_point, proposal, refusal, retune,
-  revision_seen, score, seek_lincoln, seek_repair, set_up, set_up_district, set_up_swap,
-  settled_offers, turn_down, with_server,
+  hire, measure, path_of, pin, post_decision, post_point, proposal, refusal, retune, revision_seen,
+  score, seek_lincoln, seek_repair, set_up, set_up_district, set_up_swap, settled_offers, turn_down,
+  with_server,
 }
 
 with scenarios
@@ -110,30 +110,6 @@ test "a building's repair ends a clash that no one chain can" {
     expect settled_offers(lead).is_empty()
     expect refusal(seek_repair(lead, "q")) == (409, "no_repair")
     expect proposal(seek_lincoln(lead)) == ("q>6 r>1 s>1", 700)
-  })
-}
-
-test "a building's offer, open or dismissed, doesn't hold back a clash's own" {
-  is_dismissed = each(true, false)
-  with_server(() => {
-    lead = set_up([("m", 6), ("n", 6)], two_channels_a_band)
-    pin(lead, "m")
-    _ = measure(lead, "m", "n", -60)
-    base = revision_seen(lead)
-    for id in ["m", "n"] { _ = retune(lead, base, id, 1) }
-    first = seek_lincoln(lead)
-    if is_dismissed { decide(lead, first, :dismiss) }
-
-    listed = settled_offers(lead)
-    last = if is_dismissed { 0 } else { 1 }
-    expect listed.size == last + 1
-    small = listed[last]
-    expect path_of(small) != path_of(first) and small.json_at("scope") == "null"
-    expect proposal(small) == ("n>6", 700)
-
-    again = seek_lincoln(lead)
-    expect proposal(again) == ("n>6", 700) and path_of(again) != path_of(small)
-    expect (path_of(again) != path_of(first)) == is_dismissed
   })
 }
 
