@@ -1,9 +1,8 @@
 import server/saved_state
 import ./samples { heard, noon, plan_with }
-import ./scope { Scope }
 
 // Returns a state with a and b on one channel, and a repair that moves a to channel 6.
-fn two_rooms() -> (State, Repair) {
+pub fn two_rooms() -> (State, Repair) {
   var saved = State { plan: plan_with([("a", 1), ("b", 1)]) }
   _ = saved.plan.record("a", "b", heard(-60), noon)
   found = repair.find(saved.plan, "a") else panic("a can move to channel 6")
@@ -22,30 +21,6 @@ test "a repair that went stale during the search isn't offered" {
   var tx = saved_state.fake_tx("lead", noon)
   saved.plan.set_pinned(each("a", "b"), true)
   expect make(edit saved, edit tx, found) is none and saved.offers.size() == 0
-}
-
-fn passes_audit(damage: fn(edit Repair), pins_a: Bool = false) -> Bool {
-  var (saved, found) = two_rooms()
-  saved.plan.set_pinned("a", pins_a)
-  damage(edit found)
-  audit.passes(found, saved.plan)
-}
-
-test "a new offer has to be clear of pins, and right about its revision, steps, gain and neighbors" {
-  expect passes_audit(_ => {})
-  expect not passes_audit(_ => {}, pins_a: true)
-  expect not passes_audit(it => it.revision += 1)
-  expect not passes_audit(it => it.gain += each(-1, 1))
-  expect not passes_audit(it => it.relied_on = [each("a", "b")])
-  expect not passes_audit(it => it.steps[0].from_channel = 3)
-  expect not passes_audit(it => it.steps[0].to_channel = each(3, 36))
-  expect not passes_audit(it => it.steps = it.steps + it.steps)
-}
-
-test "a building's new offer has to keep to its scope" {
-  (building, is_fair) = each(("Lincoln", true), ("Grant", false))
-  coverage = repair.Coverage { scope: Scope(building), score_before: 700, is_complete: true }
-  expect passes_audit(it => it.coverage = coverage) == is_fair
 }
 
 // An earlier version had no limit.
