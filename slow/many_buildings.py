@@ -4,10 +4,10 @@
 Run it in an empty folder, with PROGRAM and PORT set as for the scripts in test/."""
 import pathlib
 import sys
-import time
 
 sys.path.insert(0, str(pathlib.Path(__file__).parent.parent / "test"))
-from buildings import set_up
+from support.district import await_search
+from support.largest_buildings import set_up
 from support.server import Server
 
 LIMITS = range(381, 501)
@@ -18,10 +18,7 @@ with Server() as server:
         server.call("POST", "/repairs", {"building": "Grant", "max_changes": limit})
 
     server.call("PUT", "/channels", {"channels": rows[::-1]}, 204)
-    deadline = time.monotonic() + 60
-    while server.call("GET", "/repairs?limit=1")["searching"]:
-        assert time.monotonic() < deadline, "the background search is stuck"
-        time.sleep(0.2)
+    await_search(server, 60)
 
     stale, cursor = [], ""
     while cursor is not None:

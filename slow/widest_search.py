@@ -7,7 +7,7 @@ import random
 import sys
 
 sys.path.insert(0, str(pathlib.Path(__file__).parent.parent / "test"))
-from support.district import name, score, timed, upload_measurements
+from support.district import add_point, record_all, score, timed
 from support.server import Server
 
 SIZE = 500
@@ -20,13 +20,10 @@ with Server() as server:
     ]
     server.call("PUT", "/channels", {"channels": rows}, 204)
     for i in range(SIZE):
-        location = {"building": "Lincoln", "floor": 1, "room": str(i)}
-        radio = {"band": "6", "channel": 1, "width": 20, "power": 15}
-        server.call("POST", "/access-points", {"id": name(i), "location": location, **radio}, 201)
+        add_point(server, i, 1, "Lincoln")
 
     pairs = [(i, (i + step) % SIZE) for i in range(SIZE) for step in range(1, 101)]
-    for at in range(0, len(pairs), 5_000):
-        assert upload_measurements(server, pairs[at : at + 5_000], rng) == {"recorded"}
+    record_all(server, pairs, rng)
 
     server.connection.sock.settimeout(600)
     offer = timed("ask", lambda: server.call("POST", "/repairs", {"building": "Lincoln"}))

@@ -1,41 +1,14 @@
 #!/usr/bin/env python3
 """Has the built server repair the largest buildings, in the largest plan, while uploads go on."""
 import itertools
-import random
 import time
 from concurrent.futures import ThreadPoolExecutor
 
-from support.district import MEASUREMENTS, POINTS, count_clashes, name, retune, score, timed, upload_measurements
+from support.district import POINTS, count_clashes, name, retune, score, timed
+from support.largest_buildings import GRANT, OTHERS, set_up
 from support.server import Server
 
-# Each of Lincoln's access points is in 60 measurements, with others there, which makes for a long
-# search. Each of Grant's is in 200, all over the district, which makes for the largest offer.
-LINCOLN, GRANT, OTHERS = range(500), range(500, 1_000), range(1_000, POINTS)
-rng = random.Random(1)
 powers = itertools.cycle([10, 11])
-
-
-def set_up(server):
-    """The nine channels in use come last in a full table."""
-    rows = [
-        {"band": "6", "channel": n, "width": width, "low_mhz": 5925 + spacing * n, "max_power": 30}
-        for width, count, spacing in [(80, 241, 4), (40, 250, 4), (20, 9, 20)]
-        for n in range(1, count + 1)
-    ]
-    server.call("PUT", "/channels", {"channels": rows}, 204)
-    for i in range(POINTS):
-        building = "Lincoln" if i in LINCOLN else "Grant" if i in GRANT else f"{i // 100:0100}"
-        location = {"building": building, "floor": i % 3, "room": f"{i:0100}"}
-        radio = {"band": "6", "channel": 9, "width": 20, "power": 15}
-        server.call("POST", "/access-points", {"id": name(i), "location": location, **radio}, 201)
-
-    pairs = [(i, (i + step) % len(LINCOLN)) for i in LINCOLN for step in range(1, 31)]
-    pairs += [(i, other) for i in GRANT for other in rng.sample(OTHERS[:-1], 200)]
-    pairs += [(i, i + step) for step in range(1, 22) for i in OTHERS[:-step]]
-    for at in range(0, MEASUREMENTS, 5_000):
-        assert upload_measurements(server, pairs[at : at + 5_000], rng) == {"recorded"}
-
-    return rows
 
 
 def post_during_uploads(server, path, body):
@@ -121,8 +94,7 @@ def repair_grant(server, rows):
     assert count_clashes(server) == clashes >= 100_000
 
 
-if __name__ == "__main__":
-    with Server() as server:
-        rows = timed("set up", lambda: set_up(server))
-        repair_lincoln(server)
-        repair_grant(server, rows)
+with Server() as server:
+    rows = timed("set up", lambda: set_up(server))
+    repair_lincoln(server)
+    repair_grant(server, rows)

@@ -5,7 +5,10 @@ import random
 import shutil
 import time
 
-from support.district import MEASUREMENTS, POINTS, count_clashes, name, retune, score, timed, upload_measurements
+from support.district import (
+    LARGEST_UPLOAD, MEASUREMENTS, POINTS, add_point, await_search, count_clashes, name, record_all, retune,
+    score, timed, upload_measurements,
+)
 from support.server import Server
 
 HUBS = 500
@@ -20,9 +23,7 @@ def set_up(server):
     ]
     server.call("PUT", "/channels", {"channels": rows}, 204)
     for i in range(POINTS):
-        location = {"building": f"{i // 100:0100}", "floor": i % 3, "room": f"{i:0100}"}
-        radio = {"band": "6", "channel": rng.randint(2, 250), "width": 20, "power": 15}
-        server.call("POST", "/access-points", {"id": name(i), "location": location, **radio}, 201)
+        add_point(server, i, rng.randint(2, 250))
 
     server.call("PUT", "/channels", {"channels": rows[::-1]}, 204)
 
@@ -31,19 +32,8 @@ def survey(server):
     """Each hub is in 200 measurements, and the other access points share the rest."""
     pairs = [(i, (i + step) % HUBS) for i in range(HUBS) for step in range(1, 101)]
     pairs += [(i, i + step) for step in range(1, 28) for i in range(HUBS, POINTS - step)]
-    for at in range(0, MEASUREMENTS, 5_000):
-        assert upload_measurements(server, pairs[at : at + 5_000], rng) == {"recorded"}
-
+    record_all(server, pairs[:MEASUREMENTS], rng)
     assert upload_measurements(server, [pairs[MEASUREMENTS]], rng) == {"too_many"}
-
-
-def await_offers(server):
-    deadline = time.monotonic() + 300
-    while server.call("GET", "/repairs?limit=1")["searching"]:
-        assert time.monotonic() < deadline, "the search didn't end"
-        time.sleep(0.2)
-
-    return server.call("GET", "/repairs?limit=200")["repairs"]
 
 
 def repair_without_parting(server, rows):
@@ -65,7 +55,7 @@ def restore_twice(server):
     server.stop()
     shutil.copytree(data, "backup")
     server.start(RESTORED="1")
-    pairs = [(i, i + 1) for i in range(HUBS, HUBS + 5_000)]
+    pairs = [(i, i + 1) for i in range(HUBS, HUBS + LARGEST_UPLOAD)]
     assert "recorded" in upload_measurements(server, pairs, rng)
     lost = server.call("GET", "/plan")["revision"]
     assert lost < time.time() * 1e6
@@ -98,7 +88,8 @@ with Server() as server:
     timed("restart", server.kill_and_restart)
     assert score(server) == before
 
-    offer = timed("search", lambda: await_offers(server))[0]
+    timed("search", lambda: await_search(server, 300))
+    offer = server.call("GET", "/repairs?limit=200")["repairs"][0]
     timed("ask", lambda: server.call("POST", "/repairs", {"access_point": name(1)}))
     timed("accept", lambda: server.call("POST", f"/repairs/{offer['id']}/accept"))
     assert score(server) == before - offer["lowers_score_by"] < before
