@@ -1,13 +1,10 @@
-// Which chain a clash is offered.
 import server/scenarios { Reply }
 import ./drawn_rooms { DrawnRoom, crowded_rooms, downloaded_rooms, set_up_rooms }
-import ./network { Network }
 import ./samples { few_channels, sample_channels, two_channels_a_band }
 import ./scenes {
   decide, measure, moves_of, only_offer, path_of, pin, proposal, retune, revision_seen, score,
   seek_repair, set_up, set_up_hopeless_clash, settled_offers, with_server,
 }
-import ./search { Chain }
 
 with scenarios
 

@@ -51,10 +51,10 @@ pub OfferIndexes is store.Indexes<Text, Offer> {
 // isn't asked again until something has changed.
 fn Offer.may_stand(self) -> Bool { @repair.coverage is none and @status is :open | :dismissed }
 
-// Whether a standing offer moves `id` and passes `matches`.
-pub fn any_stands(state: State, id: Str, matches: fn(Repair) -> Bool) -> Bool {
-  state.offers.all_with_key(it => it.standing_at, id).values().any(offer => {
-    matches(offer.repair) and offer.repair.is_current(state.plan)
+// Returns the repairs of the standing offers that move `id`.
+pub fn standing_at(state: State, id: Str) -> List<Repair> {
+  state.offers.all_with_key(it => it.standing_at, id).values().filter_map(offer => {
+    if offer.repair.is_current(state.plan) { some(offer.repair) } else { none }
   })
 }
 
@@ -71,7 +71,7 @@ pub fn already_stands(state: State, found: Repair) -> Bool {
     }
   }
 
-  any_stands(state, found.start(), other => {
+  standing_at(state, found.start()).any(other => {
     found.steps.all(step => other.steps.has(step))
       and other.steps.all(step => found.steps.has(step))
   })
@@ -119,6 +119,13 @@ pub fn make(edit state: State, edit tx: Tx, found: Repair) -> Text? {
   id = tx.new_id()
   state.offers.insert(id, Offer { repair: found, status: :open, updated_at: tx.now })
   id
+}
+
+// As `make`, but it also returns none if the same repair stands already, even as a dismissed one.
+// holding_back.stet can't see to that, since a repair needn't move either end of its clash.
+pub fn make_unasked(edit state: State, edit tx: Tx, found: Repair) -> Text? {
+  if already_stands(state, found) { return none }
+  make(edit state, edit tx, found)
 }
 
 fn undecided(state: State, id: Str) -> Offer {
