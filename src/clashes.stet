@@ -2,13 +2,13 @@
 part proofs/clashes
 
 import ./access_point { AccessPoint, Stamp }
-import ./audit
 import ./channels
 import ./formula
 import ./network { Link, Move, Network, Node }
 import ./plan { KeptClashes, Pair, Plan }
 import ./plan_rules
 import ./repair { Repair, Step }
+import ./scoring
 
 // `score` is what the two nodes add to the plan's score, in both directions.
 pub data Interference { first: Size, second: Size, score: Int, is_clash: Bool }
@@ -171,7 +171,7 @@ pub fn left_after(district: Plan, steps: [Step], id: Str) -> List<Text> {
 fn interfere(district: Plan, a: Str, b: Str, steps: [Step]) -> Bool {
   claim result == add_to_score(district, a, b, steps)
 
-  audit.cost(district, (a, b), steps) > 0 or audit.cost(district, (b, a), steps) > 0
+  scoring.cost(district, (a, b), steps) > 0 or scoring.cost(district, (b, a), steps) > 0
 }
 
 // Returns the ids that each access point clashes with, worst first.

@@ -1,9 +1,9 @@
 // What a shorter offer would do to the access points that were left out of it.
 import json { Json }
-import ./audit
 import ./formula
 import ./plan { Plan }
 import ./repair { Step }
+import ./scoring
 
 pub data Harm { access_point: Text, rises_by: Int }
 pub Harm is Json
@@ -33,5 +33,5 @@ fn rise_at(district: Plan, id: Text, steps: [Step]) -> Int {
 
   pairs = district.pairs_with(id)
   proof formula.rise_is_local(district, id, steps, pairs)
-  pairs.sum(pair => audit.cost(district, pair, steps) - audit.cost(district, pair, []))
+  pairs.sum(pair => scoring.cost(district, pair, steps) - scoring.cost(district, pair, []))
 }

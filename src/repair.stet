@@ -4,7 +4,6 @@ part proofs/repair
 import error
 import json { Json }
 import ./access_point { PointId, Radio }
-import ./audit
 import ./channels { ChannelNumber }
 import ./clashes
 import ./edits { Edit }
@@ -13,6 +12,7 @@ import ./network { Network }
 import ./plan { Pair, Plan }
 import ./plan_rules
 import ./scope { Scope, max_unpinned }
+import ./scoring
 import ./search { Chain }
 import ./sweep
 
@@ -226,7 +226,7 @@ pub fn Repair.without(self, left_out: Set<Text>, district: Plan) -> Repair? {
 
   steps = @steps.filter(step => not left_out.has(step.access_point))
   relied_on = relied_on_by(steps, district)
-  gain = audit.gain_among(relied_on, district, steps) else panic("every neighbor is listed")
+  gain = scoring.gain(district, steps, scoring.pairs_moved(district, steps))
   if gain <= 0 { return none }
 
   coverage = @coverage.map(it => Coverage { ..it, is_complete: false })

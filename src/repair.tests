@@ -1,3 +1,4 @@
+import ./audit
 import ./measurements { Measurement, Signal }
 import ./model { DrawnPlan, Name, plain_score }
 import ./samples { AnyRow, heard, noon, plan_with, radio_on, room, sample_channels }

@@ -1,0 +1,99 @@
+// Scores part of the stored plan straight from its rows. audit.stet checks the searches by this, so
+// keep it apart from their graph, in network.stet.
+import ./channels { Channel, Power }
+import ./formula
+import ./measurements { Measurement }
+import ./network { strength_at }
+import ./plan { Pair, Plan }
+import ./repair { Step }
+
+// What the pair's measurement would add to the score after `steps`.
+pub fn cost(district: Plan, pair: Pair, steps: [Step]) -> Int {
+  claim result == formula.cost(district, pair, steps)
+
+  reading = district.readings.get(pair) else return 0
+  cost_between(
+    End.of(district, pair.0, steps),
+    End.of(district, pair.1, steps),
+    reading.measurement,
+  )
+}
+
+// One end of a measurement, as some steps would leave it.
+data End { power: Power, channel: Channel }
+
+fn End.of(district: Plan, id: Str, steps: [Step]) -> End? {
+  claim is_end(result, district, id, steps)
+
+  radio = (try district.points.get(id)).radio
+  number = steps.first_where(step => step.access_point == id)?.to_channel else radio.channel
+  channel = try channels.find(district.channels, radio.band, number, radio.width)
+  End { power: radio.power, channel }
+}
+
+spec fn is_end(end: End?, district: Plan, id: Text, steps: [Step]) -> Bool {
+  end?.channel == formula.channel_of(district, id, steps)
+    and if end is some(known) { district.points.row(id)?.radio.power == known.power }
+}
+
+fn cost_between(listener: End?, source: End?, measurement: Measurement) -> Int {
+  (some(hearing), some(sending)) = (listener, source) else return 0
+  strength_at(sending.power, measurement) * channels.overlap(hearing.channel, sending.channel)
+}
+
+// Returns the measured pairs of which `steps` move either end.
+pub fn pairs_moved(district: Plan, steps: [Step]) -> List<Pair> {
+  claim are_pairs_moved(result, district, steps)
+
+  Set.of(steps.flat_map(step => district.pairs_with(step.access_point))).keys()
+}
+
+pub spec fn are_pairs_moved(pairs: [Pair], district: Plan, steps: [Step]) -> Bool {
+  pairs.all_distinct(pair => pair) and every pair: Pair {
+    pairs.has(pair)
+      == (district.readings.row(pair) is not none and formula.moves_either(steps, pair))
+  }
+}
+
+// How much `steps` would lower the whole score. It's given their `pairs_moved`, which are slow to
+// gather, and which its callers need too.
+pub fn gain(district: Plan, steps: [Step], pairs: List<Pair>) -> Int {
+  proved require are_pairs_moved(pairs, district, steps)
+  claim result == formula.gain(district, steps)
+
+  var known = Map<Text, Shift>(), total = 0
+  for done, pair in pairs {
+    invariant every id, shift in known { shift.is_of(district, id, steps) }
+    invariant total == pairs[..done].sum(it => {
+      formula.cost(district, it, []) - formula.cost(district, it, steps)
+    })
+
+    reading = district.readings.get(pair) else panic("each of the pairs is measured")
+    listener = shift_of(district, pair.0, steps, edit known)
+    source = shift_of(district, pair.1, steps, edit known)
+    total += cost_between(listener.before, source.before, reading.measurement)
+      - cost_between(listener.after, source.after, reading.measurement)
+  }
+
+  proof formula.gain_is_local(district, steps, pairs)
+  total
+}
+
+// An access point before and after some steps.
+data Shift { before: End?, after: End? }
+
+spec fn Shift.is_of(self, district: Plan, id: Text, steps: [Step]) -> Bool {
+  is_end(@before, district, id, []) and is_end(@after, district, id, steps)
+}
+
+// Other writers wait while a gain is worked out, so `known` keeps each that has been looked up.
+fn shift_of(district: Plan, id: Text, steps: [Step], edit known: Map<Text, Shift>) -> Shift {
+  proved require every other, shift in known { shift.is_of(district, other, steps) }
+  claim every other, shift in known { shift.is_of(district, other, steps) }
+  claim result.is_of(district, id, steps)
+
+  if known.get(id) is some(shift) { return shift }
+  shift = Shift { before: End.of(district, id, []), after: End.of(district, id, steps) }
+  known[id] = shift
+  shift
+}
