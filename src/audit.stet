@@ -5,9 +5,9 @@
 // what vouches for that one is the proof that scoring.stet follows the formula.
 import ./access_point { Radio }
 import ./channels
-import ./plan { Pair, Plan }
+import ./plan { Plan }
 import ./repair { Repair, Step }
-import ./scoring
+import ./scoring { Readings }
 
 pub fn passes(found: Repair, district: Plan) -> Bool {
   claim if channels.are_distinct(district.channels) {
@@ -15,13 +15,13 @@ pub fn passes(found: Repair, district: Plan) -> Bool {
   }
 
   moved = found.moved()
-  pairs = scoring.pairs_moved(district, found.steps)
+  around = scoring.readings_around(district, found.steps)
   district.has_had(found.revision)
     and Set.of(moved).size == moved.size
     and found.steps.all(step => is_allowed(step, district))
     and found.keeps_to_scope(district)
-    and lists_all_it_relies_on(found, district, pairs)
-    and scoring.gain(district, found.steps, pairs) == found.gain
+    and lists_all_it_relies_on(found, district, around)
+    and scoring.gain(district, found.steps, around) == found.gain
 }
 
 fn is_allowed(step: Step, district: Plan) -> Bool {
@@ -34,13 +34,13 @@ fn is_allowed(step: Step, district: Plan) -> Bool {
     and Radio { ..point.radio, channel: step.to_channel }.is_allowed_by(district.channels)
 }
 
-fn lists_all_it_relies_on(found: Repair, district: Plan, pairs: [Pair]) -> Bool {
-  proved require scoring.are_pairs_moved(pairs, district, found.steps)
+fn lists_all_it_relies_on(found: Repair, district: Plan, around: Readings) -> Bool {
+  proved require scoring.are_around(around, district, found.steps)
   claim result == every step in found.steps {
-    repair.has_neighbors(found.relied_on, district, step.access_point)
+    repair.lists_neighborhood(found.relied_on, district, step.access_point)
   }
 
   listed = Set.of(found.relied_on)
   found.steps.all(step => listed.has(step.access_point))
-    and pairs.all(pair => listed.has(pair.0) and listed.has(pair.1))
+    and around.all((pair, _) => listed.has(pair.0) and listed.has(pair.1))
 }

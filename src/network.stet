@@ -202,7 +202,7 @@ pub fn Network.cost_at(self, node: Size, moves: [Move]) -> Int {
 pub data Neighbor { channel: Channel, strength: Strength }
 
 pub fn Network.neighbors_after(self, node: Size, moves: [Move]) -> List<Neighbor> {
-  claim @has_neighbors(node, moves, result)
+  claim @are_gathered_at(node, moves, result)
 
   @links_at[node].map(link => {
     Neighbor { channel: @channel_after(link.other_end(node), moves), strength: link.strength }

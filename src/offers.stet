@@ -19,8 +19,8 @@ pub const max_stale_offers = 1_000
 
 pub data OfferIndexes {
   status: store.Index<Text>,
-  open_from: store.Index<Text>,
-  standing_at: store.Index<Text>,
+  open_from: store.Index<Text>,    // by the first access point that it moves
+  standing_at: store.Index<Text>,  // by each that it moves
   forgotten: store.Due,
 }
 
@@ -39,7 +39,7 @@ pub OfferIndexes is store.Indexes<Text, Offer> {
     }
 
     @status.add(offer.status.name)
-    if offer.status is :open { @open_from.add(offer.repair.start()) }
+    if offer.status is :open { @open_from.add(offer.repair.first_moved()) }
     if offer.status is :stale { @forgotten.add(offer.updated_at + stale_offer_lifetime) }
     if offer.may_stand() {
       for step in offer.repair.steps { @standing_at.add(step.access_point) }
@@ -71,7 +71,7 @@ pub fn already_stands(state: State, found: Repair) -> Bool {
     }
   }
 
-  standing_at(state, found.start()).any(other => {
+  standing_at(state, found.first_moved()).any(other => {
     found.steps.all(step => other.steps.has(step))
       and other.steps.all(step => found.steps.has(step))
   })
@@ -107,7 +107,7 @@ pub fn make(edit state: State, edit tx: Tx, found: Repair) -> Text? {
   }
 
   if not found.is_current(state.plan) { return none }
-  for row in state.offers.all_with_key(it => it.open_from, found.start()) {
+  for row in state.offers.all_with_key(it => it.open_from, found.first_moved()) {
     earlier = row.value().repair
     is_same = earlier.steps == found.steps and earlier.coverage == found.coverage
     if is_same and earlier.is_current(state.plan) { return row.key() }

@@ -12,7 +12,7 @@ import ./network { Network }
 import ./plan { Pair, Plan }
 import ./plan_rules
 import ./scope { Scope, max_unpinned }
-import ./scoring
+import ./scoring { Readings }
 import ./search { Chain }
 import ./sweep
 
@@ -37,7 +37,7 @@ pub data Repair {
 pub spec fn Repair.is_right_for(self, district: Plan) -> Bool {
   @steps.all_distinct(step => step.access_point)
     and every step in @steps { step.is_allowed_in(district) }
-    and every step in @steps { has_neighbors(@relied_on, district, step.access_point) }
+    and every step in @steps { lists_neighborhood(@relied_on, district, step.access_point) }
     and formula.gain(district, @steps) == @gain
     and @is_within_scope(district)
 }
@@ -77,7 +77,7 @@ pub spec fn Step.is_allowed_in(self, district: Plan) -> Bool {
 }
 
 // Whether `ids` has `id`, and both ends of each of its measurements.
-pub spec fn has_neighbors(ids: [Text], district: Plan, id: Text) -> Bool {
+pub spec fn lists_neighborhood(ids: [Text], district: Plan, id: Text) -> Bool {
   ids.has(id) and every pair: Pair {
     if district.readings.row(pair) is not none and (pair.0 == id or pair.1 == id) {
       ids.has(pair.0) and ids.has(pair.1)
@@ -85,8 +85,11 @@ pub spec fn has_neighbors(ids: [Text], district: Plan, id: Text) -> Bool {
   }
 }
 
-pub fn Repair.of(graph: Network, chain: Chain) -> Repair {
-  claim every move in chain.moves { has_neighborhood(result.relied_on, graph, move.node) }
+pub fn Repair.of(graph: Network, chain: Chain, district: Plan) -> Repair {
+  claim every step in result.steps {
+    lists_neighborhood(result.relied_on, district, step.access_point)
+  }
+
   claim result.is_copy_of(graph, chain)
 
   steps = chain.moves.map(move => {
@@ -94,16 +97,8 @@ pub fn Repair.of(graph: Network, chain: Chain) -> Repair {
     Step { access_point: node.id, from_channel: node.channel.number, to_channel: move.to.number }
   })
 
-  var relied_on = Set<Text>()
-  for done, move in chain.moves {
-    invariant every earlier in chain.moves[..done] {
-      has_neighborhood(relied_on.keys(), graph, earlier.node)
-    }
-
-    add_neighborhood(edit relied_on, graph, move.node)
-  }
-
-  Repair { steps, gain: chain.gain, revision: graph.revision, relied_on: relied_on.keys().sorted() }
+  relied_on = relied_on_by(steps, scoring.readings_around(district, steps))
+  Repair { steps, gain: chain.gain, revision: graph.revision, relied_on }
 }
 
 spec fn Repair.is_copy_of(self, graph: Network, chain: Chain) -> Bool {
@@ -116,30 +111,7 @@ spec fn Repair.is_copy_of(self, graph: Network, chain: Chain) -> Bool {
         and @steps[at].access_point == node.id
         and @steps[at].from_channel == node.channel.number
         and @steps[at].to_channel == move.to.number
-        and has_neighborhood(@relied_on, graph, move.node)
     }
-}
-
-// Whether `ids` has the node, and both ends of each of its links.
-spec fn has_neighborhood(ids: [Text], graph: Network, node: Size) -> Bool {
-  links = graph.links_at.get(node) else return false
-  ids.has(graph.nodes[node].id) and every link in links {
-    graph.nodes.get(link.listener) is some(listener)
-      and ids.has(listener.id)
-      and graph.nodes.get(link.source) is some(source)
-      and ids.has(source.id)
-  }
-}
-
-fn add_neighborhood(edit ids: Set<Text>, graph: Network, node: Size) {
-  claim has_neighborhood(ids.keys(), graph, node)
-  claim every id in (old ids).keys() { ids.keys().has(id) }
-
-  ids.add(graph.nodes[node].id)
-  for link in graph.links_at[node] {
-    ids.add(graph.nodes[link.listener].id)
-    ids.add(graph.nodes[link.source].id)
-  }
 }
 
 // Looks for a small repair from `id`.
@@ -158,7 +130,7 @@ pub fn find(district: Plan, id: Str) -> Repair? {
 
   graph = Network.of(district)
   chain = try search.small_repair(graph, try graph.find(id))
-  found = Repair.of(graph, chain)
+  found = Repair.of(graph, chain, district)
   proof {
     if channels.are_distinct(district.channels) {
       copy_is_right(found, graph, chain, district)
@@ -190,7 +162,7 @@ pub fn find_in(district: Plan, scope: Scope) -> Finding {
   movable = unpinned.filter_map(((id, _)) => graph.find(id))
   swept = sweep.find(graph, movable, scope.max_changes) else return :no_repair
   coverage = Coverage { scope, score_before: scope.score_in(graph), is_complete: swept.is_complete }
-  found = Repair.of(graph, swept.chain)
+  found = Repair.of(graph, swept.chain, district)
   proof {
     if plan_rules.is_scorable(district) {
       prove every node in movable {
@@ -225,9 +197,15 @@ pub fn Repair.without(self, left_out: Set<Text>, district: Plan) -> Repair? {
   }
 
   steps = @steps.filter(step => not left_out.has(step.access_point))
-  relied_on = relied_on_by(steps, district)
-  gain = scoring.gain(district, steps, scoring.pairs_moved(district, steps))
+  around = scoring.readings_around(district, steps)
+  gain = scoring.gain(district, steps, around)
   if gain <= 0 { return none }
+
+  relied_on = relied_on_by(steps, around)
+  prove every id in relied_on { relies_on(steps, district, id) }
+  prove if @is_right_for(district) {
+    every id in relied_on { @relied_on.has(id) }
+  }
 
   coverage = @coverage.map(it => Coverage { ..it, is_complete: false })
   Repair { steps, gain, revision: @revision, relied_on, coverage }
@@ -254,37 +232,30 @@ spec fn is_near(district: Plan, one: Text, other: Text) -> Bool {
     or district.readings.row((other, one)) is not none
 }
 
-fn relied_on_by(steps: [Step], district: Plan) -> List<Text> {
-  claim every step in steps { has_neighbors(result, district, step.access_point) }
-  claim every id in result { relies_on(steps, district, id) }
+// `around` has the measurements of what `steps` move.
+fn relied_on_by(steps: [Step], around: Readings) -> List<Text> {
+  claim every step in steps { result.has(step.access_point) }
+  claim every pair, _ in around { result.has(pair.0) and result.has(pair.1) }
+  claim every id in result { is_named_in(steps, around, id) }
 
-  var ids = Set<Text>()
-  for done, step in steps {
-    invariant every earlier in steps[..done] {
-      has_neighbors(ids.keys(), district, earlier.access_point)
-    }
+  var ids = Set<Text>.of(steps.map(step => step.access_point))
+  for pair, _ in around {
+    invariant every step in steps { ids.has(step.access_point) }
+    invariant every id in ids.keys() { is_named_in(steps, around, id) }
 
-    invariant every id in ids.keys() { relies_on(steps, district, id) }
-
-    add_neighbors(edit ids, district, step.access_point)
+    ids.add(pair.0)
+    ids.add(pair.1)
   }
 
   ids.keys().sorted()
 }
 
-fn add_neighbors(edit ids: Set<Text>, district: Plan, moved: Text) {
-  claim has_neighbors(ids.keys(), district, moved)
-  claim every id in (old ids).keys() { ids.keys().has(id) }
-  claim every id in ids.keys() { (old ids).keys().has(id) or is_near(district, moved, id) }
-
-  ids.add(moved)
-  for pair in district.pairs_with(moved) {
-    ids.add(pair.0)
-    ids.add(pair.1)
-  }
+spec fn is_named_in(steps: [Step], around: Readings, id: Text) -> Bool {
+  any step in steps { step.access_point == id }
+    or any pair, _ in around { pair.0 == id or pair.1 == id }
 }
 
-pub fn Repair.start(self) -> Str { @steps[0].access_point }
+pub fn Repair.first_moved(self) -> Str { @steps[0].access_point }
 
 pub fn Repair.moved(self) -> List<Text> { @steps.map(step => step.access_point) }
 

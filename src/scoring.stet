@@ -4,7 +4,7 @@ import ./channels { Channel, Power }
 import ./formula
 import ./measurements { Measurement }
 import ./network { strength_at }
-import ./plan { Pair, Plan }
+import ./plan { Pair, Plan, Reading }
 import ./repair { Step }
 
 // What the pair's measurement would add to the score after `steps`.
@@ -41,41 +41,63 @@ fn cost_between(listener: End?, source: End?, measurement: Measurement) -> Int {
   strength_at(sending.power, measurement) * channels.overlap(hearing.channel, sending.channel)
 }
 
-// Returns the measured pairs of which `steps` move either end.
-pub fn pairs_moved(district: Plan, steps: [Step]) -> List<Pair> {
-  claim are_pairs_moved(result, district, steps)
+pub type Readings = Map<Pair, Reading>
 
-  Set.of(steps.flat_map(step => district.pairs_with(step.access_point))).keys()
-}
+// Returns the measurements of which `steps` move either end.
+pub fn readings_around(district: Plan, steps: [Step]) -> Readings {
+  claim are_around(result, district, steps)
 
-pub spec fn are_pairs_moved(pairs: [Pair], district: Plan, steps: [Step]) -> Bool {
-  pairs.all_distinct(pair => pair) and every pair: Pair {
-    pairs.has(pair)
-      == (district.readings.row(pair) is not none and formula.moves_either(steps, pair))
+  var around = Map<Pair, Reading>()
+  for done, step in steps {
+    invariant are_around(around, district, steps[..done])
+
+    for row in district.readings.all_with_key(it => it.point, step.access_point) {
+      invariant every pair: Pair {
+        if _rest.rows_left().has(pair) {
+          _rest.rows_left().get(pair) == district.readings.row(pair)
+            and (pair.0 == step.access_point or pair.1 == step.access_point)
+        } else {
+          around.get(pair) == reading_around(district, steps[..done + 1], pair)
+        }
+      }
+
+      around[row.key()] = row.value()
+    }
   }
+
+  around
 }
 
-// How much `steps` would lower the whole score. It's given their `pairs_moved`, which are slow to
-// gather, and which its callers need too.
-pub fn gain(district: Plan, steps: [Step], pairs: List<Pair>) -> Int {
-  proved require are_pairs_moved(pairs, district, steps)
+pub spec fn are_around(readings: Readings, district: Plan, steps: [Step]) -> Bool {
+  every pair: Pair { readings.get(pair) == reading_around(district, steps, pair) }
+}
+
+spec fn reading_around(district: Plan, steps: [Step], pair: Pair) -> Reading? {
+  if formula.moves_either(steps, pair) { district.readings.row(pair) } else { none }
+}
+
+// How much `steps` would lower the whole score. It's given the `readings_around` them, which are
+// slow to gather, and which its callers need too.
+pub fn gain(district: Plan, steps: [Step], around: Readings) -> Int {
+  proved require are_around(around, district, steps)
   claim result == formula.gain(district, steps)
 
   var known = Map<Text, Shift>(), total = 0
-  for done, pair in pairs {
+  spec var done = 0
+  for pair, reading in around {
     invariant every id, shift in known { shift.is_of(district, id, steps) }
-    invariant total == pairs[..done].sum(it => {
+    invariant total == around.keys()[..done].sum(it => {
       formula.cost(district, it, []) - formula.cost(district, it, steps)
     })
 
-    reading = district.readings.get(pair) else panic("each of the pairs is measured")
     listener = shift_of(district, pair.0, steps, edit known)
     source = shift_of(district, pair.1, steps, edit known)
     total += cost_between(listener.before, source.before, reading.measurement)
       - cost_between(listener.after, source.after, reading.measurement)
+    spec done += 1
   }
 
-  proof formula.gain_is_local(district, steps, pairs)
+  proof formula.gain_is_local(district, steps, around.keys())
   total
 }
 

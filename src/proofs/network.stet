@@ -46,7 +46,13 @@ proof fn channels_agree(graph: Network, district: Plan, moves: [Move], steps: [S
   claim graph.channel_of(node, moves) == formula.channel_of(district, graph.nodes[node].id, steps)
 }
 
-pub spec fn Network.has_neighbors(self, node: Size, moves: [Move], neighbors: [Neighbor]) -> Bool {
+// Whether `neighbors` has the other end of each of the node's links, as `moves` would leave it.
+pub spec fn Network.are_gathered_at(
+  self,
+  node: Size,
+  moves: [Move],
+  neighbors: [Neighbor],
+) -> Bool {
   links = @links_at.get(node) else return false
   neighbors.size == links.size and every at, link in links {
     neighbors[at].strength == link.strength
@@ -60,7 +66,7 @@ pub spec fn exact_cost_among(neighbors: [Neighbor], channel: Channel) -> Int {
 
 // Neighbors that were gathered before a node's move give its cost both before and after it.
 pub proof fn neighbors_give_cost(graph: Network, moves: [Move], move: Move, neighbors: [Neighbor]) {
-  require move.node < graph.nodes.size, graph.has_neighbors(move.node, moves, neighbors)
+  require move.node < graph.nodes.size, graph.are_gathered_at(move.node, moves, neighbors)
   require every earlier in moves { earlier.node != move.node }
 
   spec links = graph.links_at[move.node]
@@ -79,7 +85,7 @@ proof fn costs_add_up(
   neighbors: [Neighbor],
   own: Channel,
 ) {
-  require node < graph.nodes.size, graph.has_neighbors(node, moves, neighbors)
+  require node < graph.nodes.size, graph.are_gathered_at(node, moves, neighbors)
   require graph.channel_of(node, moves) == own
   claim exact_cost_among(neighbors, own) == graph.total(graph.links_at[node], moves)
 }
