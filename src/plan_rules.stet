@@ -50,7 +50,9 @@ pub spec fn has_no_part_ahead(district: Plan) -> Bool {
     }
 }
 
-// What `marks_changes` tests, for the proofs about repairs: all that differs has a later revision.
+// What the proofs about repairs need of any change. The revision doesn't fall, and all that a
+// repair could rely on is as it was, or has a later revision. Only the skip after the latest
+// revision may differ, so every revision that the plan has had stays one.
 pub spec fn follows(before: Plan, after: Plan) -> Bool {
   same_table =
     after.channels == before.channels and after.channels_revision == before.channels_revision
@@ -107,7 +109,7 @@ pub fn keeps_unseen_edits(before: Plan, after: Plan) -> Bool {
 }
 
 // A download that a restore has lost says nothing of what its holder has seen of this plan.
-pub fn edits_own_revisions(before: Plan, after: Plan) -> Bool {
+pub fn bases_no_edit_on_a_skip(before: Plan, after: Plan) -> Bool {
   after.points.all_changes(before.points, (_, old_row, new_row) => {
     (some(was), some(now)) = (old_row, new_row) else return true
     (has_same_tuning(was, now) or after.has_had(now.tuning_stamp.base_revision))
