@@ -14,6 +14,8 @@ const neighbors_tried = 4   // at the end of each chain
 // `gain` is how much the moves lower the score.
 pub data Chain { moves: List<Move> = [], gain: Int = 0 }
 
+// Whether its gain is exact, and it moves only unpinned nodes, once each, to channels they can
+// take.
 pub spec fn Chain.is_sound(self, graph: Network) -> Bool {
   graph.score_after(@moves) == graph.score_after([]) - @gain
     and @moves.all_distinct(move => move.node)
@@ -87,15 +89,7 @@ fn Chain.without(self, graph: Network, at: Size) -> Chain {
 
 // Returns the best chain found that begins at `start`, and of equals the shortest.
 pub fn best_chain(graph: Network, start: Size) -> Chain? {
-  claim if result is some(chain) {
-    every move in chain.moves { not graph.nodes[move.node].point.is_pinned }
-  }
-
   claim if result is some(chain) { graph.score_after(chain.moves) < graph.score_after([]) }
-  claim if result is some(chain) {
-    graph.score_after(chain.moves) == graph.score_after([]) - chain.gain
-  }
-
   claim if result is some(chain) { chain.is_sound(graph) }
   claim if result is some(chain) { 1 <= chain.moves.size <= 3 }
 
