@@ -21,7 +21,7 @@ test "a new offer has to be clear of pins, and right about its revision, steps, 
 }
 
 test "a building's new offer has to keep to its scope" {
-  (building, is_fair) = each(("Lincoln", true), ("Grant", false))
+  (building, should_pass) = each(("Lincoln", true), ("Grant", false))
   coverage = repair.Coverage { scope: Scope(building), score_before: 700, is_complete: true }
-  expect passes_audit(it => it.coverage = coverage) == is_fair
+  expect passes_audit(it => it.coverage = coverage) == should_pass
 }

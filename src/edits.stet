@@ -66,14 +66,14 @@ pub spec fn takes_alone(
     power: change.power else was.radio.power,
   }
 
-  is_fair = wanted != was.radio
+  must_apply = wanted != was.radio
     and was.tuning_stamp.revision <= upload.base_revision
     and was.power_stamp.revision <= upload.base_revision
     and not misses_other_half(was, change, upload)
     and channels.are_distinct(rows)
     and channels.allow(rows, wanted.band, wanted.channel, wanted.width, wanted.power)
 
-  if outcome is not :applied { return not is_fair and now == was }
+  if outcome is not :applied { return not must_apply and now == was }
   now.radio == wanted and (change.power is not none or now.power_stamp == was.power_stamp)
 }
 

@@ -30,7 +30,9 @@ fn sign_in(request: http.SignInRequest) -> auth.SignIn<Text> {
   members.identify_caller(request, database.members())
 }
 
-// HOSTS lists the names that the server answers to, and DATA is the folder for its data.
+// The server listens on HOST and PORT, answers to the names in HOSTS, and keeps its data in the
+// folder DATA. LEAD_NAME and LEAD_PASSWORD add a lead. RESTORED=1 says that DATA has just been
+// restored from a backup.
 fn main() {
   system.private_file_modes()  // so that this machine's other users can't read what it saves
   host = settings.host("HOST") else "127.0.0.1"

@@ -29,12 +29,12 @@ pub spec fn are_old_or_right(before: State, after: State) -> Bool {
 }
 
 pub proof fn stay_valid(before: State, after: State) {
-  spec is_fair = plan_rules.follows(before.plan, after.plan)
+  spec keeps_the_rules = plan_rules.follows(before.plan, after.plan)
     and channels.are_distinct(after.plan.channels)
     and are_old_or_right(before, after)
-  claim if are_valid(before) and is_fair { are_valid(after) }
+  claim if are_valid(before) and keeps_the_rules { are_valid(after) }
 
-  if not (are_valid(before) and is_fair) { return }
+  if not (are_valid(before) and keeps_the_rules) { return }
   prove every id: Text {
     if before.offers.row(id) is some(offer) { offer.repair.is_valid_in(after.plan) }
   } by {

@@ -53,7 +53,7 @@ fn offer_for(edit saved: State, scope: Scope) {
 }
 
 test "an accepted building's repair keeps to its building, floor, band and limit" {
-  (scope, is_fair) = each(
+  (scope, should_pass) = each(
     (Scope("Lincoln", 1, :ghz_2_4, 2), true),
     (Scope("Grant"), false),
     (Scope("Lincoln", floor: 2), false),
@@ -66,7 +66,7 @@ test "an accepted building's repair keeps to its building, floor, band and limit
     it => offers.accept(edit it, "offer", "lead", noon),
   )
   expect broken
-    == if is_fair { none } else { some("a building's repair keeps to its scope and its limit") }
+    == if should_pass { none } else { some("a building's repair keeps to its scope and its limit") }
 }
 
 // a and b clash, and the offer moves a to channel 1, which still overlaps b's channel 3.
@@ -110,11 +110,11 @@ fn set_status(edit saved: State, status: Status?) {
 test "an offer is never reopened or decided twice, and only a stale one is deleted" {
   was = each(Status.all)
   now = each(none, some(Status.open), some(:accepted), some(:dismissed), some(:stale))
-  is_fair = now == was
+  should_pass = now == was
     or (was is :open and now is not none)
     or (was is :stale and now is none | some(:dismissed))
   broken = broken_rule(it => set_status(edit it, was), it => set_status(edit it, now))
-  expect (broken != "an offer never changes, and a decision is final") == is_fair
+  expect (broken != "an offer never changes, and a decision is final") == should_pass
 }
 
 test "a dismissed repair is only offered again for the lead, or after a change under it" {

@@ -61,11 +61,11 @@ fn restore_and_pin(edit saved: State) {
 }
 
 test "an edit can't come from a revision that was skipped" {
-  (base_revision, is_fair) = each((6, true), (7, false), (99, false), (100, true))
+  (base_revision, should_pass) = each((6, true), (7, false), (99, false), (100, true))
   expect broken_rule(restore_and_pin, it => {
     retune(edit it, "a", 6)
     _ = it.plan.points.update("a", point => point.tuning_stamp.base_revision = base_revision)
-  }) == if is_fair { none } else { some("no edit comes from a skipped revision") }
+  }) == if should_pass { none } else { some("no edit comes from a skipped revision") }
 }
 
 test "a skip can't be ignored, shortened, forgotten or backdated" {

@@ -7,6 +7,9 @@ import ./state { database }
 // revision.
 const latest_time = 1 << 52
 
+// Without a clock to go by, the revision skips at least this far, which should be past all that a
+// restore has lost. It skips up to as far again at random, so that two restores of one copy land
+// apart. Even so, half a million such skips fit between `latest_time` and 2^53.
 const leap = 1 << 32
 
 pub fn skip_lost_revisions() {

@@ -29,7 +29,7 @@ pub fn find(graph: Network, movable: [Size], max_changes: Size) -> Sweep? {
     origin: proof_only(graph),
   }
 
-  prove if can_sweep(graph, movable) { untouched.is_fair() }
+  prove if can_sweep(graph, movable) { untouched.is_consistent() }
   thrifty = (copy untouched).finish()
 
   // This usually saves a look from every node, since no move gains more than its node costs.
@@ -84,12 +84,12 @@ fn Draft.moved_nodes(self) -> List<Size> {
 }
 
 fn Draft.as_chain(self) -> Chain {
-  claim if @is_fair() { @sums_up_to(result) }
+  claim if @is_consistent() { @sums_up_to(result) }
 
   moves = @moved_nodes().map(node => Move { node, to: @graph.nodes[node].channel })
   prove moves.all_distinct(move => move.node)
   proof {
-    if @is_fair() { moves_lead_here(self, moves) }
+    if @is_consistent() { moves_lead_here(self, moves) }
   }
 
   Chain { moves, gain: @first_score - @graph.score() }
@@ -114,8 +114,8 @@ fn Draft.gain_per_change(self, chain: Chain) -> Int {
 }
 
 fn Draft.make(edit self, chain: Chain) {
-  spec is_sure = (old self).is_fair() and (old self).allows(chain) and (old self).fits(chain)
-  claim if is_sure { @is_fair() }
+  spec is_sure = (old self).is_consistent() and (old self).allows(chain) and (old self).fits(chain)
+  claim if is_sure { @is_consistent() }
 
   for done, move in chain.moves {
     invariant if is_sure { follows_from(@graph, old @graph, chain.moves[..done]) }
@@ -124,7 +124,7 @@ fn Draft.make(edit self, chain: Chain) {
   }
 
   proof {
-    if is_sure { stays_fair(old self, self, chain) }
+    if is_sure { stays_consistent(old self, self, chain) }
   }
 }
 
@@ -132,7 +132,7 @@ fn Draft.make(edit self, chain: Chain) {
 // end. The small repair is sought with no regard to `homes`, since it has to be the one that the
 // lead would get by asking.
 fn Draft.improvements_from(self, node: Size) -> List<Chain> {
-  claim if @is_fair() {
+  claim if @is_consistent() {
     every chain in result { @allows(chain) }
   }
 
@@ -143,7 +143,7 @@ fn Draft.improvements_from(self, node: Size) -> List<Chain> {
 
 // Returns the move that undoes this node's change, if that's idle.
 fn Draft.way_home(self, node: Size) -> Chain? {
-  claim if @is_fair() and result is some(chain) { chain.is_sound(@graph) }
+  claim if @is_consistent() and result is some(chain) { chain.is_sound(@graph) }
 
   if not @homes.has(node) or not @has_moved(node) { return none }
   proof network.a_move_is_local(@graph, [], Move { node, to: @homes[node] })
@@ -153,7 +153,7 @@ fn Draft.way_home(self, node: Size) -> Chain? {
 }
 
 fn Draft.improvements(self) -> List<Chain> {
-  claim if @is_fair() {
+  claim if @is_consistent() {
     every chain in result { @allows(chain) }
   }
 
@@ -162,10 +162,10 @@ fn Draft.improvements(self) -> List<Chain> {
 
 // It only ends after a look from every node in which nothing moved.
 fn Draft.finish(take self) -> Sweep {
-  claim if (old self).is_fair() { (old self).sums_up_to(result.chain) }
+  claim if (old self).is_consistent() { (old self).sums_up_to(result.chain) }
 
   loop {
-    invariant if (old self).is_fair() { @is_fair() }
+    invariant if (old self).is_consistent() { @is_consistent() }
 
     // The fringe can be large and seldom has anything, so it waits until nothing else fits.
     var queue = Queue {}
@@ -192,7 +192,7 @@ fn Draft.look_from(self, nodes: [Size], edit queue: Queue) -> Int {
 
 // Other moves may have lowered what this node can gain since it was queued. It then waits again.
 fn Draft.improve_from(edit self, node: Size, edit queue: Queue) {
-  claim if (old self).is_fair() { @is_fair() }
+  claim if (old self).is_consistent() { @is_consistent() }
 
   fitting = @improvements_from(node).filter(chain => @has_room_for(chain))
   best = fitting.max_by(chain => @gain_per_change(chain)) else return

@@ -60,7 +60,7 @@ spec fn Draft.allows(self, chain: Chain) -> Bool {
 }
 
 // What's true of a draft after each chain that it takes.
-spec fn Draft.is_fair(self) -> Bool {
+spec fn Draft.is_consistent(self) -> Bool {
   differ_only_in_channels(@graph, @origin)
     and can_sweep(@origin, @homes.keys())
     and can_sweep(@graph, @homes.keys())
@@ -77,11 +77,11 @@ spec fn Draft.sums_up_to(self, chain: Chain) -> Bool {
     and every move in chain.moves { @homes.has(move.node) }
 }
 
-proof fn stays_fair(before: Draft, after: Draft, chain: Chain) {
-  require before.is_fair(), before.allows(chain), before.fits(chain)
+proof fn stays_consistent(before: Draft, after: Draft, chain: Chain) {
+  require before.is_consistent(), before.allows(chain), before.fits(chain)
   require identical(after, Draft { ..before, graph: after.graph })
   require follows_from(after.graph, before.graph, chain.moves)
-  claim after.is_fair()
+  claim after.is_consistent()
 
   counts_add_up(before, after, before.homes.keys(), chain.moves)
 }
@@ -106,7 +106,7 @@ proof fn counts_add_up(before: Draft, after: Draft, nodes: [Size], moves: [Move]
 
 // Moving each node straight to where the draft has it is allowed, and gives the draft's score.
 proof fn moves_lead_here(draft: Draft, moves: [Move]) {
-  require draft.is_fair()
+  require draft.is_consistent()
   require every move in moves {
     draft.homes.has(move.node)
       and draft.is_away(move.node)

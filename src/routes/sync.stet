@@ -79,6 +79,9 @@ fn upload_measurements(
     spec earlier = state.plan
     for one in sent.measurements {
       invariant state.plan.is_measured_as_lately_as(earlier)
+
+      // Each measurement that's recorded takes a revision. This shows `State.rules` that however
+      // many there are, the plan doesn't end on a number that a restore skipped.
       invariant if is_past_its_skips(earlier) { is_past_its_skips(state.plan) }
 
       SentMeasurement { listener, source, signal, source_power, measured_at } = one
