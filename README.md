@@ -1,9 +1,23 @@
 # School wireless channel plan
 
-An HTTP service that keeps a school district's one wireless channel plan. Technicians download it,
-walk their buildings offline, and upload their edits and measurements. The service merges those,
-spots edits that interfere with each other, and offers small repairs to the network lead, who can
-also ask for one repair of a whole building, and leave rooms out of any offer.
+This HTTP service keeps a school district's wireless channel plan: the channel, width and power of
+every access point. Technicians download the plan and walk their buildings offline. Then they upload
+their edits, and their measurements of how strongly the access points hear each other. The service
+merges the uploads, spots edits that interfere with each other, and suggests channel changes to the
+network lead. A suggestion changes nothing until the lead accepts it.
+
+These words are used throughout:
+- The **score** is a whole number that says how much interference the plan has. Lower is better.
+- Two access points are **neighbors** if a measurement says that one hears the other.
+- A **clash** is a pair of neighbors that interfere, and were edited by people who hadn't seen each
+  other's edits.
+- A **repair** is a list of channel changes that lowers the score, by an amount called its *gain*. The
+  service looks for a small one for each clash. For other interference, the lead has to ask.
+- An **offer** is a repair that's been put to the lead, who can accept it, dismiss it, or leave rooms
+  out of it. It goes **stale**, and can't be accepted, once anything that it relied on has changed.
+- The lead can **pin** an access point to keep repairs off it. Technicians can still edit it.
+- The plan's **revision** is a number that rises with each change. An upload of edits names the revision
+  that was downloaded, which shows what its author had seen.
 
 ## Running it
 
@@ -13,43 +27,15 @@ also ask for one repair of a whole building, and leave rooms out of any offer.
 Those two settings make the lead's account at the first start. The server listens on `HOST` and
 `PORT` (127.0.0.1:8080), and keeps its data in the folder `DATA` (data/).
 
-To hand over to a new lead, restart with a new `LEAD_NAME` and `LEAD_PASSWORD`. They outrank all
-earlier leads, who keep every other right until they're removed. Nobody is added if the name is
-someone's already, or has ever been a lead's.
-
-## Backing up and restoring
-
-To back up, stop the server, copy its whole data folder, and start it again. To restore, stop it, put
-a copy in place of the folder, and **start it with `RESTORED=1`**, along with its usual settings:
-
-    cp -a data backup                     # to back up
-    mv data lost && cp -a backup data     # to restore
-    RESTORED=1 tmp/main
-
-From then on, an upload of edits whose download had changes that the restore lost gets 400
-`unknown_revision`, and saves nothing. Its technician has to download the plan and make the edits
-again. Downloads from before the copy, or after the restore, work as usual. Revisions go on from the
-time in microseconds, so they have 16 digits, but stay below 2^53. Once the server is listening, later
-starts don't need the setting. Setting it needlessly refuses no upload and makes no offer stale.
-
-- **Every restore needs the setting,** even of the same copy, since a copy can't be told from the
-  original. If you forget it, restart with it at once. If the plan has changed meanwhile, lost
-  revisions have been given out again, and uploads from those can overwrite edits unseen. Every device
-  then has to discard its download.
-- **The clock has to be right** at each start with the setting. If it's behind an earlier such start,
-  the revision skips at random instead. A wrong clock makes a repeated revision possible, though unlikely.
-- **Everything since the copy is lost,** including measurements, pins, dismissals and changes to
-  accounts. Removed people, old passwords and old tokens work again, so repeat those changes.
-- A copy that's taken while the server runs may be damaged.
-
 ## A clash and its repair
 
-This needs curl and Python, and starts from an empty plan.
+Start the server as above, with no data yet, and run these in a second terminal. They need Python 3,
+and curl 7.82 or later. First sign in, and set up a library and a lab that hears it.
 
 ```sh
 pick() { python3 -c "import json, sys; print(json.load(sys.stdin)$1)"; }
 TOKEN=$(curl -s 127.0.0.1:8080/login --json '{"name":"lee","password":"a long password"}' | pick '["token"]')
-api() { curl -s -w '\n' -H "Authorization: Bearer $TOKEN" -X "$1" "127.0.0.1:8080$2" ${3:+--json "$3"}; }
+api() { curl -s -w '\n' -H "Authorization: Bearer $TOKEN" -X "$1" "127.0.0.1:8080$2" ${3:+--json} ${3:+"$3"}; }
 
 api PUT /channels '{"channels":[
   {"band":"2.4","channel":1,"width":20,"low_mhz":2402,"max_power":20},
@@ -62,15 +48,35 @@ api POST /access-points '{"id":"lab","band":"2.4","channel":11,"width":20,"power
 api POST /measurements '{"measurements":[{"listener":"lab","source":"library",
   "signal":-60,"source_power":15,"measured_at":"2027-01-04T09:30:00Z"}]}'
 api GET /plan    # It's at revision 4.
+```
 
-# Two people each choose channel 6, on different floors. The second reply names the clash.
+Now send two uploads from that revision, as two technicians would. Each chooses channel 6. The second
+reply names the clash in `clashes_with`, and about a second later there's an offer.
+
+```sh
 api POST /edits '{"base_revision":4,"edits":[{"access_point":"library","channel":6}]}'
 api POST /edits '{"base_revision":4,"edits":[{"access_point":"lab","channel":6}]}'
-api GET /interference    # The score is 700.
+api GET /interference | pick '["score"]'    # This prints 700.
 
-sleep 2
-api POST "/repairs/$(api GET /repairs | pick '["repairs"][0]["id"]')/accept"
-api GET /interference    # The score is 0.
+while [ "$(api GET /repairs | pick '["searching"]')" = True ]; do sleep 1; done
+OFFER=$(api GET /repairs | pick '["repairs"][0]["id"]')
+api GET "/repairs/$OFFER"
+```
+
+The offer is to move the lab to channel 1. Yours will have another `id` and `updated_at`.
+
+```json
+{"id":"06648880bbe7c00e3b16b9eb8f7e7387","status":"open",
+ "changes":[{"access_point":"lab","from_channel":6,"to_channel":1}],
+ "lowers_score_by":700,"calculated_at_revision":6,"relied_on":["lab","library"],
+ "updated_at":"2027-01-08T09:30:01.000Z","scope":null,"score_before":null,"complete":null}
+```
+
+Accepting it ends the clash.
+
+```sh
+api POST "/repairs/$OFFER/accept"
+api GET /interference | pick '["score"]'    # This prints 0.
 ```
 
 ## The API
@@ -110,18 +116,21 @@ as another. Edits apply in order, each whole or not at all. An edit's outcome is
 another upload or a repair has changed the other since your download, even if it was changed back.
 
 **Measurements.** The latest by `measured_at` is kept for each listener and source. An outcome is
-`recorded`, `superseded`, `in_future`, `unknown_access_point`, `same_access_point` or `too_many`.
-An id that's removed and added again accepts measurements from before its removal, so you can reload
-a survey after correcting a mistyped room. Removing it drops its pin, so pin it again. A unit that has
-really moved needs a new id.
+`recorded`, `superseded`, `in_future` (over five minutes ahead of the server's clock),
+`unknown_access_point`, `same_access_point` or `too_many`.
+
+**Correcting an access point.** To change its band or mend a mistyped room, remove it and add it again.
+**Removing it drops its pin, so pin it again.** Its measurements go too, but it accepts ones from
+before its removal, so you can reload the survey. A unit that has really moved needs a new id.
 
 **The score** adds this up over all measurements, where a channel covers `width` MHz from `low_mhz`:
 
     MHz that the two channels share × max(0, signal + source's planned power − source_power + 95)
 
 **A clash** is a pair that adds to the score, where each has a setting whose author hadn't seen the
-other's. A measurement can reveal one long after the edits. An accepted repair counts as an edit by
-someone who had seen the plan at the revision that it was calculated at.
+other's. A measurement can reveal one long after the edits. An accepted repair counts as one edit by
+the lead, who had seen the plan at the revision that it was calculated at, so it can conflict or clash
+as any other edit can.
 
 A clash that still interferes after a repair is accepted stays a clash, whether it got better or
 worse. It's kept until an edit of either end is `applied`, a repair that moves either end leaves the
@@ -142,9 +151,9 @@ Once any of those changes it's stale for good, and if the clash remains, another
 whole plan's score, and goes stale and is accepted as a small one is. It's made of single moves and
 small repairs, taking first those that gain most for each change. That may not be the best possible,
 but it gains at least as much as any one of them that fits, and leaving out any change would give a
-higher score. A *leftover* is a single move or a small repair, all within the scope, that would still
-lower the score afterward. There's only one if it wouldn't fit `max_changes`. The offer lists its
-changes by id, and has three fields that are null in a small one:
+higher score. A *leftover* is a single move, or a small repair from anywhere, that moves only what's in
+the scope and would still lower the score afterward. There's only one if it wouldn't fit `max_changes`.
+The offer lists its changes by id, and has three fields that are null in a small one:
 
 | Field | As of `calculated_at_revision` |
 |-|-|
@@ -173,93 +182,127 @@ also has `worse_for`, as in `[{"access_point": "r", "rises_by": 900}]`. That lis
 id, the access points named in the request whose own interference, the sum of their pairs' scores,
 would rise if the shorter offer were accepted now.
 
-## What's proved, and what isn't
-
-All the proofs have these limits:
-- They take the store and sign-in libraries on trust, and assume that whatever an earlier release saved
-  kept these rules too.
-- They don't rule out a request failing on an internal check or a time limit.
-- The rules on repairs, such as sparing pins, apply to offers. New code that made the same moves as
-  plain edits wouldn't be held to them.
-
-**Proved for every route and background task,** including any that's added later:
-- An open offer is *right* for the plan. That's checked each time an offer is made, and one that fails
-  isn't saved. What's proved is that the check is exact, and that the offer stays right until it's
-  stale. A right offer:
-  - moves nothing that's pinned, and goes from the channels in use to ones that the table allows
-  - relies on all that it moves, and on every measured neighbor of those
-  - would lower the whole score by exactly its `lowers_score_by`, which is above zero
-  - keeps to its `scope` and `max_changes`, if it's a building's.
-- A repair goes stale on any change to an access point that it relied on, a measurement of what it
-  moves, or the channel table. It then stays stale, and can't be accepted.
-- Nothing in an offer changes but its `status` and `updated_at`. Only a stale one is deleted, and a
-  decision is final.
-- Unless a lead asks, no new offer has the changes of a dismissed small one, in any order, while
-  nothing that it relied on has changed.
-- Only a lead accepts a repair. That makes the listed changes, touches no other setting, pin or
-  measurement, and lowers the score by what it said.
-- A pair that's a clash just before a repair is accepted, and interferes just after, is still a clash.
-- A measurement is never replaced by an older one. It's removed when one of its access points is,
-  and only then.
-- The plan's revision never falls, and every change raises it. Each channel, width and power records
-  the revision that last changed it.
-- A setting is never overwritten by an edit whose `base_revision` is from before it was saved, or is a
-  number that the plan skipped. A number that's been skipped never becomes a revision.
-- The channel table allows every access point's settings.
-
-**Proved of single functions.** That the rest of the service uses them properly is only tested.
-- The score follows the formula above, over all the plan's measurements.
-- Each pair that interferes is listed once, with its score. It's marked as a clash in just two cases.
-  One is that the two have settings from different uploads, each saved after the other's download. The
-  other is that a repair kept the clash, and neither end has been edited or moved since.
-- A repair only keeps pairs that were already clashes, or kept ones, and that still interfere after it.
-- Any repair that a search finds is right for the plan that was searched. A small one has one to three
-  changes, and a building's keeps to the scope and the limit that were asked for.
-- Leaving out any one change of a small repair that the lead asks for gives a higher score. That a
-  clash's own offer has no needless change is only tested.
-- Trimming a chain never lowers its gain, nor stops it from easing the clash that it's for.
-- An open offer's changes can all be applied.
-- A shorter offer is open, and has just the first one's other changes, in order, with its `scope` and
-  `score_before`. It's never `complete`. It's worked out with the first one's revision, and to rely on
-  just what it still moves and their measured neighbors. That those two are saved is only tested.
-- `worse_for` has just the named access points whose own interference would rise, each with its exact
-  rise. That each comes once, in order, is only tested.
-- Shortening leaves the plan and every earlier offer as they were, and a refusal adds no offer.
-- Shortening is refused exactly when the offer isn't open, nothing is named, something that it doesn't
-  move is named, or the changes that remain, if any, wouldn't lower the score. That it notices when
-  the first offer has gone stale is only tested.
-- An edit of just the channel, or just the width, is a `conflict` if the other changed after its
-  download and before its upload.
-- Otherwise, an edit of an access point that exists is only refused if a setting that it would change
-  has changed since its download, or the channel table forbids it. One that's refused changes nothing.
-- A newer measurement replaces the one that's kept, if it's at most five minutes ahead of the server's
-  clock. That one dated later is refused is only tested.
-
-**Checked on every change,** which isn't saved if it fails: the rules in src/state.stet. They repeat
-most of the first list, as a guard against bad stored data. Two are only checked there: that the
-background search's revision is never ahead of the plan's, and that stale offers don't pile up.
-
-**Only tested:**
-- That the recorded revisions capture who had seen what, and that an offer goes stale no sooner than it
-  should. src/history.tests draws histories of downloads, uploads, measurements, shorter offers and
-  accepted repairs, and compares them with a plain version that has no revisions.
-- That a start with `RESTORED=1` skips every revision that the restore lost, and stays below 2^53.
-  src/restore.tests draws histories of backups, restores and clocks that are set back.
-- That two edits of one access point in the same upload don't conflict with each other.
-- That a kept clash outlasts pins, measurements and channel tables, and ends when it should.
-- That a pair's first measurement is recorded while there's room for it, and which of two taken at the
-  same time is kept.
-- That the routes save what was sent, such as a pin, and show what's stored. That includes an offer's
-  `status`, the order and filtering of the pairs, and an upload's `clashes_with`.
-- That the search finds repairs, and that the background task offers one that eases each clash for
-  which it finds such a chain.
-- That a building's search ends, lists its changes in order, has none that's idle, leaves only the
-  leftovers that it may, gains as much as promised, and is right about `score_before` and `complete`.
-  src/sweep.tests tries every single move and small repair on drawn plans.
-- When asking or shortening again gets the same offer, which status and code a refusal has, and which
-  offers hold back a clash's own.
-- Which leads a lead sees and may remove. src/routes/accounts.tests draws successions of them.
-- Who may call the other routes, simultaneous requests, crashes and disk faults, the largest plan
-  (test/run.py) and the largest buildings (test/buildings.py, and by hand the scripts in slow/).
-
 NOTES.md has the limits and the smaller rules.
+
+## Handing over to a new lead
+
+Restart with a new `LEAD_NAME` and `LEAD_PASSWORD`. The new lead outranks all earlier ones, who keep
+every other right until they're removed. Nobody is added if the name is someone's already, or has ever
+been a lead's.
+
+## Backing up and restoring
+
+To back up, stop the server, copy its whole data folder, and start it again. To restore, stop it, put
+a copy in place of the folder, and **start it with `RESTORED=1`**, along with its usual settings:
+
+    cp -a data backup                     # to back up
+    mv data lost && cp -a backup data     # to restore
+    RESTORED=1 tmp/main
+
+From then on, an upload of edits whose download had changes that the restore lost gets 400
+`unknown_revision`, and saves nothing. Its technician has to download the plan and make the edits
+again. Downloads from before the copy, or after the restore, work as usual. Revisions go on from the
+time in microseconds, so they have 16 digits, but stay below 2^53. Once the server is listening, later
+starts don't need the setting. Setting it needlessly refuses no upload and makes no offer stale.
+
+- **Every restore needs the setting,** even of the same copy, since a copy can't be told from the
+  original. If you forget it, restart with it at once. If the plan has changed meanwhile, lost
+  revisions have been given out again, and uploads from those can overwrite edits unseen. Every device
+  then has to discard its download.
+- **The clock has to be right** at each start with the setting. If it's behind an earlier such start,
+  the revision skips at random instead. A wrong clock makes a repeated revision possible, though unlikely.
+- **Everything since the copy is lost,** including measurements, pins, dismissals and changes to
+  accounts. Removed people, old passwords and old tokens work again, so repeat those changes.
+- A copy that's taken while the server runs may be damaged.
+
+## What's proved, and what's only tested
+
+`stet prove --thorough` checks the proofs, and `stet test --thorough --scripts` runs the tests.
+
+The proofs take the store and sign-in libraries on trust, and assume that whatever an earlier release
+saved kept these rules too. They don't rule out a request failing on an internal check or a time limit.
+Those about repairs cover offers, and wouldn't cover new code that made the same moves as plain edits.
+
+### SPEC.md's promises
+
+These are proved for every route and background task, including any that's added later.
+1. **A repair never changes a pinned access point,** as an open offer or when it's accepted.
+2. **A repair always lowers the score,** by exactly its `lowers_score_by`.
+3. **An older measurement never replaces a newer one.** A measurement is only removed along with one of
+   its access points.
+4. **A repair is refused if any neighbor that it relied on has changed.** It relies on all that it moves
+   and all their neighbors. A change to any of those, to a measurement of what it moves, or to the
+   channel table makes it stale for good.
+
+A new offer's pins, gain, neighbors, channels and scope are checked each time one is made, and one that
+fails isn't saved. What's proved is that this check is exact, and that what it found stays true until
+the offer is stale.
+
+### Also proved for every route and task
+
+- **The plan.** The channel table allows every access point's settings. The revision never falls, and
+  any change to the table, an access point or a measurement raises it.
+- **Edits.** Each setting records the revision that last changed it. It's never overwritten by an edit
+  from before that, or from a number that a restore skipped. A skipped number never becomes a revision.
+- **Offers.** Nothing in an offer changes but its `status` and `updated_at`. A decision is final, and
+  only a stale offer is deleted. Only a lead's request can offer a dismissed small repair again, while
+  nothing that it relied on has changed. A building's offer keeps to its `scope` and `max_changes`.
+- **Accepting.** Only a lead accepts an offer. That makes the listed changes, and touches no other
+  setting, pin or measurement. A clash that still interferes afterward is still a clash.
+
+Most of these rules are also checked on every change, in src/state.stet, in case the stored data is bad.
+Two more are only checked there: that the background search is never ahead of the plan, and that stale
+offers don't pile up.
+
+### Proved of single functions
+
+That the rest of the service uses these functions properly is only tested.
+
+- **Merging edits.** An edit of just the channel, or just the width, is a `conflict` if the other
+  changed between its download and its upload. Otherwise, an edit of a known access point is only
+  refused if a setting that it would change is newer than its download, or the table forbids it. A
+  refused edit changes nothing.
+  *Only tested:* Two edits in the same upload don't conflict with each other.
+- **Merging measurements.** A newer one replaces the one that's kept, if it's at most five minutes
+  ahead of the clock.
+  *Only tested:* One that's further ahead is refused, a pair's first is recorded while there's room,
+  and the right one wins a tie.
+- **Scoring.** The score follows the formula above. Each pair that interferes is listed once, with its
+  score.
+  *Only tested:* The pairs are in order, and are filtered as asked.
+- **Finding clashes.** A pair is marked as a clash just if its settings are from two uploads, each
+  saved after the other's download, or if a repair kept the clash and neither end has been edited or
+  moved since. A repair only keeps pairs that were clashes or kept already, and that still interfere.
+  *Only tested:* The revisions capture who had seen what. A kept clash outlasts pins, measurements and
+  channel tables, and ends when it should.
+- **Small repairs.** One that the lead asks for passes the check above in the plan that was searched.
+  It has one to three changes, and leaving any one out gives a higher score. Trimming a chain never
+  lowers its gain, nor stops it from easing its clash.
+  *Only tested:* The search finds repairs. A clash gets an offer that eases it if such a chain is
+  found, that offer has no needless change, and the right offers hold it back.
+- **Buildings' repairs.** One that's found passes the check above in the plan that was searched, and
+  has the scope and the limit that were asked for.
+  *Only tested:* The search ends, and keeps its promises about order, needless changes, leftovers,
+  gain, `score_before` and `complete`.
+- **Shortening.** The result is open, has just the first offer's other changes, in order, with its
+  `scope` and `score_before`, and is never `complete`. The plan and the earlier offers stay as they
+  were. It's refused, and adds no offer, exactly when the first isn't open, nothing is named, something
+  that it doesn't move is named, or the rest wouldn't lower the score. It's worked out with the first
+  one's revision, and to rely on just what it moves and their neighbors.
+  *Only tested:* That revision and that list are the ones saved. Shortening notices when the first
+  offer has gone stale.
+- **`worse_for`.** It has just the named access points whose own interference would rise, each with its
+  exact rise.
+  *Only tested:* Each comes once, in order.
+- **Open offers.** An open offer's changes can all be applied.
+  *Only tested:* An offer goes stale no sooner than it should.
+
+### Only tested
+
+- A start with `RESTORED=1` skips every revision that the restore lost, and stays below 2^53.
+- The routes save what was sent, such as a pin, and show what's stored, such as an offer's `status` and
+  an upload's `clashes_with`. Each refusal has the right status and code.
+- Asking or shortening again gets the same offer when it should.
+- Each other route admits just those who may call it, and a lead sees and removes just the earlier leads.
+- The service copes with simultaneous requests, crashes and disk faults, and with the largest plan and
+  buildings. The scripts in test/ try those sizes, and those in slow/ are run by hand.
