@@ -43,7 +43,7 @@ fn cost_between(listener: End?, source: End?, measurement: Measurement) -> Int {
 
 pub type Readings = Map<Pair, Reading>
 
-// Returns the measurements of which `steps` move either end.
+// Returns the measurements of all that `steps` move.
 pub fn readings_around(district: Plan, steps: [Step]) -> Readings {
   claim are_around(result, district, steps)
 
