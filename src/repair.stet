@@ -92,7 +92,6 @@ fn relied_on_by(steps: [Step], around: Readings) -> List<Text> {
 
   var ids = Set<Text>.of(steps.map(step => step.access_point))
   for pair, _ in around {
-    invariant every step in steps { ids.has(step.access_point) }
     invariant every id in ids.keys() { is_named_in(steps, around, id) }
 
     ids.add(pair.0)

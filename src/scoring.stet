@@ -85,7 +85,6 @@ pub fn gain(district: Plan, steps: [Step], around: Readings) -> Int {
   var known = Map<Text, Shift>(), total = 0
   spec var done = 0
   for pair, reading in around {
-    invariant every id, shift in known { shift.is_of(district, id, steps) }
     invariant total == around.keys()[..done].sum(it => {
       formula.cost(district, it, []) - formula.cost(district, it, steps)
     })

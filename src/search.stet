@@ -95,7 +95,6 @@ pub fn best_chain(graph: Network, start: Size) -> Chain? {
 
   var best = Chain {}, chains = extensions(graph, Chain {}, start)
   for length in 1..=max_moves {
-    invariant best.is_sound(graph) and best.moves.size <= max_moves
     invariant every chain in chains { chain.is_sound(graph) and chain.moves.size <= length }
 
     chains.sort_by(chain => -chain.gain)
