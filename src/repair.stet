@@ -83,25 +83,3 @@ pub spec fn lists_neighborhood(ids: [Text], district: Plan, id: Text) -> Bool {
     }
   }
 }
-
-// `around` has the measurements of what `steps` move.
-fn relied_on_by(steps: [Step], around: Readings) -> List<Text> {
-  claim every step in steps { result.has(step.access_point) }
-  claim every pair, _ in around { result.has(pair.0) and result.has(pair.1) }
-  claim every id in result { is_named_in(steps, around, id) }
-
-  var ids = Set<Text>.of(steps.map(step => step.access_point))
-  for pair, _ in around {
-    invariant every id in ids.keys() { is_named_in(steps, around, id) }
-
-    ids.add(pair.0)
-    ids.add(pair.1)
-  }
-
-  ids.keys().sorted()
-}
-
-spec fn is_named_in(steps: [Step], around: Readings, id: Text) -> Bool {
-  any step in steps { step.access_point == id }
-    or any pair, _ in around { pair.0 == id or pair.1 == id }
-}

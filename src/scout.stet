@@ -112,12 +112,10 @@ type Outcome = offered | repeated_or_stale | held_back
 
 // The lead may have asked for an offer since the round began, so this looks at the saved ones.
 fn Round.offer(self, clash: Interference, chain: Chain) -> Outcome {
+  found = Repair.of(@graph, chain)
   database.change(rules.no_caller(), (state, tx) => {
     standing = Standing.saved_at(state, @graph, clash)
     if standing.holds_back(@graph, clash, chain) { return Outcome.held_back }
-
-    // If the plan no longer has the neighbors that the graph had, the repair is stale anyway.
-    found = Repair.of(@graph, chain, state.plan)
     id = offers.make_unasked(edit state, edit tx, found)
     if id is none { Outcome.repeated_or_stale } else { Outcome.offered }
   })

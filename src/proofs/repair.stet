@@ -6,15 +6,16 @@ part of repair
 proof fn copy_is_right(found: Repair, graph: Network, chain: Chain, district: Plan) {
   require graph.is_all_of(district), channels.are_distinct(district.channels)
   require chain.is_sound(graph), found.is_copy_of(graph, chain)
-  require every step in found.steps {
-    lists_neighborhood(found.relied_on, district, step.access_point)
-  }
-
   claim found.is_right_for(district)
 
   // The graph has the plan's score, both after the moves and before them.
   network.scores_agree(graph, district, chain.moves, found.steps)
   network.scores_agree(graph, district, [], [])
+  prove every at, step in found.steps {
+    lists_neighborhood(found.relied_on, district, step.access_point)
+  } by {
+    neighbors_are_linked(found.relied_on, graph, chain.moves[at].node, district)
+  }
 }
 
 proof fn copy_needs_every_step(found: Repair, graph: Network, chain: Chain, district: Plan) {
@@ -29,6 +30,11 @@ proof fn copy_needs_every_step(found: Repair, graph: Network, chain: Chain, dist
   } by {
     network.scores_agree(graph, district, chain.moves.without(at), found.steps.without(at))
   }
+}
+
+proof fn neighbors_are_linked(ids: [Text], graph: Network, node: Size, district: Plan) {
+  require graph.is_all_of(district), node < graph.nodes.size, lists_linked_nodes(ids, graph, node)
+  claim lists_neighborhood(ids, district, graph.nodes[node].id)
 }
 
 // No change to the plan revives a stale repair, or spoils one without making it stale.

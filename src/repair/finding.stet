@@ -17,7 +17,7 @@ pub fn find(district: Plan, id: Str) -> Repair? {
 
   graph = Network.of(district)
   chain = try search.small_repair(graph, try graph.find(id))
-  found = Repair.of(graph, chain, district)
+  found = Repair.of(graph, chain)
   proof {
     if channels.are_distinct(district.channels) {
       copy_is_right(found, graph, chain, district)
@@ -56,7 +56,7 @@ pub fn find_in(district: Plan, scope: Scope) -> Finding {
   movable = unpinned.filter_map(((id, _)) => graph.find(id))
   swept = sweep.find(graph, movable, scope.max_changes) else return :no_repair
   coverage = Coverage { scope, score_before: scope.score_in(graph), is_complete: swept.is_complete }
-  found = Repair.of(graph, swept.chain, district)
+  found = Repair.of(graph, swept.chain)
   proof {
     if plan_rules.is_scorable(district) {
       prove every node in movable {
@@ -73,11 +73,10 @@ pub fn find_in(district: Plan, scope: Scope) -> Finding {
   :found(Repair { ..found, coverage })
 }
 
-pub fn Repair.of(graph: Network, chain: Chain, district: Plan) -> Repair {
-  claim every step in result.steps {
-    lists_neighborhood(result.relied_on, district, step.access_point)
-  }
-
+// This takes `relied_on` from the graph, and not from the plan's rows as `relied_on_by` does.
+// Reading those again would make the search for the largest offer a sixth slower.
+pub fn Repair.of(graph: Network, chain: Chain) -> Repair {
+  claim every move in chain.moves { lists_linked_nodes(result.relied_on, graph, move.node) }
   claim result.is_copy_of(graph, chain)
 
   steps = chain.moves.map(move => {
@@ -85,8 +84,16 @@ pub fn Repair.of(graph: Network, chain: Chain, district: Plan) -> Repair {
     Step { access_point: node.id, from_channel: node.channel.number, to_channel: move.to.number }
   })
 
-  relied_on = relied_on_by(steps, scoring.readings_around(district, steps))
-  Repair { steps, gain: chain.gain, revision: graph.revision, relied_on }
+  var relied_on = Set<Text>()
+  for done, move in chain.moves {
+    invariant every earlier in chain.moves[..done] {
+      lists_linked_nodes(relied_on.keys(), graph, earlier.node)
+    }
+
+    add_linked_nodes(edit relied_on, graph, move.node)
+  }
+
+  Repair { steps, gain: chain.gain, revision: graph.revision, relied_on: relied_on.keys().sorted() }
 }
 
 spec fn Repair.is_copy_of(self, graph: Network, chain: Chain) -> Bool {
@@ -99,5 +106,29 @@ spec fn Repair.is_copy_of(self, graph: Network, chain: Chain) -> Bool {
         and @steps[at].access_point == node.id
         and @steps[at].from_channel == node.channel.number
         and @steps[at].to_channel == move.to.number
+        and lists_linked_nodes(@relied_on, graph, move.node)
     }
+}
+
+fn add_linked_nodes(edit ids: Set<Text>, graph: Network, node: Size) {
+  claim lists_linked_nodes(ids.keys(), graph, node)
+  claim every id in (old ids).keys() { ids.keys().has(id) }
+
+  ids.add(graph.nodes[node].id)
+  for link in graph.links_at[node] {
+    ids.add(graph.nodes[link.listener].id)
+    ids.add(graph.nodes[link.source].id)
+  }
+}
+
+// Whether `ids` has the node, and both ends of each of its links. It's `lists_neighborhood` for a
+// graph.
+spec fn lists_linked_nodes(ids: [Text], graph: Network, node: Size) -> Bool {
+  links = graph.links_at.get(node) else return false
+  ids.has(graph.nodes[node].id) and every link in links {
+    graph.nodes.get(link.listener) is some(listener)
+      and ids.has(listener.id)
+      and graph.nodes.get(link.source) is some(source)
+      and ids.has(source.id)
+  }
 }
