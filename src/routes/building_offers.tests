@@ -141,10 +141,11 @@ test "whatever fails, a building's repair is made whole or not at all" {
   set_time_limit(5m)
   with_server(() => {
     lead = set_up_district()
-    path = path_of(seek_lincoln(lead))
-    reply = simulate(() => lead.post("{path}/accept", ""))
+    offer = seek_lincoln(lead)
+    reply = simulate(() => post_decision(lead, offer, :accept))
     if reply.end is :status(200) { expect score(lead) == 200 }
-    expect score(lead) == if lead.get(path).text_at("status") == "accepted" { 200 } else { 2_600 }
+    status = lead.get(path_of(offer)).text_at("status")
+    expect score(lead) == if status == "accepted" { 200 } else { 2_600 }
   })
 }
 
