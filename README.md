@@ -243,7 +243,8 @@ the offer is stale.
 - **The plan.** The channel table allows every access point's settings. The revision never falls, and
   any change to the table, an access point or a measurement raises it.
 - **Edits.** Each setting records the revision that last changed it. It's never overwritten by an edit
-  from before that, or from a number that a restore skipped. A skipped number never becomes a revision.
+  whose `base_revision` is earlier than that, or is a number that a restore skipped. A skipped number
+  never becomes a revision.
 - **Offers.** Nothing in an offer changes but its `status` and `updated_at`. A decision is final, and
   only a stale offer is deleted. Only a lead's request can offer a dismissed small repair again, while
   nothing that it relied on has changed. A building's offer keeps to its `scope` and `max_changes`.
@@ -303,6 +304,6 @@ That the rest of the service uses these functions properly is only tested.
 - The routes save what was sent, such as a pin, and show what's stored, such as an offer's `status` and
   an upload's `clashes_with`. Each refusal has the right status and code.
 - Asking or shortening again gets the same offer when it should.
-- Each other route admits just those who may call it, and a lead sees and removes just the earlier leads.
+- Each route admits just those who may call it, and a lead sees and removes just the earlier leads.
 - The service copes with simultaneous requests, crashes and disk faults, and with the largest plan and
   buildings. The scripts in test/ try those sizes, and those in slow/ are run by hand.
